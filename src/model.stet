@@ -1,0 +1,110 @@
+// Codes small signed numbers, giving short codes to those that have been common.
+//
+// A number is written as a token for its rough size, then its sign and its low bits as they are.
+// The sizes 0 to 3 have a token each, and above that each doubling has two: 4-5, 6-7, 8-11, 12-15…
+//
+// A model changes only in `learn`, so until then `cost` says just what `write` would spend.
+import hint
+import ./range_coder { Decoder, Encoder, Invalid }
+
+const token_count = 32
+const probability_bits = 15
+const whole = 1 << probability_bits
+
+// Every token starts with a count of 1, and each use adds this, so the first few uses count most.
+const count_per_use = 32
+
+// The counts are halved when they reach this total, so that old uses fade.
+const max_total = 16384 * count_per_use
+const max_uses_between_updates = 512
+
+// Costs are counted in this fraction of a bit.
+pub const cost_per_bit = 4096
+
+pub type Number = Int where -65535 <= it <= 65535
+type Magnitude = Int where 0 <= it <= 65535
+type Token = Int where 0 <= it < token_count
+type LowBits = Int where 0 <= it <= 14
+
+// A token has the parts of the range from its start up to the next token's.
+pub type Model {
+  starts: [u16; token_count + 1] = [0; token_count + 1],
+  costs: [u32; token_count] = [0; token_count],
+  counts: [u32; token_count] = [1; token_count],
+  uses_until_update: Int = 0,
+}
+
+pub fn Model.new() -> Model {
+  var model = Model {}
+  model.update()
+  model
+}
+
+pub inline fn Model.cost(self, number: Number) -> u32 { @costs[token_of(number.abs())] }
+
+pub inline fn Model.write(self, number: Number, edit encoder: Encoder) {
+  magnitude = number.abs()
+  token = token_of(magnitude)
+  encoder.put(@starts[token], @starts[token + 1] - @starts[token], probability_bits)
+
+  // The number 0 has no more bits, and putting none changes nothing. That saves a branch.
+  rest = 2 * (magnitude - smallest_of(token)) + Int(number < 0)
+  encoder.put(u16(rest), 1, plain_bits(token))
+}
+
+pub inline fn Model.read(self, edit decoder: Decoder) -> Number fails Invalid {
+  part = decoder.peek(probability_bits)
+  var passed = u16(0)
+  for next in 1..=token_count { passed += u16(@starts[next] <= part) }
+  token: Token = Int(passed)
+  decoder.advance(@starts[token], @starts[token + 1] - @starts[token], probability_bits)
+
+  rest = decoder.peek(plain_bits(token))
+  decoder.advance(rest, 1, plain_bits(token))
+  magnitude = smallest_of(token) + rest / 2
+  if rest % 2 == 1 { -magnitude } else { magnitude }
+}
+
+pub inline fn Model.learn(edit self, number: Number) {
+  @counts[token_of(number.abs())] += count_per_use
+  @uses_until_update -= 1
+  if @uses_until_update == 0 { @update() }
+}
+
+// Shares out the range by the counts. A young model does this often, and a settled one seldom.
+fn Model.update(edit self) {
+  hint.no_inline()
+  if @counts.sum(count => Int(count)) >= max_total {
+    for edit count in @counts { count = count.ceil_div(2) }
+  }
+
+  total = @counts.sum(count => Int(count))
+  var counted = 0
+  for token in 0..token_count {
+    // Each token gets one part besides its share, so that any number can be written.
+    counted += @counts[token]
+    @starts[token + 1] = u16(counted * (whole - token_count) / total + token + 1)
+    parts = @starts[token + 1] - @starts[token]
+    bits = F64(probability_bits + plain_bits(token)) - F64(parts).log2()
+    @costs[token] =
+      u32((bits * F64(cost_per_bit)).round().to_int() else panic("a token has no part"))
+  }
+
+  @uses_until_update = min(1 + total / (16 * count_per_use), max_uses_between_updates)
+}
+
+inline fn token_of(magnitude: Magnitude) -> Token {
+  claim smallest_of(result) <= magnitude < smallest_of(result) + (1 << low_bits(result))
+
+  dropped = u32(magnitude | 2).bit_width() - 2
+  2 * dropped + (magnitude >> dropped)
+}
+
+inline fn low_bits(token: Token) -> LowBits { max(token / 2 - 1, 0) }
+
+inline fn smallest_of(token: Token) -> Magnitude {
+  (token - 2 * low_bits(token)) << low_bits(token)
+}
+
+// How many bits follow a token, counting the sign.
+inline fn plain_bits(token: Token) -> range_coder.PartBits { low_bits(token) + Int(token > 0) }
