@@ -1,0 +1,49 @@
+// The DT1 files that pulseEKKO and Noggin radars record.
+//
+// A file is a row of traces. Each has a header of 32 little-endian words, and then its samples from
+// the surface down. Most of the words are floats:
+//
+//   0   the trace's number           5      bytes in a sample
+//   1   its position along the line  8-13   its GPS position
+//   2   samples in the trace         24-31  the operator's mark and its comment
+
+must not panic
+
+pub const header_size = 128
+const sample_count_offset = 8
+const sample_size_offset = 20
+
+// Memory is set aside by this number, so it needs a limit. A radar records a few thousand at most.
+pub const max_samples = 1 << 20
+
+pub type SampleCount = Int where 1 <= it <= max_samples
+
+pub table Unsupported | message: Str {
+  sample_count        | "its header doesn't give a number of samples from 1 to 1,048,576"
+  sample_size         | "its header doesn't say that samples have 16 bits"
+}
+
+pub fn trace_size(samples: SampleCount) -> Size { header_size + 2 * samples }
+
+// Returns the number of samples that follow a header.
+pub fn sample_count(header: [u8]) -> SampleCount fails Unsupported {
+  require header.size == header_size
+
+  stated = F32.from_bits(header.load_le32(sample_count_offset))
+  count = stated.to_int(1, max_samples) else fail :sample_count
+  if F32(count) != stated { fail :sample_count }
+  if F32.from_bits(header.load_le32(sample_size_offset)) != 2.0 { fail :sample_size }
+  count
+}
+
+pub simd fn read_samples(bytes: [u8], edit samples: [i16]) {
+  require bytes.size == 2 * samples.size
+
+  for i in 0..samples.size { samples[i] = i16.wrap(bytes.load_le16(2 * i)) }
+}
+
+pub simd fn write_samples(samples: [i16], edit bytes: [u8]) {
+  require bytes.size == 2 * samples.size
+
+  for i in 0..samples.size { bytes.store_le16(2 * i, u16.wrap(samples[i])) }
+}
