@@ -1,4 +1,5 @@
 // Made-up recordings, for the other tests.
+import random
 
 // A DT1 header for a trace that's 5 cm past the one before.
 pub fn header(number: Int, samples: Int, mark: Str = "") -> List<u8> {
@@ -12,4 +13,27 @@ pub fn header(number: Int, samples: Int, mark: Str = "") -> List<u8> {
   bytes.extend(mark)
   bytes.grow_to(128, 0)
   bytes
+}
+
+// Traces of layers that sink by `slope` samples from each trace to the next, under a little noise.
+// Their echoes are about 8,000 at the surface, and halve every `halving` samples.
+pub fn layers(count: Size, samples: Size, slope: F64, halving: F64 = 1e9) -> List<List<i16>> {
+  var rng = random.new(1), waves = List<(F64, F64)>(), traces = List<List<i16>>()
+  for _ in 0..8 { waves.push((0.2 + 0.7 * rng.float(), 6.3 * rng.float())) }
+  for number in 0..count {
+    traces.push(List.filled_by(samples, depth => {
+      layer = F64(depth) - slope * F64(number)
+      echo = waves.sum(((rate, phase)) => (rate * layer + phase).sin())
+      value = 4000.0 * echo * (-F64(depth) / halving).exp2() + 3.0 * rng.normal()
+      i16(value.round().to_int_clamped(-32768, 32767))
+    }))
+  }
+
+  traces
+}
+
+// Traces in which each sample is anything from `-height` to `height`.
+pub fn noise(count: Size, samples: Size, height: i16) -> List<List<i16>> {
+  var rng = random.new(2)
+  List.filled_by(count, _ => List.filled_by(samples, _ => i16(rng.between(-height, height))))
 }
