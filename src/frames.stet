@@ -1,0 +1,68 @@
+// The outside of an archive: a signature, some frames, and then an empty frame.
+//
+// A frame is a 32-bit size, that many bytes, and a CRC-32 of the sizes and bytes of all the frames
+// so far, both little-endian. So a frame that's lost, repeated or moved is noticed too.
+import crc
+import io
+
+const signature = "strata1\n"
+const size_bytes = 4
+const checksum_bytes = 4
+
+// This is twice what the longest trace could need.
+const max_frame_size = 1 << 23
+
+pub table Damaged | message: Str {
+  not_archive     | "it isn't a strata archive"
+  cut_short       | "the archive is cut short"
+  checksum        | "the archive is damaged"
+  malformed       | "the archive wasn't written by this version of strata"
+  trailing_bytes  | "there's more data after the archive's end"
+}
+
+pub type FrameWriter { checksum: u32 }
+
+pub fn FrameWriter.start(add: fn([u8]) fails io.Error) -> FrameWriter {
+  add(signature)
+  FrameWriter { checksum: 0 }
+}
+
+pub fn FrameWriter.write(edit self, contents: [u8], add: fn([u8]) fails io.Error) {
+  require contents.size <= max_frame_size
+
+  size = u32(contents.size).le_bytes()
+  @checksum = crc.crc32(crc.crc32(@checksum, size), contents)
+  add(size)
+  add(contents)
+  add(@checksum.le_bytes())
+}
+
+pub fn FrameWriter.finish(edit self, add: fn([u8]) fails io.Error) { @write([], add) }
+
+pub type FrameReader { input: io.Reader, checksum: u32 }
+
+pub fn FrameReader.open(path: Path) -> FrameReader {
+  var input = io.reader(path)
+  _ = input.fill(signature.size)
+  if not input.buffered().starts_with(signature) { fail Damaged.not_archive }
+  input.skip(signature.size)
+  FrameReader { input, checksum: 0 }
+}
+
+// Returns a frame's contents once they've been checked, or none at the end of the archive.
+pub fn FrameReader.next(edit self) -> List<u8>? {
+  if @input.fill(size_bytes) < size_bytes { fail Damaged.cut_short }
+  size = Int(@input.buffered().load_le32(0))
+  if size > max_frame_size { fail Damaged.checksum }
+
+  end = size_bytes + size
+  if @input.fill(end + checksum_bytes) < end + checksum_bytes { fail Damaged.cut_short }
+  @checksum = crc.crc32(@checksum, @input.buffered()[..end])
+  if @input.buffered().load_le32(end) != @checksum { fail Damaged.checksum }
+
+  contents = copy @input.buffered()[size_bytes..end]
+  @input.skip(end + checksum_bytes)
+  if size > 0 { return contents }
+  if @input.fill(1) > 0 { fail Damaged.trailing_bytes }
+  none
+}

@@ -1,0 +1,44 @@
+import system { FakeDisk }
+
+with Fs, Disk, FileInfo, FileControl = FakeDisk.new()
+
+fn archive_of(frames: [Str]) -> List<u8> {
+  var output = List<u8>()
+  var writer = FrameWriter.start(bytes => output.extend(bytes))
+  for frame in frames { writer.write(frame, bytes => output.extend(bytes)) }
+  writer.finish(bytes => output.extend(bytes))
+  output
+}
+
+fn frames_in(archive: [u8]) -> List<Text> {
+  io.save("archive", archive)
+  var reader = FrameReader.open("archive"), frames = List<Text>()
+  while reader.next() is some(frame) { frames.push(frame.utf8_lossy()) }
+  frames
+}
+
+test "frames are read as they were written" {
+  expect frames_in(archive_of(["one", "two"])) == ["one", "two"]
+  expect frames_in(archive_of([])) == []
+}
+
+test "any flipped bit is noticed" {
+  archive = archive_of(["one", "two"])
+  for bit in 0..8 * archive.size {
+    var damaged = copy archive
+    damaged[bit / 8] ^= u8(1) << (bit % 8)
+    expect frames_in(damaged) fails Damaged(_)
+  }
+}
+
+test "an archive that's cut short anywhere, or too long, is refused" {
+  archive = archive_of(["one", "two"])
+  for size in signature.size..archive.size { expect frames_in(archive[..size]) fails :cut_short }
+  expect frames_in(archive + [0]) fails :trailing_bytes
+  expect frames_in([]) fails :not_archive
+}
+
+test "a frame that's lost whole is noticed" {
+  archive = archive_of(["one", "two"])
+  expect frames_in(archive[..8] + archive[19..]) fails :checksum
+}

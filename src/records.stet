@@ -1,0 +1,71 @@
+// What an archive's frames hold. Each file has an entry, and then blocks that make up its size.
+//
+// An entry is the file's name with its length first, its size, the number of samples in each of its
+// traces, and the error of each band. A block is the number of bytes that it restores, their
+// CRC-32, and the range coder's bytes. A CRC is little-endian, and the other numbers are LEB128.
+import cursor
+import leb128
+import ./bands { band_count }
+import ./dt1 { SampleCount }
+import ./frames { Damaged }
+import ./rounding { MaxError }
+
+// A name that can't lead out of the folder that it's unpacked in.
+pub type FileName = Text
+  where not it.is_empty() and it != "." and it != ".." and not it.has('/') and not it.has(0)
+
+// A file starts with as many traces as fit in it. If it has none, `samples` is 0.
+pub data Entry { name: FileName, size: Size, samples: SampleCountOrZero, errors: List<MaxError> }
+  where errors.size == band_count(samples)
+
+pub type SampleCountOrZero = Int where 0 <= it <= dt1.max_samples
+
+// The checksum is of the restored bytes, so it shows that the decoder got what the encoder meant.
+pub data Block { size: Size, checksum: u32, coded: [u8] }
+
+pub fn Entry.trace_count(self) -> Size {
+  if SampleCount.of(@samples) is some(samples) { @size / dt1.trace_size(samples) } else { 0 }
+}
+
+pub fn Entry.encode(self) -> List<u8> {
+  var bytes = List<u8>()
+  cursor.put_length_prefixed(edit bytes, @name)
+  leb128.put(edit bytes, u64(@size))
+  leb128.put(edit bytes, u64(@samples))
+  for error in @errors { leb128.put(edit bytes, error) }
+  bytes
+}
+
+pub fn Entry.decode(bytes: [u8]) -> Entry fails Damaged {
+  var fields = cursor.new(bytes)
+  {
+    text = fields.length_prefixed().utf8() else fail Damaged.malformed
+    name = FileName.of(copy text) else fail Damaged.malformed
+    size = fields.varint_size()
+    samples = SampleCountOrZero.of(fields.varint_size()) else fail Damaged.malformed
+    var errors = List<MaxError>()
+    while not fields.is_at_end() {
+      errors.push(MaxError.of(fields.varint()) else fail Damaged.malformed)
+    }
+
+    if errors.size != band_count(samples) { fail Damaged.malformed }
+    Entry { name, size, samples, errors }
+  } catch _ {
+    fail Damaged.malformed
+  }
+}
+
+pub fn Block.encode(self) -> List<u8> {
+  var bytes = List<u8>()
+  leb128.put(edit bytes, u64(@size))
+  bytes.put_le32(@checksum)
+  bytes.extend(@coded)
+  bytes
+}
+
+pub fn Block.decode(bytes: [u8]) -> Block fails Damaged {
+  var fields = cursor.new(bytes)
+  size = fields.varint_size() catch _ { fail Damaged.malformed }
+  checksum = fields.le32() catch _ { fail Damaged.malformed }
+  Block { size, checksum, coded: fields.rest }
+}
