@@ -23,7 +23,7 @@ pub const cost_per_bit = 4096
 
 pub type Number = Int where -65535 <= it <= 65535
 type Magnitude = Int where 0 <= it <= 65535
-type Token = Int where 0 <= it < token_count
+pub type Token = Int where 0 <= it < token_count
 type LowBits = Int where 0 <= it <= 14
 
 // A token has the parts of the range from its start up to the next token's.
@@ -45,7 +45,7 @@ pub inline fn Model.cost(self, number: Number) -> u32 { @costs[token_of(number.a
 pub inline fn Model.write(self, number: Number, edit encoder: Encoder) {
   magnitude = number.abs()
   token = token_of(magnitude)
-  encoder.put(@starts[token], @starts[token + 1] - @starts[token], probability_bits)
+  @write_token(token, edit encoder)
 
   // The number 0 has no more bits, and putting none changes nothing. That saves a branch.
   rest = 2 * (magnitude - smallest_of(token)) + Int(number < 0)
@@ -53,20 +53,31 @@ pub inline fn Model.write(self, number: Number, edit encoder: Encoder) {
 }
 
 pub inline fn Model.read(self, edit decoder: Decoder) -> Number fails Invalid {
-  part = decoder.peek(probability_bits)
-  var passed = u16(0)
-  for next in 1..=token_count { passed += u16(@starts[next] <= part) }
-  token: Token = Int(passed)
-  decoder.advance(@starts[token], @starts[token + 1] - @starts[token], probability_bits)
-
+  token = @read_token(edit decoder)
   rest = decoder.peek(plain_bits(token))
   decoder.advance(rest, 1, plain_bits(token))
   magnitude = smallest_of(token) + rest / 2
   if rest % 2 == 1 { -magnitude } else { magnitude }
 }
 
-pub inline fn Model.learn(edit self, number: Number) {
-  @counts[token_of(number.abs())] += count_per_use
+pub inline fn Model.learn(edit self, number: Number) { @learn_token(token_of(number.abs())) }
+
+// These three take tokens as they are, for symbols that have no size or sign.
+pub inline fn Model.write_token(self, token: Token, edit encoder: Encoder) {
+  encoder.put(@starts[token], @starts[token + 1] - @starts[token], probability_bits)
+}
+
+pub inline fn Model.read_token(self, edit decoder: Decoder) -> Token fails Invalid {
+  part = decoder.peek(probability_bits)
+  var passed = u16(0)
+  for next in 1..=token_count { passed += u16(@starts[next] <= part) }
+  token: Token = Int(passed)
+  decoder.advance(@starts[token], @starts[token + 1] - @starts[token], probability_bits)
+  token
+}
+
+pub inline fn Model.learn_token(edit self, token: Token) {
+  @counts[token] += count_per_use
   @uses_until_update -= 1
   if @uses_until_update == 0 { @update() }
 }
