@@ -37,3 +37,31 @@ pub fn noise(count: Size, samples: Size, height: i16) -> List<List<i16>> {
   var rng = random.new(2)
   List.filled_by(count, _ => List.filled_by(samples, _ => i16(rng.between(-height, height))))
 }
+
+// A DT1 file of these traces, in which the operator marked the third.
+pub fn line(traces: [List<i16>]) -> List<u8> {
+  var bytes = List<u8>()
+  for number, trace in traces {
+    bytes.extend(header(number, trace.size, if number == 2 { "wadi edge" } else { "" }))
+    for sample in trace { bytes.put_le16(u16.wrap(sample)) }
+  }
+
+  bytes
+}
+
+// Whether each sample is within its band's error, and every other byte is the same.
+pub fn is_faithful(restored: [u8], recorded: [u8], samples: Size, errors: [u16]) -> Bool {
+  if restored.size != recorded.size { return false }
+  trace_size = 128 + 2 * samples
+  whole_size = recorded.size - recorded.size % trace_size
+  for start in 0..whole_size by trace_size {
+    if restored[start..start + 128] != recorded[start..start + 128] { return false }
+    for depth in 0..samples {
+      at = start + 128 + 2 * depth
+      miss = Int(i16.wrap(restored.load_le16(at))) - i16.wrap(recorded.load_le16(at))
+      if miss.abs() > errors[depth / 32] { return false }
+    }
+  }
+
+  restored[whole_size..] == recorded[whole_size..]
+}

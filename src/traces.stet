@@ -4,7 +4,6 @@
 // same predictions as the decoder, and each sample's error is that of its own rounding alone.
 import ./bands { Row, band_count, band_size, row_of }
 import ./contexts { Activity, ActivityMap, Context }
-import ./dt1 { SampleCount }
 import ./model { Model }
 import ./range_coder { Decoder, Encoder }
 import ./rounding { MaxError, Steps }
@@ -12,7 +11,7 @@ import ./rounding { MaxError, Steps }
 type Band { error: MaxError, neighbor: Row = [0; band_size] }
 
 pub type TraceCoder {
-  samples: SampleCount,
+  samples: Size,
   bands: List<Band>,
   activity: ActivityMap,
   step_models: List<Model>,
@@ -33,7 +32,7 @@ type Rounded {
 }
 
 // `errors` has the error of each band.
-pub fn TraceCoder.new(samples: SampleCount, errors: [MaxError]) -> TraceCoder {
+pub fn TraceCoder.new(samples: Size, errors: [MaxError]) -> TraceCoder {
   require errors.size == band_count(samples)
 
   TraceCoder {

@@ -1,0 +1,125 @@
+// Writes files into an archive, reading one trace at a time.
+import crc
+import io
+import ./dt1 { SampleCount, header_size }
+import ./frames { FrameWriter }
+import ./headers { HeaderCoder }
+import ./range_coder { Encoder }
+import ./records { Block, Entry, FileName }
+import ./rounding { MaxError }
+import ./traces { TraceCoder }
+import ./verbatim { ByteCoder }
+
+// A block ends once it has this many coded bytes.
+const block_size = 32 * 1024
+const bytes_per_read = 4096
+
+// A file to pack. Only a radar line with at least one header has `samples`.
+pub data Source { path: Path, name: FileName, size: Size, samples: SampleCount? }
+
+// A trace whose header can't be followed. The first is number 1.
+pub data BadTrace { file: Text, number: Int, reason: Text }
+
+BadTrace is Shown {
+  fn text(self) -> Text { "{@file}: trace {@number}: {@reason}" }
+}
+
+pub fn Source.open(path: Path, name: FileName) -> Source {
+  // A pipe wouldn't do, since a file may be read more than once.
+  stat = io.stat(path) else fail io.error(path, :missing)
+  if stat.kind is not :file { fail io.error(path, :not_file) }
+
+  file = io.open(path)
+  var samples: SampleCount? = none
+  if name.lower_ascii().ends_with(".dt1") and file.read_exact(0, header_size) is some(header) {
+    samples = dt1.sample_count(header) catch e {
+      fail BadTrace { file: name, number: 1, reason: e.message }
+    }
+  }
+
+  Source { path, name, size: file.size(), samples }
+}
+
+pub fn Source.entry(self, errors: [MaxError]) -> Entry {
+  Entry { name: @name, size: @size, samples: @samples else 0, errors }
+}
+
+// Calls `visit` with the header and the samples of each whole trace, and returns the rest of the
+// file.
+pub fn Source.each_trace<E>(self, visit: fn([u8], edit [i16]) fails E) -> io.Reader {
+  var input = io.reader(@path)
+  if input.size() != @size { fail io.error(@path, :changed) }
+  samples = @samples else return input
+
+  var trace = List.filled(samples, i16(0))
+  trace_size = dt1.trace_size(samples)
+  for number in 1..=@size / trace_size {
+    if input.fill(trace_size) < trace_size { fail io.error(@path, :changed) }
+    header = input.buffered()[..header_size]
+
+    // If we went on, we might take a later header for samples, and round it.
+    if (dt1.sample_count(header) catch _ { 0 }) != samples {
+      fail BadTrace { file: @name, number, reason: "its samples aren't laid out like the first's" }
+    }
+
+    dt1.read_samples(input.buffered()[header_size..trace_size], edit trace)
+    visit(header, edit trace)
+    input.skip(trace_size)
+  }
+
+  input
+}
+
+// The block that's being filled.
+type OpenBlock { encoder: Encoder = Encoder.new(), size: Size = 0, checksum: u32 = 0 }
+
+// Notes the bytes that the decoder will get from what was just encoded.
+fn OpenBlock.restores(edit self, bytes: [u8]) {
+  @size += bytes.size
+  @checksum = crc.crc32(@checksum, bytes)
+}
+
+fn OpenBlock.flush(edit self, edit writer: FrameWriter, add: fn([u8]) fails io.Error) {
+  OpenBlock { encoder, size, checksum } = replace(edit self, OpenBlock {})
+  if size == 0 { return }
+  coded = encoder.finish()
+  writer.write(Block { size, checksum, coded }.encode(), add)
+}
+
+// Writes a file's entry and blocks. `errors` has the error of each band.
+pub fn write_file(
+  source: Source,
+  errors: [MaxError],
+  edit writer: FrameWriter,
+  add: fn([u8]) fails io.Error,
+) {
+  writer.write(source.entry(errors).encode(), add)
+
+  var header_coder = HeaderCoder.new(), trace_coder = TraceCoder.new(source.samples else 0, errors)
+  var block = OpenBlock {}, restored = List.filled(2 * (source.samples else 0), u8(0))
+  var rest = source.each_trace((header, edit trace) => {
+    header_coder.encode(header, edit block.encoder)
+    trace_coder.encode(edit trace, edit block.encoder)
+    dt1.write_samples(trace, edit restored)
+    block.restores(header)
+    block.restores(restored)
+    if block.encoder.size() >= block_size { block.flush(edit writer, add) }
+  })
+
+  block.flush(edit writer, add)
+  if rest.fill(1) > 0 { write_verbatim(edit rest, edit writer, add) }
+  if rest.position() != source.size { fail io.error(source.path, :changed) }
+}
+
+fn write_verbatim(edit input: io.Reader, edit writer: FrameWriter, add: fn([u8]) fails io.Error) {
+  var coder = ByteCoder.new(), block = OpenBlock {}
+  while input.fill(bytes_per_read) > 0 {
+    bytes = input.buffered().first_items(bytes_per_read)
+    coder.encode(bytes, edit block.encoder)
+    block.restores(bytes)
+    input.skip(bytes.size)
+    if block.encoder.size() >= block_size { block.flush(edit writer, add) }
+  }
+
+  block.flush(edit writer, add)
+}

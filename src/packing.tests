@@ -1,0 +1,80 @@
+import random
+import system { FakeDisk }
+import ./frames { Damaged, FrameReader }
+import ./made_up
+import ./unpacking
+
+with Fs, Disk, FileInfo, FileControl = FakeDisk.new()
+
+fn source_of(name: FileName, contents: [u8]) -> Source {
+  io.save("input", contents)
+  Source.open("input", name)
+}
+
+fn pack(source: Source, errors: [MaxError]) {
+  io.save_with("archive", add => {
+    var writer = FrameWriter.start(add)
+    write_file(source, errors, edit writer, add)
+    writer.finish(add)
+  })
+}
+
+fn unpack() -> List<u8> {
+  var reader = FrameReader.open("archive"), restored = List<u8>()
+  while unpacking.next_entry(edit reader) is some(entry) {
+    unpacking.restore_file(entry, edit reader, bytes => restored.extend(bytes))
+  }
+
+  restored
+}
+
+test "a line of several blocks comes back within its errors" {
+  recorded = made_up.line(made_up.noise(700, 70, 20_000))
+  pack(source_of("a.DT1", recorded), [50, 3, 0])
+  expect io.read("archive").size > 2 * block_size
+  expect made_up.is_faithful(unpack(), recorded, 70, [50, 3, 0])
+}
+
+test "a last trace that the radar didn't finish comes back exactly" {
+  recorded =
+    made_up.line(made_up.layers(3, 32, 1.0))[..each(0, 127, 128, 191, 192, 193, 575)].list()
+  source = source_of("a.dt1", recorded)
+  pack(source, if source.samples is none { List<MaxError>() } else { [40] })
+  expect made_up.is_faithful(unpack(), recorded, 32, [40])
+}
+
+test "any other file comes back exactly" {
+  var rng = random.new(3)
+  contents = rng.bytes(each(0, 1, 4096, 70_000))
+  pack(source_of("a.GPS", contents), [])
+  expect unpack() == contents
+}
+
+test "a line whose traces differ in length is refused" {
+  recorded = made_up.line(made_up.layers(2, 32, 1.0) + made_up.layers(3, 40, 1.0))
+  expect pack(source_of("a.DT1", recorded), [9]) fails BadTrace { number: 3, .. }
+  expect source_of("a.DT1", [u8(0); 128]) fails BadTrace { number: 1, .. }
+}
+
+test "a file that's still being recorded is refused" {
+  source = source_of("a.DT1", made_up.line(made_up.layers(2, 32, 1.0)))
+  io.save("input", made_up.line(made_up.layers(3, 32, 1.0)))
+  expect pack(source, [9]) fails io.Error { reason: :changed, .. }
+}
+
+// The frames' checksums keep ordinary damage from the decoder, so this makes them match again.
+test "a forged block is refused, or else changes nothing" (position: u16, byte: u8) {
+  recorded = made_up.line(made_up.layers(6, 40, 1.0)) + [1, 2, 3]
+  pack(source_of("a.DT1", recorded), [0, 0])
+  var reader = FrameReader.open("archive"), contents = List<List<u8>>()
+  while reader.next() is some(frame) { contents.push(frame) }
+  edit block = contents[1 + Int(position) % 2]
+  block[Int(position) / 2 % block.size] = byte
+  io.save_with("archive", add => {
+    var writer = FrameWriter.start(add)
+    for frame in contents { writer.write(frame, add) }
+    writer.finish(add)
+  })
+
+  expect (unpack() catch Damaged(_) { return }) == recorded
+}

@@ -1,0 +1,83 @@
+// Restores the files in an archive, one trace at a time.
+import crc
+import io
+import ./dt1 { header_size }
+import ./frames { Damaged, FrameReader }
+import ./headers { HeaderCoder }
+import ./range_coder { Decoder, Invalid }
+import ./records { Block, Entry }
+import ./traces { TraceCoder }
+import ./verbatim { ByteCoder }
+
+const bytes_per_write = 4096
+
+// Returns none at the end of the archive. Otherwise, the file's blocks have to be read next.
+pub fn next_entry(edit reader: FrameReader) -> Entry? { Entry.decode(try reader.next()) }
+
+// Checks a file's blocks for damage, without decoding them.
+pub fn skip_file(entry: Entry, edit reader: FrameReader) {
+  each_block(entry.size, edit reader, _ => {})
+}
+
+// Passes a file's bytes to `add`. If it fails, some of those may have been wrong.
+pub fn restore_file(entry: Entry, edit reader: FrameReader, add: fn([u8]) fails io.Error) {
+  trace_size = header_size + 2 * entry.samples
+  size_of_traces = entry.trace_count() * trace_size
+  var header_coder = HeaderCoder.new(), trace_coder = TraceCoder.new(entry.samples, entry.errors)
+  var trace = List.filled(entry.samples, i16(0))
+  each_block(size_of_traces, edit reader, block => {
+    if block.size % trace_size != 0 { fail Damaged.malformed }
+    decode_block(block, trace_size, add, (edit decoder, edit bytes) => {
+      header_coder.decode(edit decoder, edit bytes[..header_size])
+      trace_coder.decode(edit decoder, edit trace)
+      dt1.write_samples(trace, edit bytes[header_size..])
+    })
+  })
+
+  if size_of_traces == entry.size { return }
+  var byte_coder = ByteCoder.new()
+  each_block(entry.size - size_of_traces, edit reader, block => {
+    decode_block(block, bytes_per_write, add, (edit decoder, edit bytes) => {
+      byte_coder.decode(edit decoder, edit bytes)
+    })
+  })
+}
+
+// Visits the blocks that make up the next `size` bytes of a file.
+fn each_block<E>(size: Size, edit reader: FrameReader, visit: fn(Block) fails E) {
+  var left = size
+  while left > 0 {
+    frame = reader.next() else fail Damaged.malformed
+    block = Block.decode(frame)
+    if not 0 < block.size <= left { fail Damaged.malformed }
+    visit(block)
+    left -= block.size
+  }
+}
+
+// Has `decode` fill one piece of the block after another.
+fn decode_block(
+  block: Block,
+  piece_size: Size,
+  add: fn([u8]) fails io.Error,
+  decode: fn(edit Decoder, edit [u8]) fails Invalid,
+) {
+  require piece_size > 0
+
+  var buffer = List.filled(piece_size, u8(0)), checksum = u32(0)
+  {
+    var decoder = Decoder.new(block.coded)
+    for start in 0..block.size by piece_size {
+      edit piece = buffer.first_items(block.size - start)
+      decode(edit decoder, edit piece)
+      checksum = crc.crc32(checksum, piece)
+      add(piece)
+    }
+
+    decoder.finish()
+  } catch Invalid(_) {
+    fail Damaged.malformed
+  }
+
+  if checksum != block.checksum { fail Damaged.malformed }
+}
