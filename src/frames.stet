@@ -20,11 +20,12 @@ pub table Damaged | message: Str {
   trailing_bytes  | "there's more data after the archive's end"
 }
 
-pub type FrameWriter { checksum: u32 }
+// `size` counts the bytes that have been written.
+pub type FrameWriter { pub readonly size: Size, checksum: u32 }
 
 pub fn FrameWriter.start(add: fn([u8]) fails io.Error) -> FrameWriter {
   add(signature)
-  FrameWriter { checksum: 0 }
+  FrameWriter { size: signature.size, checksum: 0 }
 }
 
 pub fn FrameWriter.write(edit self, contents: [u8], add: fn([u8]) fails io.Error) {
@@ -35,6 +36,7 @@ pub fn FrameWriter.write(edit self, contents: [u8], add: fn([u8]) fails io.Error
   add(size)
   add(contents)
   add(@checksum.le_bytes())
+  @size += size_bytes + contents.size + checksum_bytes
 }
 
 pub fn FrameWriter.finish(edit self, add: fn([u8]) fails io.Error) { @write([], add) }

@@ -1,3 +1,56 @@
+// The command line. It exits with 1 if a recording or an archive is refused, and with 2 for a
+// mistake in the arguments or a file that can't be read or written.
+import cli
 import io
+import system
+import ./commands { Refused }
+import ./frames
+import ./limits { Limits }
+import ./packing
 
-fn main() -> u8 { io.report(2, "strata: there are no commands yet") }
+// Compresses ground-penetrating radar lines, with an error that suits each depth.
+type Command =
+  | pack(files: Files, PackOptions)  // put DT1 lines, and other files as they are, in an archive
+  | list(archive: cli.File)  // check an archive, and state its errors at each depth
+  | unpack(archive: cli.File, UnpackOptions)  // restore an archive's files
+
+type Files = List<cli.File> where it.size > 0
+
+data PackOptions {
+  out: cli.File,   // the archive to write
+  error: Limits?,  // the largest error, as N or by depth in samples: 0:200,128:20
+}
+
+data UnpackOptions {
+  out: cli.File,  // the folder to put the files in
+}
+
+Command is cli.Cli
+PackOptions is cli.Cli { out as "-o --out ARCHIVE", error as "-e --error LIMITS" }
+UnpackOptions is cli.Cli { out as "-o --out FOLDER" }
+
+fn run(command: Command) {
+  match command {
+    :pack(files, options) => commands.pack(files, options.out.path(), options.error)
+    :list(archive) => commands.list(archive.path())
+    :unpack(archive, options) => commands.unpack(archive.path(), options.out.path())
+  }
+}
+
+fn report(exit_code: u8, message: Str) -> u8 {
+  io.report(exit_code, "strata: {system.unquoted_line(message)}")
+}
+
+fn main() -> u8 {
+  command = cli.read<Command>("strata") catch e { return cli.report(e) }
+  run(command) catch failure {
+    return match failure {
+      Refused(refused) => report(2, refused.text())
+      io.Error(error) => report(2, error.unquoted())
+      packing.BadTrace(bad) => report(1, bad.text())
+      frames.Damaged(damage) => report(1, damage.message)
+    }
+  }
+
+  0
+}

@@ -20,7 +20,7 @@ pub data Source { path: Path, name: FileName, size: Size, samples: SampleCount? 
 // A trace whose header can't be followed. The first is number 1.
 pub data BadTrace { file: Text, number: Int, reason: Text }
 
-BadTrace is Shown {
+pub BadTrace is Shown {
   fn text(self) -> Text { "{@file}: trace {@number}: {@reason}" }
 }
 

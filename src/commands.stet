@@ -1,0 +1,113 @@
+// What each command does with its files, and what it prints.
+import cli
+import io
+import printf
+import ./bands { band_count, band_size }
+import ./frames { FrameReader, FrameWriter }
+import ./limits { Limits }
+import ./packing { Source }
+import ./records { Entry, FileName }
+import ./rounding { MaxError }
+import ./unpacking
+
+// Going on would have lost a file.
+pub type Refused = same_name(Text) | output_is_input(Text) | not_archive(Text) | exists(Text)
+
+pub Refused is Shown {
+  fn text(self) -> Text {
+    match self {
+      :same_name(name) => "two of the files are named {name}"
+      :output_is_input(name) => "{name} is both the archive and a file to put in it"
+      :not_archive(name) => "{name} exists and isn't an archive, so it wasn't replaced"
+      :exists(name) => "{name} is already in that folder, so it wasn't replaced"
+    }
+  }
+}
+
+pub fn pack(files: [cli.File], out: Path, limits: Limits?) {
+  sources = open_sources(files)
+  check_output(out, sources)
+
+  var size = 0
+  io.save_with(out, add => {
+    var writer = FrameWriter.start(add)
+    for source in sources {
+      samples = source.samples else 0
+      errors = limits?.by_band(samples) else List<MaxError>.filled(band_count(samples), 0)
+      packing.write_file(source, errors, edit writer, add)
+    }
+
+    writer.finish(add)
+    size = writer.size
+  })
+
+  recorded = sources.sum(source => source.size)
+  Console.print("packed {recorded.with_commas()} bytes into {size.with_commas()}")
+}
+
+fn open_sources(files: [cli.File]) -> List<Source> {
+  var sources = List<Source>(), names = Set<Text>()
+  for file in files {
+    (front, back) = file.setting().path_text().cut_last('/')
+    name = FileName.of(copy (back else front)) else fail io.error(file.path(), :not_file)
+
+    // The disk at home may not tell capitals apart.
+    if names.has(name.lower_ascii()) { fail Refused.same_name(name) }
+    names.add(name.lower_ascii())
+    sources.push(Source.open(file.path(), name))
+  }
+
+  sources
+}
+
+// Without this, a slip such as `pack -o *.DT1` would write over the first line.
+fn check_output(out: Path, sources: [Source]) {
+  stat = io.stat(out) else return
+  for source in sources {
+    if io.is_same_file(out, source.path) { fail Refused.output_is_input("{out}") }
+  }
+
+  if stat.kind is :file and stat.size > 0 {
+    _ = FrameReader.open(out) catch frames.Damaged(_) { fail Refused.not_archive("{out}") }
+  }
+}
+
+pub fn list(archive: Path) {
+  var reader = FrameReader.open(archive)
+  while unpacking.next_entry(edit reader) is some(entry) {
+    unpacking.skip_file(entry, edit reader)
+    print_entry(entry)
+  }
+}
+
+fn print_entry(entry: Entry) {
+  name = printf.replace_control_chars(entry.name)
+  if entry.trace_count() == 0 {
+    Console.print("{name}: {entry.size.with_noun("byte", "bytes")}, exact")
+    return
+  }
+
+  traces = entry.trace_count().with_noun("trace", "traces")
+  Console.print("{name}: {traces} of {entry.samples.with_noun("sample", "samples")}")
+  var start = 0
+  for run in entry.errors.chunks_by(error => error) {
+    end = min(start + band_size * run.size, entry.samples)
+    accuracy = if run[0] == 0 { "exact" } else { "within {run[0]}" }
+    Console.print("  samples {start}-{end - 1}: {accuracy}")
+    start = end
+  }
+}
+
+// Each file appears only once it's whole and checked. Those before any damage are kept.
+pub fn unpack(archive: Path, folder: Path) {
+  var reader = FrameReader.open(archive)
+  io.make_folders(folder)
+
+  // This keeps another run from taking a name between our look and our save.
+  _lock = io.lock("{folder}/")
+  while unpacking.next_entry(edit reader) is some(entry) {
+    path: Path = "{folder}/{entry.name}"
+    if io.exists(path) { fail Refused.exists(entry.name) }
+    io.save_with(path, add => unpacking.restore_file(entry, edit reader, add))
+  }
+}

@@ -1,0 +1,116 @@
+// These tests run the real main on a simulated machine.
+import server/scenarios {
+  CommandResult, check_all_or_nothing, check_concurrent, read_file, read_file_bytes, run_command,
+  write_file,
+}
+import ./made_up
+
+const notes = "ANTENNA SEPARATION = 0.25\r\n"
+
+fn line() -> List<u8> { made_up.line(made_up.layers(40, 96, 1.5, halving: 12.0)) }
+
+fn with_survey(scene: fn()) {
+  recorded = line()
+  scenarios.run(main, autostart: false, files: [("a.DT1", recorded), ("a.HD", notes)], scene)
+}
+
+fn succeed(arguments: Str) -> Text {
+  result = run_command(arguments)
+  expect result.exit_code == 0 and result.stderr == ""
+  result.stdout
+}
+
+fn refusal(exit_code: Int, message: Str) -> CommandResult {
+  CommandResult { exit_code, stderr: "strata: {message}\n" }
+}
+
+fn bytes_of(path: Str) -> List<u8> { read_file_bytes(path) else panic("{path} is missing") }
+
+test "with no options, everything comes back exactly" with scenarios {
+  with_survey(() => {
+    summary = succeed("pack -o day a.DT1 a.HD")
+    expect summary.starts_with("packed 12,827 bytes into {bytes_of("day").size.with_commas()}\n")
+    expect succeed("unpack day -o home") == ""
+    expect bytes_of("home/a.DT1") == line()
+    expect read_file("home/a.HD") == notes
+  })
+}
+
+test "the errors that were asked for are stated and kept" with scenarios {
+  with_survey(() => {
+    _ = succeed("pack -o day --error 0:200,70:0 a.DT1 ./a.HD")
+    expect succeed("list day") == """
+      a.DT1: 40 traces of 96 samples
+        samples 0-63: within 200
+        samples 64-95: exact
+      a.HD: 27 bytes, exact
+
+      """
+
+    _ = succeed("unpack day -o home")
+    expect made_up.is_faithful(bytes_of("home/a.DT1"), line(), 96, [200, 200, 0])
+  })
+}
+
+test "no recording is overwritten" with scenarios {
+  with_survey(() => {
+    expect run_command("pack -o a.DT1 a.HD")
+      == refusal(2, "a.DT1 exists and isn't an archive, so it wasn't replaced")
+    _ = succeed("pack -o day -e 99 a.DT1")
+    _ = succeed("pack -o day -e 50 a.DT1")
+    expect run_command("pack -o day ./day")
+      == refusal(2, "day is both the archive and a file to put in it")
+    expect run_command("unpack day -o .")
+      == refusal(2, "a.DT1 is already in that folder, so it wasn't replaced")
+    expect bytes_of("a.DT1") == line()
+  })
+}
+
+test "files that can't be packed" with scenarios {
+  with_survey(() => {
+    write_file("b/A.hd", "")
+    write_file("bad.DT1", [u8(0); 200])
+    expect run_command("pack -o day a.HD b/A.hd") == refusal(2, "two of the files are named A.hd")
+    expect run_command("pack -o day c.DT1") == refusal(2, "c.DT1: no such file or folder")
+    expect run_command("pack -o day b").exit_code == 2
+    expect run_command("pack -o day -e 5:1 a.DT1").exit_code == 2
+    expect run_command("pack -o day bad.DT1") == refusal(
+      1,
+      "bad.DT1: trace 1: its header doesn't give a number of samples from 1 to 1,048,576",
+    )
+    expect read_file_bytes("day") is none
+  })
+}
+
+test "a damaged archive gives only the files before the damage" with scenarios {
+  with_survey(() => {
+    _ = succeed("pack -o day a.HD a.DT1")
+    var archive = bytes_of("day")
+    write_file("short", archive[..archive.size / 2])
+    archive[archive.size / 2] ^= 1
+    write_file("day", archive)
+    expect run_command("unpack day -o home") == refusal(1, "the archive is damaged")
+    expect read_file("home/a.HD") == notes and read_file_bytes("home/a.DT1") is none
+    expect run_command("list short") == CommandResult {
+      ..refusal(1, "the archive is cut short"),
+      stdout: "a.HD: 27 bytes, exact\n",
+    }
+
+    expect run_command("list a.HD") == refusal(1, "it isn't a strata archive")
+  })
+}
+
+test "whatever fails, the archive is the old one or the new one" with scenarios {
+  with_survey(() => {
+    _ = succeed("pack -o day a.HD")
+    check_all_or_nothing("pack -o day -e 99 a.DT1", reads: ["list day"])
+  })
+}
+
+test "two runs that unpack the same name don't replace each other's file" with scenarios {
+  with_survey(() => {
+    _ = succeed("pack -o fine -e 1 a.DT1")
+    _ = succeed("pack -o coarse -e 99 a.DT1")
+    check_concurrent("unpack fine -o home", "unpack coarse -o home")
+  })
+}
