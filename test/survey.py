@@ -1,0 +1,65 @@
+#!/usr/bin/env python3
+"""Sends a made-up survey through the built program, and checks what comes home."""
+import array
+import os
+import re
+import subprocess
+import sys
+
+sys.path.insert(0, os.path.join(os.path.dirname(os.path.abspath(__file__)), "..", "demo"))
+import make_survey
+
+SAMPLES = make_survey.SAMPLES
+TRACE_SIZE = 128 + 2 * SAMPLES
+
+
+def strata(*arguments):
+    command = [os.environ["PROGRAM"], *arguments]
+    return subprocess.run(command, check=True, stdout=subprocess.PIPE, text=True).stdout
+
+
+def read(path):
+    with open(path, "rb") as file:
+        return file.read()
+
+
+def stated_errors(archive):
+    """Returns the error that `list` states for each sample of each file."""
+    files = {}
+    for line in strata("list", archive).splitlines():
+        if row := re.fullmatch(r"  samples (\d+)-(\d+): (?:exact|within (\d+))", line):
+            assert int(row[1]) == len(errors), line
+            errors += [int(row[3] or 0)] * (int(row[2]) + 1 - int(row[1]))
+        else:
+            errors = files[line.split(":")[0]] = []
+    return files
+
+
+def send(name, *options):
+    """Checks the round trip, and returns the archive's size and the first line's errors."""
+    names = sorted(os.listdir("day"))
+    strata("pack", "-o", name, *options, *(f"day/{each}" for each in names))
+    strata("unpack", name, "-o", f"{name}.home")
+    stated = stated_errors(name)
+    assert sorted(os.listdir(f"{name}.home")) == names
+    for each in names:
+        recorded, restored = read(f"day/{each}"), read(f"{name}.home/{each}")
+        if not any(stated[each]):
+            assert restored == recorded, each
+            continue
+        assert len(restored) == len(recorded) and len(stated[each]) == SAMPLES, each
+        for at in range(0, len(recorded), TRACE_SIZE):
+            assert restored[at : at + 128] == recorded[at : at + 128], (each, at)
+            traces = (array.array("h", data[at + 128 : at + TRACE_SIZE]) for data in (recorded, restored))
+            assert all(abs(a - b) <= error for a, b, error in zip(*traces, stated[each])), (each, at)
+    return os.path.getsize(name), stated["LINE00.DT1"]
+
+
+make_survey.main("day", lines=2, count=600)
+
+exact_size, errors = send("exact")
+assert errors == [0] * SAMPLES
+
+size, errors = send("limited", "--error", "0:200,128:20,384:2")
+assert errors == [200] * 128 + [20] * 256 + [2] * 128
+assert size < exact_size
