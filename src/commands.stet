@@ -5,9 +5,11 @@ import printf
 import ./bands { band_count, band_size }
 import ./frames { FrameReader, FrameWriter }
 import ./limits { Limits }
+import ./model { cost_per_bit }
 import ./packing { Source }
 import ./records { Entry, FileName }
 import ./rounding { MaxError }
+import ./traces { SlopeTally }
 import ./unpacking
 
 // Going on would have lost a file.
@@ -28,13 +30,13 @@ pub fn pack(files: [cli.File], out: Path, limits: Limits?) {
   sources = open_sources(files)
   check_output(out, sources)
 
-  var size = 0
+  var size = 0, tally = SlopeTally {}
   io.save_with(out, add => {
     var writer = FrameWriter.start(add)
     for source in sources {
       samples = source.samples else 0
       errors = limits?.by_band(samples) else List<MaxError>.filled(band_count(samples), 0)
-      packing.write_file(source, errors, edit writer, add)
+      tally.add(packing.write_file(source, errors, edit writer, add))
     }
 
     writer.finish(add)
@@ -43,6 +45,15 @@ pub fn pack(files: [cli.File], out: Path, limits: Limits?) {
 
   recorded = sources.sum(source => source.size)
   Console.print("packed {recorded.with_commas()} bytes into {size.with_commas()}")
+  if tally.count > 0 { print_slopes(tally) }
+}
+
+fn print_slopes(tally: SlopeTally) {
+  cost = (tally.cost / cost_per_bit).with_commas()
+  saved = (tally.saved / cost_per_bit).with_commas()
+  Console.print(
+    "slopes stored: {tally.count.with_commas()}, which cost {cost} bits and saved {saved}"
+  )
 }
 
 fn open_sources(files: [cli.File]) -> List<Source> {

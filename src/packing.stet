@@ -7,7 +7,7 @@ import ./headers { HeaderCoder }
 import ./range_coder { Encoder }
 import ./records { Block, Entry, FileName }
 import ./rounding { MaxError }
-import ./traces { TraceCoder }
+import ./traces { SlopeTally, TraceCoder }
 import ./verbatim { ByteCoder }
 
 // A block ends once it has this many coded bytes.
@@ -92,7 +92,7 @@ pub fn write_file(
   errors: [MaxError],
   edit writer: FrameWriter,
   add: fn([u8]) fails io.Error,
-) {
+) -> SlopeTally {
   writer.write(source.entry(errors).encode(), add)
 
   var header_coder = HeaderCoder.new(), trace_coder = TraceCoder.new(source.samples else 0, errors)
@@ -109,6 +109,7 @@ pub fn write_file(
   block.flush(edit writer, add)
   if rest.fill(1) > 0 { write_verbatim(edit rest, edit writer, add) }
   if rest.position() != source.size { fail io.error(source.path, :changed) }
+  trace_coder.tally
 }
 
 fn write_verbatim(edit input: io.Reader, edit writer: FrameWriter, add: fn([u8]) fails io.Error) {

@@ -2,23 +2,34 @@
 //
 // The encoder predicts only from restored samples, and never from recorded ones. So it makes the
 // same predictions as the decoder, and each sample's error is that of its own rounding alone.
-import ./bands { Row, band_count, band_size, row_of }
+//
+// Each band is written as the change in its slope since the last trace, which is usually 0, and
+// then the steps of each sample.
+import ./bands { Row, band_count, band_size }
 import ./contexts { Activity, ActivityMap, Context }
 import ./model { Model }
-import ./range_coder { Decoder, Encoder }
+import ./range_coder { Decoder, Encoder, Invalid }
 import ./rounding { MaxError, Steps }
+import ./slopes { Shiftable, Slope }
 
-type Band { error: MaxError, neighbor: Row = [0; band_size] }
+type Band { error: MaxError, slope: Slope = 0 }
+
+// The slopes that were stored. Costs are in the model's units, and leave out what it would have
+// cost to say that a slope stays as it is.
+pub data SlopeTally { count: Int = 0, cost: Int = 0, saved: Int = 0 }
 
 pub type TraceCoder {
   samples: Size,
   bands: List<Band>,
+  neighbor: Shiftable,
   activity: ActivityMap,
   step_models: List<Model>,
+  slope_model: Model = Model.new(),
+  pub readonly tally: SlopeTally = SlopeTally {},
 }
 
 // What's known of a band before its samples are coded.
-type Forecast { base: Row, around: [Activity; band_size] }
+type Forecast { slope: Slope, base: Row, around: [Activity; band_size] }
 
 // What the samples above say about the next one.
 type Above { activity: Activity = 0 }
@@ -38,6 +49,7 @@ pub fn TraceCoder.new(samples: Size, errors: [MaxError]) -> TraceCoder {
   TraceCoder {
     samples,
     bands: errors.map(error => Band { error }),
+    neighbor: Shiftable.new(errors.size),
     activity: ActivityMap.new(errors.size),
     step_models: List.filled(contexts.context_count, Model.new()),
   }
@@ -50,15 +62,23 @@ pub simd fn TraceCoder.encode(edit self, edit trace: [i16], edit encoder: Encode
   var above = Above {}
   for band in 0..@bands.size {
     edit samples = trace.chunk_up_to(band, band_size)
-    rounded = round_band(samples, @bands[band].error, @forecast(band), above)
+    choice = @choose_slope(band, samples, above)
+    change = choice.forecast.slope - @bands[band].slope
+    @slope_model.write(change, edit encoder)
     for i in 0..samples.size {
-      @step_models[rounded.contexts[i]].write(rounded.steps[i], edit encoder)
+      @step_models[choice.rounded.contexts[i]].write(choice.rounded.steps[i], edit encoder)
     }
 
-    samples.copy_from(rounded.restored[..samples.size])
-    @learn(band, samples.size, rounded)
-    above = rounded.above
+    if change != 0 {
+      @tally.add(SlopeTally { count: 1, cost: @slope_cost(change), saved: choice.saved })
+    }
+
+    samples.copy_from(choice.rounded.restored[..samples.size])
+    @learn(band, samples.size, choice.forecast, choice.rounded)
+    above = choice.rounded.above
   }
+
+  @finish_trace(trace)
 }
 
 pub simd fn TraceCoder.decode(edit self, edit decoder: Decoder, edit trace: [i16]) {
@@ -67,7 +87,8 @@ pub simd fn TraceCoder.decode(edit self, edit decoder: Decoder, edit trace: [i16
   var above = Above {}
   for band in 0..@bands.size {
     edit samples = trace.chunk_up_to(band, band_size)
-    forecast = @forecast(band)
+    slope = Slope.of(@bands[band].slope + @slope_model.read(edit decoder)) else fail Invalid {}
+    forecast = @forecast(band, slope)
     var rounded = Rounded { above }
     for i in 0..samples.size {
       steps = @step_models[rounded.context(i, forecast)].read(edit decoder)
@@ -75,19 +96,78 @@ pub simd fn TraceCoder.decode(edit self, edit decoder: Decoder, edit trace: [i16
     }
 
     samples.copy_from(rounded.restored[..samples.size])
-    @learn(band, samples.size, rounded)
+    @learn(band, samples.size, forecast, rounded)
     above = rounded.above
   }
+
+  @finish_trace(trace)
 }
 
-inline fn TraceCoder.forecast(self, band: Size) -> Forecast {
-  Forecast { base: @bands[band].neighbor, around: @activity.around(band) }
+// How a band is to be written. `saved` is what a new slope takes off the cost of its samples.
+type Choice { forecast: Forecast, rounded: Rounded, saved: Int = 0 }
+
+// Rounds a band along the slope that it has, and along a better one if there seems to be one. Both
+// are priced by the very models that will write them, which don't change until the band is done.
+simd fn TraceCoder.choose_slope(self, band: Size, samples: [i16], above: Above) -> Choice {
+  current = @bands[band].slope
+  kept = @try_slope(band, samples, above, current)
+  slope = @neighbor.better_slope(band, samples, current) else return kept
+  changed = @try_slope(band, samples, above, slope)
+  saved = @steps_cost(kept.rounded, samples.size) - @steps_cost(changed.rounded, samples.size)
+  if saved > @slope_cost(slope - current) { Choice { ..changed, saved } } else { kept }
 }
 
-inline fn TraceCoder.learn(edit self, band: Size, size: Size, rounded: Rounded) {
+inline fn TraceCoder.try_slope(
+  self,
+  band: Size,
+  samples: [i16],
+  above: Above,
+  slope: Slope,
+) -> Choice {
+  forecast = @forecast(band, slope)
+  Choice { forecast, rounded: round_band(samples, @bands[band].error, forecast, above) }
+}
+
+fn TraceCoder.steps_cost(self, rounded: Rounded, size: Size) -> Int {
+  var cost = 0
+  for i in 0..size {
+    cost += @step_models[rounded.contexts[i]].cost(rounded.steps[i])
+  }
+
+  cost
+}
+
+fn TraceCoder.slope_cost(self, change: model.Number) -> Int {
+  Int(@slope_model.cost(change)) - @slope_model.cost(0)
+}
+
+pub fn SlopeTally.add(edit self, other: SlopeTally) {
+  @count += other.count
+  @cost += other.cost
+  @saved += other.saved
+}
+
+inline fn TraceCoder.forecast(self, band: Size, slope: Slope) -> Forecast {
+  Forecast { slope, base: @neighbor.shifted(band, slope), around: @activity.around(band) }
+}
+
+inline fn TraceCoder.learn(
+  edit self,
+  band: Size,
+  size: Size,
+  forecast: Forecast,
+  rounded: Rounded,
+) {
+  @slope_model.learn(forecast.slope - @bands[band].slope)
+  @bands[band].slope = forecast.slope
   for i in 0..size { @step_models[rounded.contexts[i]].learn(rounded.steps[i]) }
   @activity.record(band, rounded.steps)
-  @bands[band].neighbor = rounded.restored
+}
+
+inline fn TraceCoder.finish_trace(edit self, restored: [i16]) {
+  for band in 0..@bands.size {
+    @neighbor.set(band, bands.row_of(restored.chunk_up_to(band, band_size)))
+  }
 }
 
 fn round_band(samples: [i16], error: MaxError, forecast: Forecast, above: Above) -> Rounded {

@@ -55,3 +55,60 @@ test "doubling the step saves a bit for each sample of noise" {
   saved = expect_round_trip(traces, [10, 10]) - expect_round_trip(traces, [21, 21])
   expect 950 <= saved <= 1150
 }
+
+fn slopes_stored(traces: [List<i16>], error: MaxError) -> SlopeTally {
+  var coder = TraceCoder.new(traces[0].size, List.filled(band_count(traces[0].size), error))
+  var encoder = Encoder.new(), restored = copy traces
+  for edit trace in restored { coder.encode(edit trace, edit encoder) }
+  coder.tally
+}
+
+test "steep layers cost little more than gentle ones" {
+  errors = List<MaxError>.filled(8, 20)
+  gentle = expect_round_trip(made_up.layers(100, 256, 0.5), errors)
+  steep = expect_round_trip(made_up.layers(100, 256, each(-4.5, 2.5)), errors)
+  expect 10 * steep < 13 * gentle
+}
+
+test "a steady slope is stored about once for each band" {
+  tally = slopes_stored(made_up.layers(100, 256, 2.0), 20)
+  expect 8 <= tally.count <= 24
+  expect tally.saved > tally.cost
+}
+
+test "a slope that's real isn't stored if the rounding hides it anyway" {
+  expect slopes_stored(made_up.layers(100, 256, 2.0), 65535).count == 0
+}
+
+// The bits that the range coder really spends on the first band, found by writing it many times.
+fn bits_spent(coder: TraceCoder, choice: Choice) -> F64 {
+  var encoder = Encoder.new()
+  for _ in 0..128 {
+    coder.slope_model.write(choice.forecast.slope - coder.bands[0].slope, edit encoder)
+    for i, steps in choice.rounded.steps {
+      coder.step_models[choice.rounded.contexts[i]].write(steps, edit encoder)
+    }
+  }
+
+  8.0 * F64(encoder.size()) / 128.0
+}
+
+// Noise often seems to match along some slope, by too little to pay for it.
+test "a slope that's stored never makes its band longer" {
+  var traces = made_up.noise(150, 32, 300) + made_up.layers(50, 32, -1.0)
+  var coder = TraceCoder.new(32, [20]), encoder = Encoder.new(), turned_down = 0
+  for edit trace in traces {
+    current = coder.bands[0].slope
+    choice = coder.choose_slope(0, trace, Above {})
+    if choice.forecast.slope != current {
+      expect bits_spent(coder, choice)
+        <= bits_spent(coder, coder.try_slope(0, trace, Above {}, current))
+    } else if coder.neighbor.better_slope(0, trace, current) is not none {
+      turned_down += 1
+    }
+
+    coder.encode(edit trace, edit encoder)
+  }
+
+  expect coder.tally.count > 0 and turned_down > 0
+}
