@@ -7,10 +7,11 @@
 // then the steps of each sample.
 import ./bands { Row, band_count, band_size }
 import ./contexts { Activity, ActivityMap, Context }
+import ./ground { Ground, Outlook }
 import ./model { Model }
 import ./range_coder { Decoder, Encoder, Invalid }
 import ./rounding { MaxError, Steps }
-import ./slopes { Shiftable, Slope }
+import ./slopes { Slope }
 
 type Band { error: MaxError, slope: Slope = 0 }
 
@@ -21,7 +22,7 @@ pub data SlopeTally { count: Int = 0, cost: Int = 0, saved: Int = 0 }
 pub type TraceCoder {
   samples: Size,
   bands: List<Band>,
-  neighbor: Shiftable,
+  ground: Ground,
   activity: ActivityMap,
   step_models: List<Model>,
   slope_model: Model = Model.new(),
@@ -29,7 +30,7 @@ pub type TraceCoder {
 }
 
 // What's known of a band before its samples are coded.
-type Forecast { slope: Slope, base: Row, around: [Activity; band_size] }
+type Forecast { slope: Slope, outlook: Outlook, around: [Activity; band_size] }
 
 // What the samples above say about the next one.
 type Above { activity: Activity = 0 }
@@ -49,7 +50,7 @@ pub fn TraceCoder.new(samples: Size, errors: [MaxError]) -> TraceCoder {
   TraceCoder {
     samples,
     bands: errors.map(error => Band { error }),
-    neighbor: Shiftable.new(errors.size),
+    ground: Ground.new(errors.size),
     activity: ActivityMap.new(errors.size),
     step_models: List.filled(contexts.context_count, Model.new()),
   }
@@ -78,7 +79,7 @@ pub simd fn TraceCoder.encode(edit self, edit trace: [i16], edit encoder: Encode
     above = choice.rounded.above
   }
 
-  @finish_trace(trace)
+  @ground.finish_trace()
 }
 
 pub simd fn TraceCoder.decode(edit self, edit decoder: Decoder, edit trace: [i16]) {
@@ -100,7 +101,7 @@ pub simd fn TraceCoder.decode(edit self, edit decoder: Decoder, edit trace: [i16
     above = rounded.above
   }
 
-  @finish_trace(trace)
+  @ground.finish_trace()
 }
 
 // How a band is to be written. `saved` is what a new slope takes off the cost of its samples.
@@ -111,7 +112,7 @@ type Choice { forecast: Forecast, rounded: Rounded, saved: Int = 0 }
 simd fn TraceCoder.choose_slope(self, band: Size, samples: [i16], above: Above) -> Choice {
   current = @bands[band].slope
   kept = @try_slope(band, samples, above, current)
-  slope = @neighbor.better_slope(band, samples, current) else return kept
+  slope = @ground.better_slope(band, samples, current) else return kept
   changed = @try_slope(band, samples, above, slope)
   saved = @steps_cost(kept.rounded, samples.size) - @steps_cost(changed.rounded, samples.size)
   if saved > @slope_cost(slope - current) { Choice { ..changed, saved } } else { kept }
@@ -148,7 +149,7 @@ pub fn SlopeTally.add(edit self, other: SlopeTally) {
 }
 
 inline fn TraceCoder.forecast(self, band: Size, slope: Slope) -> Forecast {
-  Forecast { slope, base: @neighbor.shifted(band, slope), around: @activity.around(band) }
+  Forecast { slope, outlook: @ground.outlook(band, slope), around: @activity.around(band) }
 }
 
 inline fn TraceCoder.learn(
@@ -162,12 +163,7 @@ inline fn TraceCoder.learn(
   @bands[band].slope = forecast.slope
   for i in 0..size { @step_models[rounded.contexts[i]].learn(rounded.steps[i]) }
   @activity.record(band, rounded.steps)
-}
-
-inline fn TraceCoder.finish_trace(edit self, restored: [i16]) {
-  for band in 0..@bands.size {
-    @neighbor.set(band, bands.row_of(restored.chunk_up_to(band, band_size)))
-  }
+  @ground.learn(band, size, forecast.outlook, rounded.restored)
 }
 
 fn round_band(samples: [i16], error: MaxError, forecast: Forecast, above: Above) -> Rounded {
@@ -183,7 +179,9 @@ fn round_band(samples: [i16], error: MaxError, forecast: Forecast, above: Above)
   rounded
 }
 
-inline fn Rounded.prediction(self, i: Size, forecast: Forecast) -> i16 { forecast.base[i] }
+inline fn Rounded.prediction(self, i: Size, forecast: Forecast) -> i16 {
+  forecast.outlook.expected[i]
+}
 
 inline fn Rounded.context(self, i: Size, forecast: Forecast) -> Context {
   contexts.context_for(forecast.around[i], @above.activity)

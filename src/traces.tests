@@ -103,7 +103,7 @@ test "a slope that's stored never makes its band longer" {
     if choice.forecast.slope != current {
       expect bits_spent(coder, choice)
         <= bits_spent(coder, coder.try_slope(0, trace, Above {}, current))
-    } else if coder.neighbor.better_slope(0, trace, current) is not none {
+    } else if coder.ground.better_slope(0, trace, current) is not none {
       turned_down += 1
     }
 
