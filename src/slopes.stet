@@ -67,7 +67,7 @@ pub simd fn Shiftable.better_slope(self, band: Size, next: [i16], current: Slope
     }
   }
 
-  if 8 * least < 7 * current_mismatch { best } else { none }
+  if 16 * least < 15 * current_mismatch { best } else { none }
 }
 
 inline fn mismatch(next: [i16], shifted: [i16]) -> Int {

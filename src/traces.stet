@@ -3,8 +3,9 @@
 // The encoder predicts only from restored samples, and never from recorded ones. So it makes the
 // same predictions as the decoder, and each sample's error is that of its own rounding alone.
 //
-// Each band is written as the change in its slope since the last trace, which is usually 0, and
-// then the steps of each sample.
+// Both sides also measure a band's slope once it's restored, and the next trace inherits that for
+// free. So a band is written as a change to its inherited slope, which is usually 0, and then the
+// steps of each sample.
 import ./bands { Row, band_count, band_size }
 import ./contexts { Activity, ActivityMap, Context }
 import ./ground { Ground, Outlook }
@@ -160,7 +161,8 @@ inline fn TraceCoder.learn(
   rounded: Rounded,
 ) {
   @slope_model.learn(forecast.slope - @bands[band].slope)
-  @bands[band].slope = forecast.slope
+  @bands[band].slope =
+    @ground.better_slope(band, rounded.restored[..size], forecast.slope) else forecast.slope
   for i in 0..size { @step_models[rounded.contexts[i]].learn(rounded.steps[i]) }
   @activity.record(band, rounded.steps)
   @ground.learn(band, size, forecast.outlook, rounded.restored)

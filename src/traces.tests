@@ -70,9 +70,10 @@ test "steep layers cost little more than gentle ones" {
   expect 10 * steep < 13 * gentle
 }
 
-test "a steady slope is stored about once for each band" {
+// While the background is being found, the inherited slope may be a quarter off, and is corrected.
+test "a steady slope is stored only at the start of a line" {
   tally = slopes_stored(made_up.layers(100, 256, 2.0), 20)
-  expect 8 <= tally.count <= 24
+  expect tally.count >= 8 and tally == slopes_stored(made_up.layers(30, 256, 2.0), 20)
   expect tally.saved > tally.cost
 }
 
@@ -111,4 +112,14 @@ test "a slope that's stored never makes its band longer" {
   }
 
   expect coder.tally.count > 0 and turned_down > 0
+}
+
+// Were it not, a change too small to pay for itself in one trace would never be followed.
+test "a slope is followed even when storing it costs too much" {
+  var traces = made_up.layers(2, 32, 0.25)
+  var coder = TraceCoder.new(32, [100])
+  var encoder = Encoder.new()
+  for _ in 0..20_000 { coder.slope_model.learn(0) }
+  for edit trace in traces { coder.encode(edit trace, edit encoder) }
+  expect coder.tally.count == 0 and coder.bands[0].slope > 0
 }
