@@ -4,7 +4,7 @@ import ./bands { band_size }
 import ./rounding { Steps }
 
 pub const context_count = 84
-const remembered_traces = 8
+const remembered_traces = 4
 const margin = 2
 
 pub type Context = Int where 0 <= it < context_count

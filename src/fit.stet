@@ -71,9 +71,9 @@ pub fn Fit.solve(edit self) {
 }
 
 // Returns the weighted sum of one value from each row.
-pub inline fn Fit.apply(self, values: [i16; n]) -> Int {
+pub inline fn weighted_sum<n>(weights: [i16; n], values: [i16; n]) -> Int {
   var total = 1 << (weight_bits - 1)
-  for j in reverse 0..n { total += Int(@weights[j]) * values[j] }
+  for j in reverse 0..n { total += Int(weights[j]) * values[j] }
   total >> weight_bits
 }
 

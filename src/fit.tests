@@ -20,7 +20,7 @@ test "it finds the weights of an exact sum" {
   var fit = Fit.new([i16(0); 3])
   learn(edit fit, (a, b, c) => 2 * a - b + 3 * c)
   expect fit.weights == [8192, -4096, 12288]
-  expect fit.apply([100, 10, 2]) == 196
+  expect weighted_sum(fit.weights, [100, 10, 2]) == 196
 }
 
 test "it follows a change" {

@@ -22,7 +22,7 @@ type History { neighbor: Shiftable, average: Shiftable, background: Shiftable }
 type Band { background: [Fine; band_size] = [0; band_size], blend: Fit<3> }
 
 // `next` is filled in as a trace is coded, while a shift may still read any band of `last`.
-pub type Ground { bands: List<Band>, last: History, next: History, traces: Size = 0 }
+pub type Ground { bands: List<Band>, last: History, next: History, pub readonly traces: Size = 0 }
 
 // A band's expected samples, and the shifted rows that they were blended from.
 pub type Outlook { pub readonly expected: Row, sources: [Row; 3] }
@@ -49,8 +49,9 @@ pub inline fn Ground.outlook(self, band: Size, slope: Slope) -> Outlook {
   drift = known.echo(@last.background.shifted(band, slope))
   var expected: Row = [0; band_size]
   for i in 0..band_size {
-    expected[i] =
-      nearest_sample(known.level(i) + known.blend.apply([neighbor[i], average[i], drift[i]]))
+    expected[i] = nearest_sample(
+      known.level(i) + fit.weighted_sum(known.blend.weights, [neighbor[i], average[i], drift[i]])
+    )
   }
 
   Outlook { expected, sources: [neighbor, average, drift] }

@@ -6,15 +6,17 @@
 // Both sides also measure a band's slope once it's restored, and the next trace inherits that for
 // free. So a band is written as a change to its inherited slope, which is usually 0, and then the
 // steps of each sample.
-import ./bands { Row, band_count, band_size }
-import ./contexts { Activity, ActivityMap, Context }
-import ./ground { Ground, Outlook }
+import ./bands { band_count, band_size }
+import ./contexts { ActivityMap }
+import ./descent { Above, Forecast, Rounded, Correction }
+import ./fit
+import ./ground { Ground }
 import ./model { Model }
 import ./range_coder { Decoder, Encoder, Invalid }
-import ./rounding { MaxError, Steps }
+import ./rounding { MaxError }
 import ./slopes { Slope }
 
-type Band { error: MaxError, slope: Slope = 0 }
+type Band { error: MaxError, slope: Slope = 0, correction: Correction = descent.no_correction() }
 
 // The slopes that were stored. Costs are in the model's units, and leave out what it would have
 // cost to say that a slope stays as it is.
@@ -28,20 +30,6 @@ pub type TraceCoder {
   step_models: List<Model>,
   slope_model: Model = Model.new(),
   pub readonly tally: SlopeTally = SlopeTally {},
-}
-
-// What's known of a band before its samples are coded.
-type Forecast { slope: Slope, outlook: Outlook, around: [Activity; band_size] }
-
-// What the samples above say about the next one.
-type Above { activity: Activity = 0 }
-
-// A band's samples, as they're written and as they come back.
-type Rounded {
-  above: Above,
-  steps: [Steps; band_size] = [0; band_size],
-  contexts: [Context; band_size] = [0; band_size],
-  restored: Row = [0; band_size],
 }
 
 // `errors` has the error of each band.
@@ -61,7 +49,7 @@ pub fn TraceCoder.new(samples: Size, errors: [MaxError]) -> TraceCoder {
 pub simd fn TraceCoder.encode(edit self, edit trace: [i16], edit encoder: Encoder) {
   require trace.size == @samples
 
-  var above = Above {}
+  var above = Above.surface()
   for band in 0..@bands.size {
     edit samples = trace.chunk_up_to(band, band_size)
     choice = @choose_slope(band, samples, above)
@@ -86,12 +74,12 @@ pub simd fn TraceCoder.encode(edit self, edit trace: [i16], edit encoder: Encode
 pub simd fn TraceCoder.decode(edit self, edit decoder: Decoder, edit trace: [i16]) {
   require trace.size == @samples
 
-  var above = Above {}
+  var above = Above.surface()
   for band in 0..@bands.size {
     edit samples = trace.chunk_up_to(band, band_size)
     slope = Slope.of(@bands[band].slope + @slope_model.read(edit decoder)) else fail Invalid {}
     forecast = @forecast(band, slope)
-    var rounded = Rounded { above }
+    var rounded = Rounded.new(above)
     for i in 0..samples.size {
       steps = @step_models[rounded.context(i, forecast)].read(edit decoder)
       rounded.add(i, steps, @bands[band].error, forecast)
@@ -127,7 +115,7 @@ inline fn TraceCoder.try_slope(
   slope: Slope,
 ) -> Choice {
   forecast = @forecast(band, slope)
-  Choice { forecast, rounded: round_band(samples, @bands[band].error, forecast, above) }
+  Choice { forecast, rounded: descent.round_band(samples, @bands[band].error, forecast, above) }
 }
 
 fn TraceCoder.steps_cost(self, rounded: Rounded, size: Size) -> Int {
@@ -150,7 +138,12 @@ pub fn SlopeTally.add(edit self, other: SlopeTally) {
 }
 
 inline fn TraceCoder.forecast(self, band: Size, slope: Slope) -> Forecast {
-  Forecast { slope, outlook: @ground.outlook(band, slope), around: @activity.around(band) }
+  Forecast {
+    slope,
+    outlook: @ground.outlook(band, slope),
+    correction: @bands[band].correction.weights,
+    around: @activity.around(band),
+  }
 }
 
 inline fn TraceCoder.learn(
@@ -166,32 +159,6 @@ inline fn TraceCoder.learn(
   for i in 0..size { @step_models[rounded.contexts[i]].learn(rounded.steps[i]) }
   @activity.record(band, rounded.steps)
   @ground.learn(band, size, forecast.outlook, rounded.restored)
-}
-
-fn round_band(samples: [i16], error: MaxError, forecast: Forecast, above: Above) -> Rounded {
-  require samples.size <= band_size
-  claim every i in 0..samples.size { (Int(result.restored[i]) - samples[i]).abs() <= error }
-
-  var rounded = Rounded { above }
-  for i, sample in samples {
-    steps = rounding.steps_between(rounded.prediction(i, forecast), sample, error)
-    rounded.add(i, steps, error, forecast)
-  }
-
-  rounded
-}
-
-inline fn Rounded.prediction(self, i: Size, forecast: Forecast) -> i16 {
-  forecast.outlook.expected[i]
-}
-
-inline fn Rounded.context(self, i: Size, forecast: Forecast) -> Context {
-  contexts.context_for(forecast.around[i], @above.activity)
-}
-
-inline fn Rounded.add(edit self, i: Size, steps: Steps, error: MaxError, forecast: Forecast) {
-  @steps[i] = steps
-  @contexts[i] = @context(i, forecast)
-  @restored[i] = rounding.restore(@prediction(i, forecast), steps, error)
-  @above.activity = contexts.activity_after(@above.activity, steps)
+  rounded.teach(edit @bands[band].correction, size)
+  if fit.is_due(@ground.traces) { @bands[band].correction.solve() }
 }

@@ -100,10 +100,10 @@ test "a slope that's stored never makes its band longer" {
   var coder = TraceCoder.new(32, [20]), encoder = Encoder.new(), turned_down = 0
   for edit trace in traces {
     current = coder.bands[0].slope
-    choice = coder.choose_slope(0, trace, Above {})
+    choice = coder.choose_slope(0, trace, Above.surface())
     if choice.forecast.slope != current {
       expect bits_spent(coder, choice)
-        <= bits_spent(coder, coder.try_slope(0, trace, Above {}, current))
+        <= bits_spent(coder, coder.try_slope(0, trace, Above.surface(), current))
     } else if coder.ground.better_slope(0, trace, current) is not none {
       turned_down += 1
     }
@@ -122,4 +122,10 @@ test "a slope is followed even when storing it costs too much" {
   for _ in 0..20_000 { coder.slope_model.learn(0) }
   for edit trace in traces { coder.encode(edit trace, edit encoder) }
   expect coder.tally.count == 0 and coder.bands[0].slope > 0
+}
+
+// No slope reaches the neighbor's layers here, and rounding alone would take over 9 bits a sample.
+// This expects under 8.
+test "a smooth trace is predicted from the samples above" {
+  expect expect_round_trip(made_up.layers(100, 256, 77.0), List<MaxError>.filled(8, 20)) < 100 * 256
 }
