@@ -1,0 +1,43 @@
+// Turns one setting for the whole day, the level, into an error for each band.
+//
+// A level allows the same share of each band's strength, so a faint depth is kept as well, for its
+// size, as a strong one. Level 0 is exact, and the share doubles every 32 levels.
+import ./rounding { MaxError }
+import ./strength { Strength, strength_per_unit }
+
+pub const levels_per_doubling = 32
+
+// At this level the error is the whole strength. At 0 it's a 65,536th of it, which rounds down
+// to 0.
+const whole_level = 16 * levels_per_doubling
+
+// As far as we go unless the operator has given limits: half the strength.
+pub const half_level = whole_level - levels_per_doubling
+
+// Here even the faintest band has reached its limit.
+pub const top_level = whole_level + 21 * levels_per_doubling
+
+pub type Level = Int where 0 <= it <= top_level
+
+pub fn error_at(level: Level, strength: Strength, limit: MaxError) -> MaxError {
+  claim result <= limit
+  claim if level == 0 { result == 0 }
+  claim if level <= half_level { 2 * Int(result) * strength_per_unit <= strength }
+  claim if level == top_level { result == limit }
+
+  // Within a doubling, the share rises in even steps.
+  share = (levels_per_doubling + level % levels_per_doubling) << (level / levels_per_doubling)
+  scale = levels_per_doubling * strength_per_unit * (1 << (whole_level / levels_per_doubling))
+  MaxError(min(i128(strength) * share / scale, limit))
+}
+
+// At any level, a fainter band is never allowed a larger error than a stronger one.
+pub proof fn fainter_is_finer(
+  level: Level,
+  fainter: Strength,
+  stronger: Strength,
+  limit: MaxError,
+) {
+  require fainter <= stronger
+  claim error_at(level, fainter, limit) <= error_at(level, stronger, limit)
+}
