@@ -2,13 +2,14 @@
 import cli
 import io
 import printf
-import ./bands { band_count, band_size }
-import ./frames { FrameReader, FrameWriter }
+import ./bands { band_size }
+import ./day
+import ./frames { FrameReader }
+import ./levels
 import ./limits { Limits }
 import ./model { cost_per_bit }
 import ./packing { Source }
 import ./records { Entry, FileName }
-import ./rounding { MaxError }
 import ./traces { SlopeTally }
 import ./unpacking
 
@@ -26,25 +27,24 @@ pub Refused is Shown {
   }
 }
 
-pub fn pack(files: [cli.File], out: Path, limits: Limits?) {
+pub fn pack(files: [cli.File], out: Path, limits: Limits?, allowance: Size?) {
   sources = open_sources(files)
   check_output(out, sources)
+  plan = match allowance {
+    some(bytes) => day.plan_by_allowance(sources, limits, bytes)
+    none => day.plan_by_limits(sources, limits)
+  }
 
-  var size = 0, tally = SlopeTally {}
-  io.save_with(out, add => {
-    var writer = FrameWriter.start(add)
-    for source in sources {
-      samples = source.samples else 0
-      errors = limits?.by_band(samples) else List<MaxError>.filled(band_count(samples), 0)
-      tally.add(packing.write_file(source, errors, edit writer, add))
-    }
-
-    writer.finish(add)
-    size = writer.size
-  })
-
+  (size, tally) = day.write_archive(plan, out)
   recorded = sources.sum(source => source.size)
   Console.print("packed {recorded.with_commas()} bytes into {size.with_commas()}")
+  if plan.files.all(file => file.errors.all(error => error == 0)) {
+    Console.print("everything is exact")
+  } else if plan.search is some(found) {
+    share = levels.percentage(found.level).to_fixed(2)
+    Console.print("errors are at most {share}% of the strength at each depth")
+  }
+
   if tally.count > 0 { print_slopes(tally) }
 }
 

@@ -8,6 +8,7 @@ import io
 const signature = "strata1\n"
 const size_bytes = 4
 const checksum_bytes = 4
+pub const empty_archive_size = signature.size + size_bytes + checksum_bytes
 
 // This is twice what the longest trace could need.
 const max_frame_size = 1 << 23

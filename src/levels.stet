@@ -25,10 +25,15 @@ pub fn error_at(level: Level, strength: Strength, limit: MaxError) -> MaxError {
   claim if level <= half_level { 2 * Int(result) * strength_per_unit <= strength }
   claim if level == top_level { result == limit }
 
-  // Within a doubling, the share rises in even steps.
-  share = (levels_per_doubling + level % levels_per_doubling) << (level / levels_per_doubling)
-  scale = levels_per_doubling * strength_per_unit * (1 << (whole_level / levels_per_doubling))
-  MaxError(min(i128(strength) * share / scale, limit))
+  MaxError(min(i128(strength) * share(level) / (strength_per_unit * share(whole_level)), limit))
+}
+
+// The error that a level allows, as a percentage of the strength.
+pub fn percentage(level: Level) -> F64 { 100.0 * F64(share(level)) / F64(share(whole_level)) }
+
+// Within a doubling, the share rises in even steps.
+fn share(level: Level) -> Int {
+  (levels_per_doubling + level % levels_per_doubling) << (level / levels_per_doubling)
 }
 
 // At any level, a fainter band is never allowed a larger error than a stronger one.

@@ -1,12 +1,15 @@
-// The command line. It exits with 1 if a recording or an archive is refused, and with 2 for a
-// mistake in the arguments or a file that can't be read or written.
+// The command line. It exits with 1 if a recording, an archive or the allowance is refused, and
+// with 2 for a mistake in the arguments or a file that can't be read or written.
 import cli
 import io
+import settings
 import system
 import ./commands { Refused }
+import ./day
 import ./frames
 import ./limits { Limits }
 import ./packing
+import ./search
 
 // Compresses ground-penetrating radar lines, with an error that suits each depth.
 type Command =
@@ -17,21 +20,42 @@ type Command =
 type Files = List<cli.File> where it.size > 0
 
 data PackOptions {
-  out: cli.File,   // the archive to write
-  error: Limits?,  // the largest error, as N or by depth in samples: 0:200,128:20
+  out: cli.File,          // the archive to write
+  allowance: Allowance?,  // the most bytes that the archive may take, such as 500K or 2.5M
+  error: Limits?,         // the largest error, as N or by depth in samples: 0:200,128:20
 }
 
 data UnpackOptions {
   out: cli.File,  // the folder to put the files in
 }
 
+data Allowance { bytes: Size }
+
+Allowance is Shown {
+  fn text(self) -> Text { "{@bytes}" }
+}
+
+// K and M are powers of 1,000, the smaller of the two things that a link's bill might mean.
+Allowance is FromText {
+  misfit = "must be a size, such as 80000, 500K or 2.5M"
+
+  fn read(text: Str) -> Allowance? {
+    Allowance { bytes: try Size.of(try settings.SizeBase.decimal.parse_size(text)) }
+  }
+}
+
 Command is cli.Cli
-PackOptions is cli.Cli { out as "-o --out ARCHIVE", error as "-e --error LIMITS" }
+
+PackOptions is cli.Cli {
+  out as "-o --out ARCHIVE", allowance as "-a --allowance SIZE", error as "-e --error LIMITS"
+}
+
 UnpackOptions is cli.Cli { out as "-o --out FOLDER" }
 
 fn run(command: Command) {
   match command {
-    :pack(files, options) => commands.pack(files, options.out.path(), options.error)
+    :pack(files, options) =>
+      commands.pack(files, options.out.path(), options.error, options.allowance?.bytes)
     :list(archive) => commands.list(archive.path())
     :unpack(archive, options) => commands.unpack(archive.path(), options.out.path())
   }
@@ -48,6 +72,11 @@ fn main() -> u8 {
       Refused(refused) => report(2, refused.text())
       io.Error(error) => report(2, error.unquoted())
       packing.BadTrace(bad) => report(1, bad.text())
+      search.TooSmall(small) => report(
+        1,
+        "the allowance is too small: this takes {small.needed.with_commas()} bytes, unless --error allows more",
+      )
+      day.Changed(_) => report(2, "a file changed while it was being packed")
       frames.Damaged(damage) => report(1, damage.message)
     }
   }

@@ -52,6 +52,69 @@ test "the errors that were asked for are stated and kept" with scenarios {
   })
 }
 
+// The errors that `list` states for the first file's three bands.
+fn stated_errors(archive: Str) -> List<u16> {
+  var errors = List<u16>()
+  for row in succeed("list {archive}").lines() {
+    ["samples", range, ..] = row.words().list() else continue
+    end = range.trim_suffix(":").cut('-').1?.to_int() else panic("a range has an end")
+    errors.grow_to((end + 1) / 32, u16(row.words().last()?.to_int() else 0))
+  }
+
+  errors
+}
+
+test "an allowance is nearly filled, and the deep returns get the smallest errors" with scenarios {
+  with_survey(() => {
+    allowance = each(2000, 2500, 3500)
+    expect succeed("pack -o day -a {allowance} a.DT1 a.HD")
+      .contains("% of the strength at each depth")
+    expect 97 * allowance <= 100 * bytes_of("day").size <= 100 * allowance
+
+    // The echoes halve every 12 samples.
+    errors = stated_errors("day")
+    expect errors[0] > 4 * errors[1] and errors[1] >= 4 * errors[2]
+    _ = succeed("unpack day -o home")
+    expect made_up.is_faithful(bytes_of("home/a.DT1"), line(), 96, errors)
+  })
+}
+
+test "an allowance that holds everything, to the byte, loses nothing" with scenarios {
+  with_survey(() => {
+    _ = succeed("pack -o exact a.DT1 a.HD")
+    size = bytes_of("exact").size
+    expect succeed("pack -o day -a {size} a.DT1 a.HD").contains("everything is exact")
+    expect bytes_of("day") == bytes_of("exact")
+    _ = succeed("pack -o day -a {size - 1} a.DT1 a.HD")
+    expect bytes_of("day").size < size
+  })
+}
+
+test "an allowance that's too small is refused, with one that would do" with scenarios {
+  with_survey(() => {
+    result = run_command("pack -o day -a 0.5K a.DT1")
+    expect result.exit_code == 1 and read_file_bytes("day") is none
+    needed = result.stderr.replace(",", "").words().filter_map(word => word.to_int())[0]
+    _ = succeed("pack -o day -a {needed} a.DT1")
+
+    // Each error is then about half of its band's typical sample, and no more than that whole.
+    traces = made_up.layers(40, 96, 1.5, halving: 12.0)
+    for band, error in stated_errors("day") {
+      expect error < traces.sum(trace => trace.chunk(band, 32).sum(x => Int(x).abs())) / (40 * 32)
+    }
+  })
+}
+
+test "the search keeps to the operator's limits, even if they're looser than ours" with scenarios {
+  with_survey(() => {
+    _ = succeed("pack -o day -a 2500 -e 0:65535,64:0 a.DT1")
+    expect stated_errors("day")[2] == 0 and bytes_of("day").size <= 2500
+    expect run_command("pack -o day -a 2500 -e 1 a.DT1").exit_code == 1
+    _ = succeed("pack -o day -a 0.5K -e 65535 a.DT1")
+    expect bytes_of("day").size <= 500
+  })
+}
+
 test "no recording is overwritten" with scenarios {
   with_survey(() => {
     expect run_command("pack -o a.DT1 a.HD")

@@ -63,3 +63,7 @@ assert errors == [0] * SAMPLES
 size, errors = send("limited", "--error", "0:200,128:20,384:2")
 assert errors == [200] * 128 + [20] * 256 + [2] * 128
 assert size < exact_size
+
+size, errors = send("fitted", "--allowance", "200K")
+assert 195_000 <= size <= 200_000, size
+assert errors[64] > 50 * errors[-1], errors
