@@ -35,7 +35,38 @@ pub fn plan_by_allowance(sources: [Source], limits: Limits?, allowance: Size) ->
     archive_size(plan_at(measured, level))
   })
 
-  Plan { files: plan_at(measured, found.level), search: found }
+  fitting = plan_at(measured, found.level)
+  choices = if found.level == 0 { List<Refinement>() } else { refinements(measured, found.level) }
+  (count, size) = search.spend_leftover(allowance, found.size, choices.size, count => {
+    archive_size(refined(fitting, choices[..count]))
+  })
+
+  Plan { files: refined(fitting, choices[..count]), search: search.Try { ..found, size } }
+}
+
+// The smaller error that a band would have at the level below.
+data Refinement { file: Size, band: Size, strength: Strength, error: MaxError }
+
+// The faintest bands come first, and the deepest among equals.
+fn refinements(measured: [Measured], level: Level) -> List<Refinement> {
+  require level > 0
+
+  var found = List<Refinement>()
+  for file, each in measured {
+    for band, (strength, limit) in each.bands {
+      error = levels.error_at(level - 1, strength, limit)
+      if error < levels.error_at(level, strength, limit) {
+        found.push(Refinement { file, band, strength, error })
+      }
+    }
+  }
+
+  found.sorted_by(each => (each.strength, -each.band))
+}
+
+fn refined(take files: List<Planned>, chosen: [Refinement]) -> List<Planned> {
+  for each in chosen { files[each.file].errors[each.band] = each.error }
+  files
 }
 
 fn limits_by_band(source: Source, limits: Limits?, otherwise: MaxError) -> List<MaxError> {

@@ -5,6 +5,7 @@
 import ./levels { Level, half_level, levels_per_doubling }
 
 const aimed_tries = 8
+const max_leftover_tries = 5
 
 // A sixteenth of the strength, which is a typical answer.
 const first_guess = half_level - 3 * levels_per_doubling
@@ -66,4 +67,27 @@ fn aim(allowance: Size, latest: Try, before: Try?, samples: Size) -> Int? {
 
   if not bytes_per_level > 0.0 { return none }
   (F64(latest.level) + F64(latest.size - allowance) / bytes_per_level).ceil().to_int()
+}
+
+// Errors are whole numbers, so many bands can change at one level, and leave much of the allowance
+// unused. This finds how many of them can have the level below after all, and returns that with
+// the size. With none of them it's `size`, and with all `count` it's too large.
+pub fn spend_leftover<E>(
+  allowance: Size,
+  size: Size,
+  count: Size,
+  size_with: fn(Size) -> Size fails E,
+) -> (Size, Size) fails E {
+  require size <= allowance
+  claim if succeeds { result.0 <= count and result.1 <= allowance }
+
+  var fitting: Size = 0, fitting_size = size, too_many = count
+  for _ in 0..max_leftover_tries {
+    if too_many - fitting <= 1 or allowance - fitting_size <= allowance / 100 { break }
+    halfway = (fitting + too_many) / 2
+    found = size_with(halfway)
+    if found <= allowance { (fitting, fitting_size) = (halfway, found) } else { too_many = halfway }
+  }
+
+  (fitting, fitting_size)
 }

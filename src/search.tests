@@ -48,3 +48,9 @@ test "a size that falls all at once takes no more than halving would add" {
 
   expect found.level == edge and tries <= 1 + aimed_tries + 11
 }
+
+test "what's left over is spent, to within a hundredth if it can be" {
+  expect spend_leftover(1000, 600, 64, count => 600 + 10 * count) == (40, 1000)
+  expect spend_leftover(1000, 995, 64, _ => panic("it's close enough")) == (0, 995)
+  expect spend_leftover(1000, 600, 64, _ => 1001) == (0, 600)
+}

@@ -1,0 +1,35 @@
+import system { FakeDisk }
+import ./made_up
+
+with Fs, Disk, FileInfo, FileControl = FakeDisk.new()
+
+fn noisy_line(height: i16) -> Source {
+  io.save("line", made_up.line(made_up.noise(30, 512, height)))
+  Source.open("line", "line.DT1")
+}
+
+// Every band is about as strong, so one level takes them all from exact to an error of 1.
+test "an allowance between two levels is spent on the deepest of the faintest bands" {
+  sources = [noisy_line(5)]
+  (exact_size, _) = write_archive(plan_by_limits(sources, none), "day")
+  allowance = exact_size * 8 / 10
+  plan = plan_by_allowance(sources, none, allowance)
+  (size, _) = write_archive(plan, "day")
+  expect size == io.read("day").size and 96 * allowance <= 100 * size <= 100 * allowance
+
+  bands = measure(sources[0], none).bands
+  errors = plan.files[0].errors
+  expect errors.has(0) and errors.has(1)
+  for a in 0..bands.size {
+    for b in 0..bands.size {
+      if (bands[a].0, -a) < (bands[b].0, -b) { expect errors[a] <= errors[b] }
+    }
+  }
+}
+
+test "a line that's rewritten after the search can't take the archive over the allowance" {
+  plan = plan_by_allowance([noisy_line(5)], none, 6000)
+  _ = noisy_line(500)
+  expect write_archive(plan, "day") fails Changed {}
+  expect not io.exists("day")
+}
