@@ -7,7 +7,6 @@
 // how far to trust each source.
 import ./bands { Row, band_size }
 import ./fit { Fit }
-import ./rounding { nearest_sample }
 import ./slopes { Shiftable, Slope }
 
 // The background is an average of about 2 to this power traces.
@@ -49,9 +48,9 @@ pub inline fn Ground.outlook(self, band: Size, slope: Slope) -> Outlook {
   drift = known.echo(@last.background.shifted(band, slope))
   var expected: Row = [0; band_size]
   for i in 0..band_size {
-    expected[i] = nearest_sample(
+    blended =
       known.level(i) + fit.weighted_sum(known.blend.weights, [neighbor[i], average[i], drift[i]])
-    )
+    expected[i] = i16(blended.clamp(-32768, 32767))
   }
 
   Outlook { expected, sources: [neighbor, average, drift] }
