@@ -28,6 +28,8 @@ pub fn plan_by_limits(sources: [Source], limits: Limits?) -> Plan {
 
 // The whole day has one level, so that no line is kept better than another.
 pub fn plan_by_allowance(sources: [Source], limits: Limits?, allowance: Size) -> Plan {
+  claim if succeeds { result.search is some(found) and found.size <= allowance }
+
   measured = cores.map(sources, source => measure(source, limits))
   coarsest = if limits is none { levels.half_level } else { levels.top_level }
   samples = sources.filter(source => source.samples is not none).sum(source => source.size / 2)
@@ -106,6 +108,8 @@ fn archive_size(files: [Planned]) -> Size {
 
 // Returns the archive's size, and the slopes in it.
 pub fn write_archive(plan: Plan, path: Path) -> (Size, SlopeTally) {
+  claim if succeeds and plan.search is some(found) { result.0 == found.size }
+
   var size = 0, tally = SlopeTally {}
   io.save_with(path, add => {
     var writer = FrameWriter.start(add)

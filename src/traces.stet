@@ -16,7 +16,7 @@ import ./range_coder { Decoder, Encoder, Invalid }
 import ./rounding { MaxError }
 import ./slopes { Slope }
 
-type Band { error: MaxError, slope: Slope = 0, correction: Correction = descent.no_correction() }
+type Band { slope: Slope = 0, correction: Correction = descent.no_correction() }
 
 // The slopes that were stored. Costs are in the model's units, and leave out what it would have
 // cost to say that a slope stays as it is.
@@ -24,6 +24,7 @@ pub data SlopeTally { count: Int = 0, cost: Int = 0, saved: Int = 0 }
 
 pub type TraceCoder {
   samples: Size,
+  errors: List<MaxError>,
   bands: List<Band>,
   ground: Ground,
   activity: ActivityMap,
@@ -31,6 +32,7 @@ pub type TraceCoder {
   slope_model: Model = Model.new(),
   pub readonly tally: SlopeTally = SlopeTally {},
 }
+  claim @errors.size == band_count(@samples) and @bands.size == @errors.size
 
 // `errors` has the error of each band.
 pub fn TraceCoder.new(samples: Size, errors: [MaxError]) -> TraceCoder {
@@ -38,7 +40,8 @@ pub fn TraceCoder.new(samples: Size, errors: [MaxError]) -> TraceCoder {
 
   TraceCoder {
     samples,
-    bands: errors.map(error => Band { error }),
+    errors,
+    bands: List.filled(errors.size, Band {}),
     ground: Ground.new(errors.size),
     activity: ActivityMap.new(errors.size),
     step_models: List.filled(contexts.context_count, Model.new()),
@@ -49,8 +52,19 @@ pub fn TraceCoder.new(samples: Size, errors: [MaxError]) -> TraceCoder {
 pub simd fn TraceCoder.encode(edit self, edit trace: [i16], edit encoder: Encoder) {
   require trace.size == @samples
 
+  // This holds whatever came before, so errors can't build up along the line.
+  claim every depth in 0..trace.size {
+    (Int(trace[depth]) - (old trace)[depth]).abs() <= @errors[depth / band_size]
+  }
+
   var above = Above.surface()
   for band in 0..@bands.size {
+    invariant every depth in 0..trace.size {
+      (Int(trace[depth]) - (old trace)[depth]).abs() <= @errors[depth / band_size]
+    }
+
+    invariant every depth in band * band_size..trace.size { trace[depth] == (old trace)[depth] }
+
     edit samples = trace.chunk_up_to(band, band_size)
     choice = @choose_slope(band, samples, above)
     change = choice.forecast.slope - @bands[band].slope
@@ -82,7 +96,7 @@ pub simd fn TraceCoder.decode(edit self, edit decoder: Decoder, edit trace: [i16
     var rounded = Rounded.new(above)
     for i in 0..samples.size {
       steps = @step_models[rounded.context(i, forecast)].read(edit decoder)
-      rounded.add(i, steps, @bands[band].error, forecast)
+      rounded.add(i, steps, @errors[band], forecast)
     }
 
     samples.copy_from(rounded.restored[..samples.size])
@@ -99,6 +113,15 @@ type Choice { forecast: Forecast, rounded: Rounded, saved: Int = 0 }
 // Rounds a band along the slope that it has, and along a better one if there seems to be one. Both
 // are priced by the very models that will write them, which don't change until the band is done.
 simd fn TraceCoder.choose_slope(self, band: Size, samples: [i16], above: Above) -> Choice {
+  claim every i in 0..samples.size {
+    (Int(result.rounded.restored[i]) - samples[i]).abs() <= @errors[band]
+  }
+
+  // A new slope is chosen only if the band then costs less in all, with the slope counted.
+  claim result.forecast.slope == @bands[band].slope
+    or @band_cost(band, samples.size, result)
+      < @band_cost(band, samples.size, @try_slope(band, samples, above, @bands[band].slope))
+
   current = @bands[band].slope
   kept = @try_slope(band, samples, above, current)
   slope = @ground.better_slope(band, samples, current) else return kept
@@ -115,7 +138,7 @@ inline fn TraceCoder.try_slope(
   slope: Slope,
 ) -> Choice {
   forecast = @forecast(band, slope)
-  Choice { forecast, rounded: descent.round_band(samples, @bands[band].error, forecast, above) }
+  Choice { forecast, rounded: descent.round_band(samples, @errors[band], forecast, above) }
 }
 
 fn TraceCoder.steps_cost(self, rounded: Rounded, size: Size) -> Int {
@@ -125,6 +148,10 @@ fn TraceCoder.steps_cost(self, rounded: Rounded, size: Size) -> Int {
   }
 
   cost
+}
+
+spec fn TraceCoder.band_cost(self, band: Size, size: Size, choice: Choice) -> Int {
+  @slope_model.cost(choice.forecast.slope - @bands[band].slope) + @steps_cost(choice.rounded, size)
 }
 
 fn TraceCoder.slope_cost(self, change: model.Number) -> Int {
