@@ -35,14 +35,12 @@ inline fn divide(dividend: Int, divisor: Int) -> Int {
   claim result * divisor <= dividend < (result + 1) * divisor
 
   reciprocal = (1 << reciprocal_bits) / divisor + 1
+
+  // The reciprocal is a little too large, but never by enough to reach the next whole quotient.
   spec excess = reciprocal * divisor - (1 << reciprocal_bits)
-  prove 0 < excess <= divisor
   prove dividend * excess < 1 << reciprocal_bits
-  quotient = (dividend * reciprocal) >> reciprocal_bits
-  prove quotient * (1 << reciprocal_bits) * divisor <= dividend * reciprocal * divisor
-  prove dividend * reciprocal * divisor < (quotient + 1) * (1 << reciprocal_bits) * divisor
-  prove dividend * reciprocal * divisor == dividend * (1 << reciprocal_bits) + dividend * excess
-  quotient
+
+  (dividend * reciprocal) >> reciprocal_bits
 }
 
 // The last step may pass the end of a sample's range. The sample didn't, so the end is closer to

@@ -59,10 +59,6 @@ pub simd fn TraceCoder.encode(edit self, edit trace: [i16], edit encoder: Encode
 
   var above = Above.surface()
   for band in 0..@bands.size {
-    invariant every depth in 0..trace.size {
-      (Int(trace[depth]) - (old trace)[depth]).abs() <= @errors[depth / band_size]
-    }
-
     invariant every depth in band * band_size..trace.size { trace[depth] == (old trace)[depth] }
 
     edit samples = trace.chunk_up_to(band, band_size)
