@@ -41,7 +41,7 @@ pub fn pack(files: [cli.File], out: Path, limits: Limits?, allowance: Size?) {
   if plan.files.all(file => file.errors.all(error => error == 0)) {
     Console.print("everything is exact")
   } else if plan.search is some(found) {
-    share = levels.percentage(found.level).to_fixed(2)
+    share = ((100.0 * levels.percentage(found.level)).ceil() / 100.0).to_fixed(2)
     Console.print("errors are at most {share}% of the strength at each depth")
   }
 
