@@ -135,7 +135,7 @@ test "files that can't be packed" with scenarios {
     write_file("bad.DT1", [u8(0); 200])
     expect run_command("pack -o day a.HD b/A.hd") == refusal(2, "two of the files are named A.hd")
     expect run_command("pack -o day c.DT1") == refusal(2, "c.DT1: no such file or folder")
-    expect run_command("pack -o day b").exit_code == 2
+    expect run_command("pack -o day b") == refusal(2, "b: it's a folder")
     expect run_command("pack -o day -e 5:1 a.DT1").exit_code == 2
     expect run_command("pack -o day bad.DT1") == refusal(
       1,
@@ -175,5 +175,17 @@ test "two runs that unpack the same name don't replace each other's file" with s
     _ = succeed("pack -o fine -e 1 a.DT1")
     _ = succeed("pack -o coarse -e 99 a.DT1")
     check_concurrent("unpack fine -o home", "unpack coarse -o home")
+  })
+}
+
+const golden_line: [u8] = embed "golden/line.DT1"
+const golden_archive: [u8] = embed "golden/line.strata"
+
+// The decoder repeats the encoder's predictions, so a change to any of them is a change of format.
+// It needs a new signature, or the camp's archives will be refused at home for no clear reason.
+test "an archive that an earlier, optimized build made is still read" with scenarios {
+  scenarios.run(main, autostart: false, files: [("old", golden_archive)], () => {
+    _ = succeed("unpack old -o home")
+    expect made_up.is_faithful(bytes_of("home/line.DT1"), golden_line, 80, [60, 8, 0])
   })
 }

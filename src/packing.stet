@@ -27,6 +27,7 @@ pub BadTrace is Shown {
 pub fn Source.open(path: Path, name: FileName) -> Source {
   // A pipe wouldn't do, since a file may be read more than once.
   stat = io.stat(path) else fail io.error(path, :missing)
+  if stat.kind is :folder { fail io.error(path, :is_folder) }
   if stat.kind is not :file { fail io.error(path, :not_file) }
 
   file = io.open(path)
