@@ -44,7 +44,8 @@ On four cores, a made-up day of 387 MB in eight lines was fitted into 25 MB in 3
   headers, with their positions and marks, is only tested.
 - The size that the search settles on is within the allowance. That the archive has that size is
   checked on every run, before it's saved. How close it comes is only tested.
-- Each band's limit is within what `--error` gives for every sample in it.
+- Each band's limit is within what `--error` gives for every sample in it. Reading that option
+  is only tested.
 - The formula for a band's error never passes its limit, never gives a fainter band with the same
   limit a larger error, and stays within half the strength up to the coarsest default setting.
   Measuring the strength, and putting these together for a day's files, are only tested.

@@ -2,7 +2,6 @@
 //
 // The encoder and the decoder both do this, on restored samples, so the weights are never stored.
 // They have to agree to the last bit, so it uses only arithmetic that IEEE 754 defines exactly.
-import hint
 import ./bands { Row, band_size }
 
 // A weight of 1 is 2 to this power.
@@ -40,7 +39,6 @@ inline fn dot(a: Row, b: Row) -> Int {
 // Sets the weights, by Gaussian elimination. The matrix is positive definite, so it needs no
 // pivoting.
 pub fn Fit.solve(edit self) {
-  hint.no_inline()
   var matrix = copy @products, answer = copy @with_target
   for j in 0..n {
     ridge = relative_ridge * matrix[j][j] + absolute_ridge

@@ -4,7 +4,6 @@
 // The sizes 0 to 3 have a token each, and above that each doubling has two: 4-5, 6-7, 8-11, 12-15…
 //
 // A model changes only in `learn`, so until then `cost` says just what `write` would spend.
-import hint
 import ./range_coder { Decoder, Encoder, Invalid }
 
 const token_count = 32
@@ -84,7 +83,6 @@ pub inline fn Model.learn_token(edit self, token: Token) {
 
 // Shares out the range by the counts. A young model does this often, and a settled one seldom.
 fn Model.update(edit self) {
-  hint.no_inline()
   if @counts.sum(count => Int(count)) >= max_total {
     for edit count in @counts { count = count.ceil_div(2) }
   }

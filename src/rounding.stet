@@ -5,8 +5,6 @@
 
 must not panic
 
-import hint
-
 // The most by which a restored sample may differ from the recorded one. 0 keeps it exact.
 pub type MaxError = u16
 
@@ -52,6 +50,5 @@ pub inline fn restore(prediction: i16, steps: Steps, error: MaxError) -> i16 {
 // A branch that's almost never taken delays the next sample less than a clamp does.
 pub inline fn nearest_sample(value: Int) -> i16 {
   if i16.of(value) is some(sample) { return sample }
-  hint.cold_path()
   if value < 0 { -32768 } else { 32767 }
 }
