@@ -1,0 +1,81 @@
+#!/usr/bin/env python3
+"""Checks that no command of the built program takes more memory for a longer file."""
+import filecmp
+import os
+import random
+import struct
+import subprocess
+import sys
+
+sys.path.insert(0, os.path.join(os.path.dirname(os.path.abspath(__file__)), "..", "demo"))
+import make_survey
+
+# A child's peak is never below what its parent held when it started, and this script holds several
+# times what the program does. So a bare interpreter starts it.
+LAUNCHER = """
+import os, sys
+child = os.fork()
+if child == 0:
+    os.execv(sys.argv[1], sys.argv[1:])
+_, status, usage = os.wait4(child, 0)
+print(usage.ru_maxrss * (1 if sys.platform == "darwin" else 1024))
+sys.exit(status != 0)
+"""
+
+MAX_GROWTH = 1_500_000
+
+
+def run(*arguments):
+    """Returns what a command printed, and its peak memory in bytes."""
+    command = [sys.executable, "-I", "-S", "-c", LAUNCHER, os.environ["PROGRAM"], *arguments]
+    *printed, peak = subprocess.check_output(command, text=True).splitlines()
+    return "\n".join(printed), int(peak)
+
+
+def send(name, contents, allowance, is_exact):
+    """Returns the peak memory of each command."""
+    with open(name, "wb") as file:
+        file.write(contents)
+    summary, packing = run("pack", "-o", "archive", "-a", str(allowance), name)
+    _, listing = run("list", "archive")
+    _, unpacking = run("unpack", "archive", "-o", "home")
+    assert ("everything is exact" in summary) == is_exact, summary
+    assert os.path.getsize("archive") <= allowance
+    assert os.path.getsize(f"home/{name}") == len(contents)
+    assert filecmp.cmp(name, f"home/{name}", shallow=False) == is_exact
+    os.remove(name)
+    os.remove(f"home/{name}")
+    return {"pack": packing, "list": listing, "unpack": unpacking}
+
+
+def check(name, piece, repeats, allowance, is_exact):
+    """Compares a file of one piece with a file of many. The allowance is for each piece."""
+    short = send(f"short-{name}", piece, allowance, is_exact)
+    long = send(f"long-{name}", piece * repeats, allowance * repeats, is_exact)
+    for command in short:
+        assert long[command] < short[command] + MAX_GROWTH, (name, command, short, long)
+
+
+def header(samples):
+    return struct.pack("<6f104x", 1, 0, samples, 0, 0, 2)
+
+
+make_survey.main(".", lines=1, count=500)
+with open("LINE00.DT1", "rb") as file:
+    line = file.read()
+rng = random.Random(1)
+
+# The first long line is 46 MB, with an archive of 12 MB. The second has an archive of 6 MB.
+check("exact.DT1", line, 80, 170_000, is_exact=True)
+check("searched.DT1", line, 60, 100_000, is_exact=False)
+
+# With 300,000 traces, even a number or two that's kept for each of them would show.
+shallow = b"".join(header(2) + rng.randbytes(4) for _ in range(4000))
+check("shallow.DT1", shallow, 75, 16_000, is_exact=False)
+
+# Other files are carried as they are, and these bytes don't shrink.
+check("photo.JPG", rng.randbytes(400_000), 40, 500_000, is_exact=True)
+
+# These shrink so far that a single block restores the whole file.
+check("dead.DT1", (header(512) + bytes(1024)) * 500, 40, 10_000, is_exact=True)
+check("blank.GPS", bytes(400_000), 40, 10_000, is_exact=True)
