@@ -1,4 +1,4 @@
-// Made-up recordings, for the other tests.
+// Made-up recordings, and plain ways to judge what became of them, for the other tests.
 import random
 
 // A DT1 header for a trace that's 5 cm past the one before.
@@ -64,4 +64,19 @@ pub fn is_faithful(restored: [u8], recorded: [u8], samples: Size, errors: [u16])
   }
 
   restored[whole_size..] == recorded[whole_size..]
+}
+
+// A band's strength in 32nds, found the plain way, by keeping every comparison and sorting them.
+pub fn plain_strength(traces: [List<i16>], band: Size) -> Int {
+  start = 32 * band
+  end = min(start + 32, traces[0].size)
+  var means = List<Int>()
+  for number in 1..traces.size {
+    anchor = traces[(number - 1) / 32 * 32]
+    var total = 0
+    for depth in start..end { total += (Int(traces[number][depth]) - anchor[depth]).abs() }
+    if total > 0 { means.push(32 * total / (end - start)) }
+  }
+
+  if means.is_empty() { 1 } else { means.sorted()[(means.size - 1) / 2] }
 }

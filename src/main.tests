@@ -52,13 +52,16 @@ test "the errors that were asked for are stated and kept" with scenarios {
   })
 }
 
-// The errors that `list` states for the first file's three bands.
-fn stated_errors(archive: Str) -> List<u16> {
-  var errors = List<u16>()
+// The error that `list` states for each band of a line.
+fn stated_errors(archive: Str, name: Str = "a.DT1") -> List<u16> {
+  var errors = List<u16>(), is_named = false
   for row in succeed("list {archive}").lines() {
+    if not row.starts_with(" ") { is_named = row.starts_with("{name}: ") }
     ["samples", range, ..] = row.words().list() else continue
     end = range.trim_suffix(":").cut('-').1?.to_int() else panic("a range has an end")
-    errors.grow_to((end + 1) / 32, u16(row.words().last()?.to_int() else 0))
+    if is_named {
+      errors.grow_to(end / 32 + 1, u16(row.words().last()?.to_int() else 0))
+    }
   }
 
   errors
@@ -112,6 +115,80 @@ test "the search keeps to the operator's limits, even if they're looser than our
     expect run_command("pack -o day -a 2500 -e 1 a.DT1").exit_code == 1
     _ = succeed("pack -o day -a 0.5K -e 65535 a.DT1")
     expect bytes_of("day").size <= 500
+  })
+}
+
+// Lines that differ in length and in strength, two of which end partway through a band.
+fn uneven_lines() -> List<(Text, List<List<i16>>)> {
+  [
+    ("short.DT1", made_up.noise(20, 20, 40)),
+    ("deep.DT1", made_up.layers(20, 150, 1.5, halving: 20.0)),
+    ("middle.DT1", made_up.layers(30, 64, -0.5, halving: 9.0)),
+  ]
+}
+
+fn with_uneven_day(scene: fn()) {
+  with_survey(() => {
+    for (name, traces) in uneven_lines() { write_file(name, made_up.line(traces)) }
+    scene()
+  })
+}
+
+// Packs and unpacks those lines, with another file among them, and returns what `pack` printed.
+fn send_uneven_day(allowance: Int, options: Str = "") -> Text {
+  summary = succeed("pack -o day -a {allowance}{options} short.DT1 a.HD deep.DT1 middle.DT1")
+  expect bytes_of("day").size <= allowance
+
+  _ = succeed("unpack day -o home")
+  expect read_file("home/a.HD") == notes
+  for (name, traces) in uneven_lines() {
+    errors = stated_errors("day", name)
+    expect made_up.is_faithful(bytes_of("home/{name}"), bytes_of(name), traces[0].size, errors)
+  }
+
+  summary
+}
+
+// The N of "errors are at most N% of the strength".
+fn stated_share(summary: Str) -> F64 {
+  percentage = summary.words().first_where(word => word.ends_with("%"))
+  percentage?.trim_suffix("%").to_float() else panic("no share is stated")
+}
+
+test "no error passes the share of its strength that's printed, and one comes close"
+    with scenarios {
+  with_uneven_day(() => {
+    share = stated_share(send_uneven_day(each(3000, 3700, 4500, 5500)))
+    var largest = 0.0
+    for (name, traces) in uneven_lines() {
+      for band, error in stated_errors("day", name) {
+        strength = F64(made_up.plain_strength(traces, band)) / 32.0
+        largest = max(largest, 100.0 * F64(error) / strength)
+      }
+    }
+
+    // The share is rounded up to a hundredth, and the measured strength down by up to an eighth.
+    expect 0.8 * (share - 0.01) < largest <= share <= 50.0
+  })
+}
+
+test "lines of different lengths each keep to the limits of their own depths" with scenarios {
+  with_uneven_day(() => {
+    // The second zone begins below the short line's last sample, but inside the others' first band.
+    option = " -e 0:90,25:40,60:300,140:0"
+    _ = succeed("pack -o coarsest{option} short.DT1 a.HD deep.DT1 middle.DT1")
+    expect stated_errors("coarsest", "short.DT1") == [90]
+    expect stated_errors("coarsest", "middle.DT1") == [40, 40]
+    expect stated_errors("coarsest", "deep.DT1") == [40, 40, 300, 300, 0]
+
+    // So little room is left that the search has to press against the limits.
+    _ = send_uneven_day(bytes_of("coarsest").size + each(0, 40, 400), option)
+    for (name, _) in uneven_lines() {
+      limits = stated_errors("coarsest", name)
+      for band, error in stated_errors("day", name) { expect error <= limits[band] }
+    }
+
+    expect stated_errors("day", "deep.DT1")[0] == 40
   })
 }
 

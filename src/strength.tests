@@ -6,22 +6,9 @@ fn measure(traces: [List<i16>]) -> List<Strength> {
   gauge.strengths()
 }
 
-// The plain version keeps every comparison, and sorts them.
-fn plain_strength(traces: [List<i16>], start: Size, end: Size) -> Int {
-  var means = List<Int>()
-  for number in 1..traces.size {
-    anchor = traces[(number - 1) / 32 * 32]
-    var total = 0
-    for depth in start..end { total += (Int(traces[number][depth]) - anchor[depth]).abs() }
-    if total > 0 { means.push(32 * total / (end - start)) }
-  }
-
-  if means.is_empty() { 1 } else { means.sorted()[(means.size - 1) / 2] }
-}
-
 fn expect_near_plain(traces: [List<i16>]) {
   for band, strength in measure(traces) {
-    plain = plain_strength(traces, 32 * band, min(32 * band + 32, traces[0].size))
+    plain = made_up.plain_strength(traces, band)
     expect strength <= plain and 8 * plain < 9 * strength + 8
   }
 }
