@@ -28,6 +28,14 @@ pub Refused is Shown {
 }
 
 pub fn pack(files: [cli.File], out: Path, limits: Limits?, allowance: Size?) {
+  claim before day.write_archive(plan, _) {
+    if limits is some(given) { day.keeps_limits(plan.files, given) }
+  }
+
+  claim before day.write_archive(plan, _) {
+    if allowance is some(bytes) { plan.search is some(found) and found.size <= bytes }
+  }
+
   sources = open_sources(files)
   check_output(out, sources)
   plan = match allowance {

@@ -8,7 +8,7 @@ import ./limits { Limits }
 import ./packing { Source }
 import ./rounding { MaxError }
 import ./search
-import ./strength { Gauge, Strength }
+import ./strength { Gauge, Strength, strength_per_unit }
 import ./traces { SlopeTally }
 
 // A file, and the error of each of its bands.
@@ -22,6 +22,14 @@ data Measured { source: Source, bands: List<(Strength, MaxError)> }
 
 // With no allowance to fit, the errors are the limits. With no limits either, everything is exact.
 pub fn plan_by_limits(sources: [Source], limits: Limits?) -> Plan {
+  claim result.files.map(file => file.source) == sources
+  claim if limits is some(given) { keeps_limits(result.files, given) }
+  claim if limits is none {
+    every file in result.files {
+      every error in file.errors { error == 0 }
+    }
+  }
+
   files = sources.map(source => Planned { source, errors: limits_by_band(source, limits, 0) })
   Plan { files, search: none }
 }
@@ -29,8 +37,18 @@ pub fn plan_by_limits(sources: [Source], limits: Limits?) -> Plan {
 // The whole day has one level, so that no line is kept better than another.
 pub fn plan_by_allowance(sources: [Source], limits: Limits?, allowance: Size) -> Plan {
   claim if succeeds { result.search is some(found) and found.size <= allowance }
+  claim if succeeds { result.files.map(file => file.source) == sources }
+  claim if succeeds and limits is some(given) { keeps_limits(result.files, given) }
+  claim if succeeds and limits is none {
+    any measure_day returned measured { keeps_half(result.files, measured) }
+  }
 
-  measured = cores.map(sources, source => measure(source, limits))
+  // This is the share that `pack` prints.
+  claim if succeeds and result.search is some(found) {
+    any measure_day returned measured { keeps_share(result.files, measured, found.level) }
+  }
+
+  measured = measure_day(sources, limits)
   coarsest = if limits is none { levels.half_level } else { levels.top_level }
   samples = sources.filter(source => source.samples is not none).sum(source => source.size / 2)
   found = search.finest_fit(allowance, coarsest, samples, level => {
@@ -43,7 +61,46 @@ pub fn plan_by_allowance(sources: [Source], limits: Limits?, allowance: Size) ->
     archive_size(refined(fitting, choices[..count]))
   })
 
-  Plan { files: refined(fitting, choices[..count]), search: search.Try { ..found, size } }
+  files = refined(fitting, choices[..count])
+
+  // Spending the leftover only ever lowers an error.
+  prove is_as_fine_as(files, measured, found.level)
+  prove every at, file in files {
+    every band, error in file.errors { error <= measured[at].bands[band].1 }
+  }
+
+  Plan { files, search: search.Try { ..found, size } }
+}
+
+pub spec fn keeps_limits(files: [Planned], limits: Limits) -> Bool {
+  every file in files { limits.are_kept_by(file.source.samples else 0, file.errors) }
+}
+
+spec fn keeps_half(files: [Planned], measured: [Measured]) -> Bool {
+  has_same_bands(files, measured) and every at, file in files {
+    every band, error in file.errors { 2 * error * strength_per_unit <= measured[at].bands[band].0 }
+  }
+}
+
+spec fn keeps_share(files: [Planned], measured: [Measured], level: Level) -> Bool {
+  has_same_bands(files, measured) and every at, file in files {
+    every band, error in file.errors {
+      levels.is_within_share(error, level, measured[at].bands[band].0)
+    }
+  }
+}
+
+spec fn has_same_bands(files: [Planned], measured: [Measured]) -> Bool {
+  files.size == measured.size and every at, file in files {
+    file.source == measured[at].source and file.errors.size == measured[at].bands.size
+  }
+}
+
+// Whether no error is larger than this level's.
+spec fn is_as_fine_as(files: [Planned], measured: [Measured], level: Level) -> Bool {
+  has_same_bands(files, measured) and every at, file in files {
+    every band, error in file.errors { error <= measured[at].error_at(level, band) }
+  }
 }
 
 // The smaller error that a band would have at the level below.
@@ -52,6 +109,11 @@ data Refinement { file: Size, band: Size, strength: Strength, error: MaxError }
 // The faintest bands come first, and the deepest among equals.
 fn refinements(measured: [Measured], level: Level) -> List<Refinement> {
   require level > 0
+  claim every each in result {
+    each.file < measured.size
+      and each.band < measured[each.file].bands.size
+      and each.error < measured[each.file].error_at(level, each.band)
+  }
 
   var found = List<Refinement>()
   for file, each in measured {
@@ -76,7 +138,19 @@ fn limits_by_band(source: Source, limits: Limits?, otherwise: MaxError) -> List<
   limits?.by_band(samples) else List.filled(band_count(samples), otherwise)
 }
 
+fn measure_day(sources: [Source], limits: Limits?) -> List<Measured> {
+  claim if succeeds { result.map(file => file.source) == sources }
+  claim if succeeds and limits is some(given) {
+    every file in result { file.has_limits(given) }
+  }
+
+  cores.map(sources, source => measure(source, limits))
+}
+
 fn measure(source: Source, limits: Limits?) -> Measured {
+  claim if succeeds { result.source == source }
+  claim if succeeds and limits is some(given) { result.has_limits(given) }
+
   var gauge = Gauge.new(source.samples else 0)
   _ = source.each_trace((_, edit trace) => gauge.add(trace))
   strengths = gauge.strengths()
@@ -87,7 +161,19 @@ fn measure(source: Source, limits: Limits?) -> Measured {
   }
 }
 
+spec fn Measured.has_limits(self, limits: Limits) -> Bool {
+  limits.are_kept_by(@source.samples else 0, @bands.map(band => band.1))
+}
+
+spec fn Measured.error_at(self, level: Level, band: Size) -> MaxError {
+  require band < @bands.size
+
+  levels.error_at(level, @bands[band].0, @bands[band].1)
+}
+
 fn plan_at(measured: [Measured], level: Level) -> List<Planned> {
+  claim is_as_fine_as(result, measured, level)
+
   measured.map(file => Planned {
     source: file.source,
     errors: file.bands.map(((strength, limit)) => levels.error_at(level, strength, limit)),
@@ -108,6 +194,10 @@ fn archive_size(files: [Planned]) -> Size {
 
 // Returns the archive's size, and the slopes in it.
 pub fn write_archive(plan: Plan, path: Path) -> (Size, SlopeTally) {
+  claim before packing.write_file(source, errors) {
+    any file in plan.files { file.source == source and file.errors == errors }
+  }
+
   claim if succeeds and plan.search is some(found) { result.0 == found.size }
 
   var size = 0, tally = SlopeTally {}

@@ -23,9 +23,15 @@ pub fn error_at(level: Level, strength: Strength, limit: MaxError) -> MaxError {
   claim result <= limit
   claim if level == 0 { result == 0 }
   claim if level <= half_level { 2 * Int(result) * strength_per_unit <= strength }
+  claim is_within_share(result, level, strength)
   claim if level == top_level { result == limit }
 
   MaxError(min(i128(strength) * share(level) / (strength_per_unit * share(whole_level)), limit))
+}
+
+// Whether an error is no more of its band's strength than the level's `percentage`.
+pub spec fn is_within_share(error: Int, level: Level, strength: Int) -> Bool {
+  error * strength_per_unit * share(whole_level) <= strength * share(level)
 }
 
 // The error that a level allows, as a percentage of the strength.

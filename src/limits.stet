@@ -58,6 +58,12 @@ fn Limits.strictest(self, start: Size, end: Size) -> MaxError {
   strictest
 }
 
+// Whether each sample of a trace is in a band whose error these limits allow at its depth.
+pub spec fn Limits.are_kept_by(self, samples: Size, errors: [MaxError]) -> Bool {
+  errors.size == band_count(samples)
+    and every depth in 0..samples { @allows(depth, errors[depth / band_size]) }
+}
+
 spec fn Limits.allows(self, depth: Int, error: Int) -> Bool {
   every k in 0..@zones.size {
     if @zones[k].from <= depth and (k + 1 == @zones.size or depth < @zones[k + 1].from) {

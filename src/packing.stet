@@ -94,6 +94,10 @@ pub fn write_file(
   edit writer: FrameWriter,
   add: fn([u8]) fails io.Error,
 ) -> SlopeTally {
+  // The errors that the entry states are those that the samples are rounded to.
+  claim before Entry.encode(entry) { entry.errors == errors }
+  claim before TraceCoder.new(_, used) { used == errors }
+
   writer.write(source.entry(errors).encode(), add)
 
   var header_coder = HeaderCoder.new(), trace_coder = TraceCoder.new(source.samples else 0, errors)
