@@ -32,9 +32,11 @@ pub fn pack(files: [cli.File], out: Path, limits: Limits?, allowance: Size?) {
     if limits is some(given) { day.keeps_limits(plan.files, given) }
   }
 
-  claim before day.write_archive(plan, _) {
-    if allowance is some(bytes) { plan.search is some(found) and found.size <= bytes }
+  claim if succeeds and allowance is some(bytes) {
+    last day.write_archive returned (saved, _) and saved.contents.size <= bytes
   }
+
+  claim never uses files except [files.read, day.write_archive]
 
   sources = open_sources(files)
   check_output(out, sources)
@@ -43,9 +45,9 @@ pub fn pack(files: [cli.File], out: Path, limits: Limits?, allowance: Size?) {
     none => day.plan_by_limits(sources, limits)
   }
 
-  (size, tally) = day.write_archive(plan, out)
+  (saved, tally) = day.write_archive(plan, out)
   recorded = sources.sum(source => source.size)
-  Console.print("packed {recorded.with_commas()} bytes into {size.with_commas()}")
+  Console.print("packed {recorded.with_commas()} bytes into {saved.size.with_commas()}")
   if plan.files.all(file => file.errors.all(error => error == 0)) {
     Console.print("everything is exact")
   } else if plan.search is some(found) {

@@ -7,6 +7,7 @@ import ./levels { Level }
 import ./limits { Limits }
 import ./packing { Source }
 import ./rounding { MaxError }
+import ./saving { Saved }
 import ./search
 import ./strength { Gauge, Strength, strength_per_unit }
 import ./traces { SlopeTally }
@@ -192,29 +193,27 @@ fn archive_size(files: [Planned]) -> Size {
   frames.empty_archive_size + sizes.sum()
 }
 
-// Returns the archive's size, and the slopes in it.
-pub fn write_archive(plan: Plan, path: Path) -> (Size, SlopeTally) {
+// Returns what was saved, and the slopes in it.
+pub fn write_archive(plan: Plan, path: Path) -> (Saved, SlopeTally) {
+  claim if succeeds and plan.search is some(found) { result.0.contents.size == found.size }
+  claim never uses files except [files.read, saving.save_with]
   claim before packing.write_file(source, errors) {
     any file in plan.files { file.source == source and file.errors == errors }
   }
 
-  claim if succeeds and plan.search is some(found) { result.0 == found.size }
-
-  var size = 0, tally = SlopeTally {}
-  io.save_with(path, add => {
+  var tally = SlopeTally {}
+  saved = saving.save_with(path, plan.search?.size, add => {
     var writer = FrameWriter.start(add)
     for file in plan.files {
       tally.add(packing.write_file(file.source, file.errors, edit writer, add))
     }
 
     writer.finish(add)
-    size = writer.size
+  }) catch saving.WrongSize(_) {
+    fail Changed {}
+  }
 
-    // Failing here leaves no archive, and so none that's over the allowance.
-    if plan.search is some(found) and size != found.size { fail Changed {} }
-  })
-
-  (size, tally)
+  (saved, tally)
 }
 
 // A file was rewritten between the search and the writing.

@@ -11,10 +11,10 @@ fn noisy_line(height: i16) -> Source {
 // Every band is about as strong, so one level takes them all from exact to an error of 1.
 test "an allowance between two levels is spent on the deepest of the faintest bands" {
   sources = [noisy_line(5)]
-  (exact_size, _) = write_archive(plan_by_limits(sources, none), "day")
-  allowance = exact_size * 8 / 10
+  (exact, _) = write_archive(plan_by_limits(sources, none), "day")
+  allowance = exact.size * 8 / 10
   plan = plan_by_allowance(sources, none, allowance)
-  (size, _) = write_archive(plan, "day")
+  size = write_archive(plan, "day").0.size
   expect size == io.read("day").size and 96 * allowance <= 100 * size <= 100 * allowance
 
   bands = measure(sources[0], none).bands

@@ -22,6 +22,19 @@ test "frames are read as they were written" {
   expect frames_in(archive_of([])) == []
 }
 
+// The search goes by this count, and never sees the bytes.
+test "the writer counts every byte that it hands over" (frames: List<List<u8>>) {
+  var handed = 0
+  var writer = FrameWriter.start(bytes => { handed += bytes.size })
+  for frame in frames {
+    writer.write(frame, bytes => { handed += bytes.size })
+  }
+
+  writer.finish(bytes => { handed += bytes.size })
+  expect writer.size == handed
+  expect archive_of([]).size == empty_archive_size
+}
+
 test "any flipped bit is noticed" {
   archive = archive_of(["one", "two"])
   for bit in 0..8 * archive.size {
