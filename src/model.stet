@@ -4,7 +4,7 @@
 // The sizes 0 to 3 have a token each, and above that each doubling has two: 4-5, 6-7, 8-11, 12-15…
 //
 // A model changes only in `learn`, so until then `cost` says just what `write` would spend.
-import ./range_coder { Decoder, Encoder, Invalid }
+import ./range_coder { Decoder, Encoder, Invalid, Symbol }
 
 const token_count = 32
 const probability_bits = 15
@@ -25,12 +25,30 @@ type Magnitude = Int where 0 <= it <= 65535
 pub type Token = Int where 0 <= it < token_count
 type LowBits = Int where 0 <= it <= 14
 
+type Starts = [u16; token_count + 1]
+
 // A token has the parts of the range from its start up to the next token's.
 pub type Model {
-  starts: [u16; token_count + 1] = [0; token_count + 1],
+  starts: Starts = even_starts(),
   costs: [u32; token_count] = [0; token_count],
   counts: [u32; token_count] = [1; token_count],
   uses_until_update: Int = 0,
+}
+  // Whatever it has learned, any number can be written.
+  claim has_part_for_each(@starts)
+
+spec fn has_part_for_each(starts: Starts) -> Bool {
+  starts[0] == 0 and starts[token_count] == whole and every later in 0..=token_count {
+    every earlier in 0..later { starts[earlier] < starts[later] }
+  }
+}
+
+fn even_starts() -> Starts {
+  claim has_part_for_each(result)
+
+  var starts: Starts = [0; token_count + 1]
+  for token in 0..=token_count { starts[token] = u16(token * (whole / token_count)) }
+  starts
 }
 
 pub fn Model.new() -> Model {
@@ -41,7 +59,28 @@ pub fn Model.new() -> Model {
 
 pub inline fn Model.cost(self, number: Number) -> u32 { @costs[token_of(number.abs())] }
 
+// What a number is written as: its token, and then its low bits and its sign.
+pub spec fn Model.symbols(self, number: Number) -> [Symbol] {
+  opaque
+
+  claim result.size == 2
+
+  token = token_of(number.abs())
+  rest = 2 * (number.abs() - smallest_of(token)) + Int(number < 0)
+  [@symbol(token), Symbol { first: rest, count: 1, bits: plain_bits(token) }]
+}
+
+pub spec fn Model.symbol(self, token: Token) -> Symbol {
+  Symbol {
+    first: @starts[token],
+    count: @starts[token + 1] - @starts[token],
+    bits: probability_bits,
+  }
+}
+
 pub inline fn Model.write(self, number: Number, edit encoder: Encoder) {
+  claim encoder.written == old encoder.written + @symbols(number)
+
   magnitude = number.abs()
   token = token_of(magnitude)
   @write_token(token, edit encoder)
@@ -52,6 +91,12 @@ pub inline fn Model.write(self, number: Number, edit encoder: Encoder) {
 }
 
 pub inline fn Model.read(self, edit decoder: Decoder) -> Number fails Invalid {
+  claim every number: Number {
+    if @symbols(number).is_prefix_of(old decoder.coming) {
+      succeeds and result == number and decoder.coming == (old decoder.coming)[2..]
+    }
+  }
+
   token = @read_token(edit decoder)
   rest = decoder.peek(plain_bits(token))
   decoder.advance(rest, 1, plain_bits(token))
@@ -63,13 +108,28 @@ pub inline fn Model.learn(edit self, number: Number) { @learn_token(token_of(num
 
 // These three take tokens as they are, for symbols that have no size or sign.
 pub inline fn Model.write_token(self, token: Token, edit encoder: Encoder) {
+  claim encoder.written == old encoder.written + [@symbol(token)]
+
   encoder.put(@starts[token], @starts[token + 1] - @starts[token], probability_bits)
 }
 
 pub inline fn Model.read_token(self, edit decoder: Decoder) -> Token fails Invalid {
+  claim every token: Token {
+    if (old decoder.coming).first() == @symbol(token) {
+      succeeds and result == token and decoder.coming == (old decoder.coming)[1..]
+    }
+  }
+
   part = decoder.peek(probability_bits)
   var passed = u16(0)
-  for next in 1..=token_count { passed += u16(@starts[next] <= part) }
+  for next in 1..=token_count {
+    invariant passed < next and @starts[passed] <= part
+    invariant passed + 1 == next or part < @starts[passed + 1]
+
+    passed += u16(@starts[next] <= part)
+  }
+
+  prove @starts[passed] <= part < @starts[passed + 1]
   token: Token = Int(passed)
   decoder.advance(@starts[token], @starts[token + 1] - @starts[token], probability_bits)
   token
@@ -90,6 +150,13 @@ fn Model.update(edit self) {
   total = @counts.sum(count => Int(count))
   var counted = 0
   for token in 0..token_count {
+    invariant @starts[0] == 0 and counted == @counts[..token].sum()
+    invariant token == 0
+      or (total > 0 and @starts[token] == counted * (whole - token_count) / total + token)
+    invariant every later in 0..=token {
+      every earlier in 0..later { @starts[earlier] < @starts[later] }
+    }
+
     // Each token gets one part besides its share, so that any number can be written.
     counted += @counts[token]
     @starts[token + 1] = u16(counted * (whole - token_count) / total + token + 1)

@@ -1,13 +1,13 @@
 // A symbol that takes some of the 65,536 parts of a range.
-data Symbol { first: u16, count: u16 } where count > 0 and Int(first) + count <= 65536
+data Parts { first: u16, count: u16 } where count > 0 and Int(first) + count <= 65536
 
-fn encode(symbols: [Symbol]) -> List<u8> {
+fn encode(symbols: [Parts]) -> List<u8> {
   var encoder = Encoder.new()
   for symbol in symbols { encoder.put(symbol.first, symbol.count, 16) }
   encoder.finish()
 }
 
-fn expect_symbols(bytes: [u8], symbols: [Symbol]) {
+fn expect_symbols(bytes: [u8], symbols: [Parts]) {
   var decoder = Decoder.new(bytes)
   for symbol in symbols {
     expect symbol.first <= decoder.peek(16) < Int(symbol.first) + symbol.count
@@ -17,12 +17,12 @@ fn expect_symbols(bytes: [u8], symbols: [Symbol]) {
   decoder.finish()
 }
 
-test "symbols are read as they were written" (symbols: List<Symbol>) {
+test "symbols are read as they were written" (symbols: List<Parts>) {
   expect_symbols(encode(symbols), symbols)
 }
 
 test "a long run takes the bits that its probabilities call for" {
-  symbols = List.filled_by(8000, i => Symbol { first: u16(i * 7919 % 49152), count: 16384 })
+  symbols = List.filled_by(8000, i => Parts { first: u16(i * 7919 % 49152), count: 16384 })
   bytes = encode(symbols)
   expect 2000 <= bytes.size <= 2008
   expect_symbols(bytes, symbols)
@@ -35,7 +35,7 @@ test "a carry passes through bytes that are full" {
 }
 
 test "bytes that are missing, left over or impossible are refused" {
-  symbols = List.filled(5, Symbol { first: 9, count: 1 })
+  symbols = List.filled(5, Parts { first: 9, count: 1 })
   bytes = encode(symbols)
   expect expect_symbols(bytes[..bytes.size - 1], symbols) fails Invalid {}
   expect expect_symbols(bytes + [0], symbols) fails Invalid {}
