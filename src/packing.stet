@@ -102,9 +102,10 @@ pub fn write_file(
 
   var header_coder = HeaderCoder.new(), trace_coder = TraceCoder.new(source.samples else 0, errors)
   var block = OpenBlock {}, restored = List.filled(2 * (source.samples else 0), u8(0))
+  var tally = SlopeTally {}
   var rest = source.each_trace((header, edit trace) => {
     header_coder.encode(header, edit block.encoder)
-    trace_coder.encode(edit trace, edit block.encoder)
+    tally.add(trace_coder.encode(edit trace, edit block.encoder))
     dt1.write_samples(trace, edit restored)
     block.restores(header)
     block.restores(restored)
@@ -114,7 +115,7 @@ pub fn write_file(
   block.flush(edit writer, add)
   if rest.fill(1) > 0 { write_verbatim(edit rest, edit writer, add) }
   if rest.position() != source.size { fail io.error(source.path, :changed) }
-  trace_coder.tally
+  tally
 }
 
 fn write_verbatim(edit input: io.Reader, edit writer: FrameWriter, add: fn([u8]) fails io.Error) {

@@ -22,6 +22,7 @@ type Band { slope: Slope = 0, correction: Correction = descent.no_correction() }
 // cost to say that a slope stays as it is.
 pub data SlopeTally { count: Int = 0, cost: Int = 0, saved: Int = 0 }
 
+// All of this is the same in the encoder and the decoder.
 pub type TraceCoder {
   samples: Size,
   errors: List<MaxError>,
@@ -30,7 +31,6 @@ pub type TraceCoder {
   activity: ActivityMap,
   step_models: List<Model>,
   slope_model: Model = Model.new(),
-  pub readonly tally: SlopeTally = SlopeTally {},
 }
   claim @errors.size == band_count(@samples) and @bands.size == @errors.size
 
@@ -48,37 +48,29 @@ pub fn TraceCoder.new(samples: Size, errors: [MaxError]) -> TraceCoder {
   }
 }
 
-// Writes a trace, and replaces its samples with those that the decoder will get.
-pub simd fn TraceCoder.encode(edit self, edit trace: [i16], edit encoder: Encoder) {
+// Writes a trace, and replaces its samples with those that the decoder will get. Returns the slopes
+// that it stored.
+pub simd fn TraceCoder.encode(edit self, edit trace: [i16], edit encoder: Encoder) -> SlopeTally {
   require trace.size == @samples
 
   // This holds whatever came before, so errors can't build up along the line.
   claim every depth in 0..trace.size {
-    (Int(trace[depth]) - (old trace)[depth]).abs() <= @errors[depth / band_size]
+    (Int(trace[depth]) - (old trace)[depth]).abs() <= (old @errors)[depth / band_size]
   }
 
-  var above = Above.surface()
+  var above = Above.surface(), tally = SlopeTally {}
   for band in 0..@bands.size {
     invariant every depth in band * band_size..trace.size { trace[depth] == (old trace)[depth] }
 
     edit samples = trace.chunk_up_to(band, band_size)
-    choice = @choose_slope(band, samples, above)
-    change = choice.forecast.slope - @bands[band].slope
-    @slope_model.write(change, edit encoder)
-    for i in 0..samples.size {
-      @step_models[choice.rounded.contexts[i]].write(choice.rounded.steps[i], edit encoder)
-    }
-
-    if change != 0 {
-      @tally.add(SlopeTally { count: 1, cost: @slope_cost(change), saved: choice.saved })
-    }
-
+    choice = @encode_band(band, samples, above, edit encoder)
     samples.copy_from(choice.rounded.restored[..samples.size])
-    @learn(band, samples.size, choice.forecast, choice.rounded)
     above = choice.rounded.above
+    tally.add(choice.stored)
   }
 
   @ground.finish_trace()
+  tally
 }
 
 pub simd fn TraceCoder.decode(edit self, edit decoder: Decoder, edit trace: [i16]) {
@@ -87,24 +79,52 @@ pub simd fn TraceCoder.decode(edit self, edit decoder: Decoder, edit trace: [i16
   var above = Above.surface()
   for band in 0..@bands.size {
     edit samples = trace.chunk_up_to(band, band_size)
-    slope = Slope.of(@bands[band].slope + @slope_model.read(edit decoder)) else fail Invalid {}
-    forecast = @forecast(band, slope)
-    var rounded = Rounded.new(above)
-    for i in 0..samples.size {
-      steps = @step_models[rounded.context(i, forecast)].read(edit decoder)
-      rounded.add(i, steps, @errors[band], forecast)
-    }
-
+    rounded = @decode_band(band, samples.size, above, edit decoder)
     samples.copy_from(rounded.restored[..samples.size])
-    @learn(band, samples.size, forecast, rounded)
     above = rounded.above
   }
 
   @ground.finish_trace()
 }
 
-// How a band is to be written. `saved` is what a new slope takes off the cost of its samples.
-type Choice { forecast: Forecast, rounded: Rounded, saved: Int = 0 }
+inline fn TraceCoder.encode_band(
+  edit self,
+  band: Size,
+  samples: [i16],
+  above: Above,
+  edit encoder: Encoder,
+) -> Choice {
+  choice = @choose_slope(band, samples, above)
+  @slope_model.write(choice.forecast.slope - @bands[band].slope, edit encoder)
+  for i in 0..samples.size {
+    @step_models[choice.rounded.contexts[i]].write(choice.rounded.steps[i], edit encoder)
+  }
+
+  @learn(band, samples.size, choice.forecast, choice.rounded)
+  choice
+}
+
+inline fn TraceCoder.decode_band(
+  edit self,
+  band: Size,
+  size: Size,
+  above: Above,
+  edit decoder: Decoder,
+) -> Rounded {
+  slope = Slope.of(@bands[band].slope + @slope_model.read(edit decoder)) else fail Invalid {}
+  forecast = @forecast(band, slope)
+  var rounded = Rounded.new(above)
+  for i in 0..size {
+    steps = @step_models[rounded.context(i, forecast)].read(edit decoder)
+    rounded.add(i, steps, @errors[band], forecast)
+  }
+
+  @learn(band, size, forecast, rounded)
+  rounded
+}
+
+// How a band is to be written. `stored` counts its slope, if that's a new one.
+type Choice { forecast: Forecast, rounded: Rounded, stored: SlopeTally = SlopeTally {} }
 
 // Rounds a band along the slope that it has, and along a better one if there seems to be one. Both
 // are priced by the very models that will write them, which don't change until the band is done.
@@ -123,7 +143,9 @@ simd fn TraceCoder.choose_slope(self, band: Size, samples: [i16], above: Above) 
   slope = @ground.better_slope(band, samples, current) else return kept
   changed = @try_slope(band, samples, above, slope)
   saved = @steps_cost(kept.rounded, samples.size) - @steps_cost(changed.rounded, samples.size)
-  if saved > @slope_cost(slope - current) { Choice { ..changed, saved } } else { kept }
+  cost = @slope_cost(slope - current)
+  if saved <= cost { return kept }
+  Choice { ..changed, stored: SlopeTally { count: 1, cost, saved } }
 }
 
 inline fn TraceCoder.try_slope(
@@ -160,7 +182,7 @@ pub fn SlopeTally.add(edit self, other: SlopeTally) {
   @saved += other.saved
 }
 
-inline fn TraceCoder.forecast(self, band: Size, slope: Slope) -> Forecast {
+simd fn TraceCoder.forecast(self, band: Size, slope: Slope) -> Forecast {
   Forecast {
     slope,
     outlook: @ground.outlook(band, slope),
@@ -169,13 +191,7 @@ inline fn TraceCoder.forecast(self, band: Size, slope: Slope) -> Forecast {
   }
 }
 
-inline fn TraceCoder.learn(
-  edit self,
-  band: Size,
-  size: Size,
-  forecast: Forecast,
-  rounded: Rounded,
-) {
+simd fn TraceCoder.learn(edit self, band: Size, size: Size, forecast: Forecast, rounded: Rounded) {
   @slope_model.learn(forecast.slope - @bands[band].slope)
   @bands[band].slope =
     @ground.better_slope(band, rounded.restored[..size], forecast.slope) else forecast.slope

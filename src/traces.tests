@@ -4,7 +4,7 @@ import ./made_up
 fn expect_round_trip(traces: [List<i16>], errors: [MaxError]) -> Size {
   samples = traces[0].size
   var writer = TraceCoder.new(samples, errors), encoder = Encoder.new(), promised = copy traces
-  for edit trace in promised { writer.encode(edit trace, edit encoder) }
+  for edit trace in promised { _ = writer.encode(edit trace, edit encoder) }
   bytes = encoder.finish()
 
   var reader = TraceCoder.new(samples, errors), decoder = Decoder.new(bytes)
@@ -58,9 +58,9 @@ test "doubling the step saves a bit for each sample of noise" {
 
 fn slopes_stored(traces: [List<i16>], error: MaxError) -> SlopeTally {
   var coder = TraceCoder.new(traces[0].size, List.filled(band_count(traces[0].size), error))
-  var encoder = Encoder.new(), restored = copy traces
-  for edit trace in restored { coder.encode(edit trace, edit encoder) }
-  coder.tally
+  var encoder = Encoder.new(), restored = copy traces, tally = SlopeTally {}
+  for edit trace in restored { tally.add(coder.encode(edit trace, edit encoder)) }
+  tally
 }
 
 test "steep layers cost little more than gentle ones" {
@@ -97,7 +97,7 @@ fn bits_spent(coder: TraceCoder, choice: Choice) -> F64 {
 // Noise often seems to match along some slope, by too little to pay for it.
 test "a slope that's stored never makes its band longer" {
   var traces = made_up.noise(150, 32, 300) + made_up.layers(50, 32, -1.0)
-  var coder = TraceCoder.new(32, [20]), encoder = Encoder.new(), turned_down = 0
+  var coder = TraceCoder.new(32, [20]), encoder = Encoder.new(), stored = 0, turned_down = 0
   for edit trace in traces {
     current = coder.bands[0].slope
     choice = coder.choose_slope(0, trace, Above.surface())
@@ -108,10 +108,10 @@ test "a slope that's stored never makes its band longer" {
       turned_down += 1
     }
 
-    coder.encode(edit trace, edit encoder)
+    stored += coder.encode(edit trace, edit encoder).count
   }
 
-  expect coder.tally.count > 0 and turned_down > 0
+  expect stored > 0 and turned_down > 0
 }
 
 // Were it not, a change too small to pay for itself in one trace would never be followed.
@@ -120,8 +120,8 @@ test "a slope is followed even when storing it costs too much" {
   var coder = TraceCoder.new(32, [100])
   var encoder = Encoder.new()
   for _ in 0..20_000 { coder.slope_model.learn(0) }
-  for edit trace in traces { coder.encode(edit trace, edit encoder) }
-  expect coder.tally.count == 0 and coder.bands[0].slope > 0
+  for edit trace in traces { expect coder.encode(edit trace, edit encoder).count == 0 }
+  expect coder.bands[0].slope > 0
 }
 
 // No slope reaches the neighbor's layers here, and rounding alone would take over 9 bits a sample.
