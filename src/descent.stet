@@ -43,14 +43,56 @@ pub fn Above.surface() -> Above { Above { activity: 0, misses: [0; misses_used] 
 pub fn round_band(samples: [i16], error: MaxError, forecast: Forecast, above: Above) -> Rounded {
   require samples.size <= band_size
   claim every i in 0..samples.size { (Int(result.restored[i]) - samples[i]).abs() <= error }
+  claim result == descend(above, result.steps[..samples.size], error, forecast)
 
   var rounded = Rounded.new(above)
   for i, sample in samples {
+    invariant every k in 0..i { (Int(rounded.restored[k]) - samples[k]).abs() <= error }
+    invariant rounded == descend(above, rounded.steps[..i], error, forecast)
+
     steps = rounding.steps_between(rounded.prediction(i, forecast), sample, error)
     rounded.add(i, steps, error, forecast)
   }
 
   rounded
+}
+
+// The band that these steps restore. It knows nothing of the recorded samples.
+pub spec fn descend(above: Above, steps: [Steps], error: MaxError, forecast: Forecast) -> Rounded {
+  require steps.size <= band_size
+  decreases steps.size
+
+  last = steps.last() else return Rounded.new(above)
+  descend(above, steps[..steps.size - 1], error, forecast)
+    .added(steps.size - 1, last, error, forecast)
+}
+
+// A sample's context depends only on the steps above it, which the decoder has by then.
+pub proof fn context_is_known(
+  above: Above,
+  steps: [Steps],
+  error: MaxError,
+  forecast: Forecast,
+  i: Size,
+) {
+  require i < steps.size <= band_size
+  claim descend(above, steps, error, forecast).contexts[i]
+    == descend(above, steps[..i], error, forecast).context(i, forecast)
+  decreases steps.size
+
+  if i < steps.size - 1 {
+    context_is_known(above, steps[..steps.size - 1], error, forecast, i)
+  }
+}
+
+// `add`, in the form that a claim can call.
+fn Rounded.added(self, i: Size, steps: Steps, error: MaxError, forecast: Forecast) -> Rounded {
+  require i < band_size
+  claim never panics
+
+  var next = copy self
+  next.add(i, steps, error, forecast)
+  next
 }
 
 pub inline fn Rounded.new(above: Above) -> Rounded {

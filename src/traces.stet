@@ -6,13 +6,15 @@
 // Both sides also measure a band's slope once it's restored, and the next trace inherits that for
 // free. So a band is written as a change to its inherited slope, which is usually 0, and then the
 // steps of each sample.
+part proofs/traces
+
 import ./bands { band_count, band_size }
 import ./contexts { ActivityMap }
 import ./descent { Above, Forecast, Rounded, Correction }
 import ./fit
 import ./ground { Ground }
 import ./model { Model }
-import ./range_coder { Decoder, Encoder, Invalid }
+import ./range_coder { Decoder, Encoder, Invalid, Symbol }
 import ./rounding { MaxError }
 import ./slopes { Slope }
 
@@ -33,6 +35,7 @@ pub type TraceCoder {
   slope_model: Model = Model.new(),
 }
   claim @errors.size == band_count(@samples) and @bands.size == @errors.size
+  claim @step_models.size == contexts.context_count
 
 // `errors` has the error of each band.
 pub fn TraceCoder.new(samples: Size, errors: [MaxError]) -> TraceCoder {
@@ -58,33 +61,66 @@ pub simd fn TraceCoder.encode(edit self, edit trace: [i16], edit encoder: Encode
     (Int(trace[depth]) - (old trace)[depth]).abs() <= (old @errors)[depth / band_size]
   }
 
+  claim (old encoder.written).is_prefix_of(encoder.written)
+  claim (old self).codes(trace, encoder.written[old encoder.written.size..], self)
+  claim @samples == old @samples and @errors == old @errors
+
+  spec var coded = List<CodedBand>()
   var above = Above.surface(), tally = SlopeTally {}
   for band in 0..@bands.size {
     invariant every depth in band * band_size..trace.size { trace[depth] == (old trace)[depth] }
+    invariant @samples == old @samples and @errors == old @errors
+    invariant coded.size == band and (old self).codes_bands(coded)
+    invariant identical(self, (old self).before(coded, band)) and above == above_of(coded, band)
+    invariant encoder.written == old encoder.written + symbols_of(coded)
+    invariant restores(coded, trace, min(band * band_size, trace.size))
 
+    spec start = encoder.written.size
     edit samples = trace.chunk_up_to(band, band_size)
     choice = @encode_band(band, samples, above, edit encoder)
     samples.copy_from(choice.rounded.restored[..samples.size])
     above = choice.rounded.above
     tally.add(choice.stored)
+    spec coded += [choice.coded_as(encoder.written[start..], self)]
   }
 
-  @ground.finish_trace()
+  @finish_trace()
+  prove (old self).codes_by(coded, trace, encoder.written[old encoder.written.size..], self)
   tally
 }
 
 pub simd fn TraceCoder.decode(edit self, edit decoder: Decoder, edit trace: [i16]) {
   require trace.size == @samples
+  claim every sent: List<i16>, symbols: List<Symbol>, next: TraceCoder {
+    if (old self).codes(sent, symbols, next) and symbols.is_prefix_of(old decoder.coming) {
+      succeeds
+        and trace == sent
+        and identical(self, next)
+        and decoder.coming == (old decoder.coming)[symbols.size..]
+    }
+  }
 
   var above = Above.surface()
   for band in 0..@bands.size {
+    invariant @samples == old @samples
+    invariant every coded: List<CodedBand> {
+      if coded.size == old @bands.size
+          and (old self).codes_bands(coded)
+          and symbols_of(coded).is_prefix_of(old decoder.coming) {
+        identical(self, (old self).before(coded, band))
+          and above == above_of(coded, band)
+          and old decoder.coming == symbols_of(coded[..band]) + decoder.coming
+          and restores(coded, trace, min(band * band_size, trace.size))
+      }
+    }
+
     edit samples = trace.chunk_up_to(band, band_size)
     rounded = @decode_band(band, samples.size, above, edit decoder)
     samples.copy_from(rounded.restored[..samples.size])
     above = rounded.above
   }
 
-  @ground.finish_trace()
+  @finish_trace()
 }
 
 inline fn TraceCoder.encode_band(
@@ -94,9 +130,26 @@ inline fn TraceCoder.encode_band(
   above: Above,
   edit encoder: Encoder,
 ) -> Choice {
+  require band < @bands.size, samples.size <= band_size
+  claim every i in 0..samples.size {
+    (Int(result.rounded.restored[i]) - samples[i]).abs() <= @errors[band]
+  }
+
+  claim @samples == old @samples and @errors == old @errors
+  claim (old encoder.written).is_prefix_of(encoder.written)
+  claim (old self).codes_band(
+    band,
+    samples.size,
+    above,
+    result.coded_as(encoder.written[old encoder.written.size..], self),
+  )
+
   choice = @choose_slope(band, samples, above)
   @slope_model.write(choice.forecast.slope - @bands[band].slope, edit encoder)
   for i in 0..samples.size {
+    invariant encoder.written
+      == old encoder.written + @band_symbols(band, i, choice.forecast.slope, choice.rounded)
+
     @step_models[choice.rounded.contexts[i]].write(choice.rounded.steps[i], edit encoder)
   }
 
@@ -111,10 +164,39 @@ inline fn TraceCoder.decode_band(
   above: Above,
   edit decoder: Decoder,
 ) -> Rounded {
+  require band < @bands.size, size <= band_size
+  claim @samples == old @samples
+  claim every coded: CodedBand {
+    if (old self).codes_band(band, size, above, coded)
+        and coded.symbols.is_prefix_of(old decoder.coming) {
+      succeeds
+        and result == coded.rounded
+        and identical(self, coded.next)
+        and old decoder.coming == coded.symbols + decoder.coming
+    }
+  }
+
   slope = Slope.of(@bands[band].slope + @slope_model.read(edit decoder)) else fail Invalid {}
   forecast = @forecast(band, slope)
   var rounded = Rounded.new(above)
   for i in 0..size {
+    invariant every coded: CodedBand {
+      if @codes_band(band, size, above, coded) and coded.symbols.is_prefix_of(old decoder.coming) {
+        slope == coded.slope
+          and rounded == descent.descend(above, coded.rounded.steps[..i], @errors[band], forecast)
+          and decoder.coming == (old decoder.coming)[2 + 2 * i..]
+      }
+    }
+
+    prove every coded: CodedBand {
+      if @codes_band(band, size, above, coded) and coded.symbols.is_prefix_of(old decoder.coming) {
+        @step_models[rounded.context(i, forecast)].symbols(coded.rounded.steps[i])
+          .is_prefix_of(decoder.coming)
+      }
+    } by {
+      descent.context_is_known(above, coded.rounded.steps[..size], @errors[band], forecast, i)
+    }
+
     steps = @step_models[rounded.context(i, forecast)].read(edit decoder)
     rounded.add(i, steps, @errors[band], forecast)
   }
@@ -123,15 +205,43 @@ inline fn TraceCoder.decode_band(
   rounded
 }
 
+// What's written for a band's slope, and for the first `count` of its samples.
+spec fn TraceCoder.band_symbols(
+  self,
+  band: Size,
+  count: Int,
+  slope: Slope,
+  rounded: Rounded,
+) -> [Symbol] {
+  require band < @bands.size, 0 <= count <= band_size
+  claim result.size == 2 + 2 * count
+  claim result[..2] == @slope_model.symbols(slope - @bands[band].slope)
+  claim every i in 0..count {
+    result[2 + 2 * i..4 + 2 * i] == @step_models[rounded.contexts[i]].symbols(rounded.steps[i])
+  }
+
+  decreases count
+
+  if count == 0 { return @slope_model.symbols(slope - @bands[band].slope) }
+  last = count - 1
+  @band_symbols(band, last, slope, rounded)
+    + @step_models[rounded.contexts[last]].symbols(rounded.steps[last])
+}
+
 // How a band is to be written. `stored` counts its slope, if that's a new one.
 type Choice { forecast: Forecast, rounded: Rounded, stored: SlopeTally = SlopeTally {} }
 
 // Rounds a band along the slope that it has, and along a better one if there seems to be one. Both
 // are priced by the very models that will write them, which don't change until the band is done.
 simd fn TraceCoder.choose_slope(self, band: Size, samples: [i16], above: Above) -> Choice {
+  require band < @bands.size, samples.size <= band_size
   claim every i in 0..samples.size {
     (Int(result.rounded.restored[i]) - samples[i]).abs() <= @errors[band]
   }
+
+  claim @forecast_along(band, result.forecast.slope) == result.forecast
+  claim result.rounded
+    == descent.descend(above, result.rounded.steps[..samples.size], @errors[band], result.forecast)
 
   // A new slope is chosen only if the band then costs less in all, with the slope counted.
   claim result.forecast.slope == @bands[band].slope
@@ -183,6 +293,8 @@ pub fn SlopeTally.add(edit self, other: SlopeTally) {
 }
 
 simd fn TraceCoder.forecast(self, band: Size, slope: Slope) -> Forecast {
+  claim result.slope == slope
+
   Forecast {
     slope,
     outlook: @ground.outlook(band, slope),
@@ -192,6 +304,8 @@ simd fn TraceCoder.forecast(self, band: Size, slope: Slope) -> Forecast {
 }
 
 simd fn TraceCoder.learn(edit self, band: Size, size: Size, forecast: Forecast, rounded: Rounded) {
+  claim @samples == old @samples and @errors == old @errors
+
   @slope_model.learn(forecast.slope - @bands[band].slope)
   @bands[band].slope =
     @ground.better_slope(band, rounded.restored[..size], forecast.slope) else forecast.slope
@@ -201,3 +315,5 @@ simd fn TraceCoder.learn(edit self, band: Size, size: Size, forecast: Forecast, 
   rounded.teach(edit @bands[band].correction, size)
   if fit.is_due(@ground.traces) { @bands[band].correction.solve() }
 }
+
+fn TraceCoder.finish_trace(edit self) { @ground.finish_trace() }

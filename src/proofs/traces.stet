@@ -1,0 +1,91 @@
+// What it means for some symbols to stand for a trace. `encode` claims that the symbols that it
+// writes do, and `decode` that it gets the trace from any that do.
+part of traces
+
+// One band: what was written for it, what that restores, and the coder after it.
+spec data CodedBand { slope: Slope, rounded: Rounded, symbols: List<Symbol>, next: TraceCoder }
+
+spec fn Choice.coded_as(self, symbols: [Symbol], next: TraceCoder) -> CodedBand {
+  CodedBand { slope: @forecast.slope, rounded: @rounded, symbols, next }
+}
+
+// Whether these symbols restore this trace, and leave the coder as `next`.
+pub spec fn TraceCoder.codes(self, trace: [i16], symbols: [Symbol], next: TraceCoder) -> Bool {
+  opaque
+  any coded: List<CodedBand> { @codes_by(coded, trace, symbols, next) }
+}
+
+spec fn TraceCoder.codes_by(
+  self,
+  coded: [CodedBand],
+  trace: [i16],
+  symbols: [Symbol],
+  next: TraceCoder,
+) -> Bool {
+  coded.size == @bands.size
+    and trace.size == @samples
+    and @codes_bands(coded)
+    and restores(coded, trace, trace.size)
+    and symbols == symbols_of(coded)
+    and @before(coded, coded.size).finished() is some(last)
+    and identical(last, next)
+}
+
+// Whether each band is coded from where the one above it left off.
+spec fn TraceCoder.codes_bands(self, coded: [CodedBand]) -> Bool {
+  every band in 0..coded.size {
+    size = min(@samples - band * band_size, band_size)
+    @before(coded, band).codes_band(band, size, above_of(coded, band), coded[band])
+  }
+}
+
+spec fn TraceCoder.codes_band(self, band: Int, size: Int, above: Above, coded: CodedBand) -> Bool {
+  opaque
+  0 <= band < @bands.size
+    and 0 <= size <= band_size
+    and @forecast_along(band, coded.slope) is some(forecast)
+    and coded.rounded
+      == descent.descend(above, coded.rounded.steps[..size], @errors[band], forecast)
+    and coded.symbols == @band_symbols(band, size, coded.slope, coded.rounded)
+    and @learned(band, size, forecast, coded.rounded) is some(next)
+    and identical(next, coded.next)
+}
+
+// Whether the first `count` samples of a trace are those of these bands.
+spec fn restores(coded: [CodedBand], trace: [i16], count: Int) -> Bool {
+  count <= min(trace.size, coded.size * band_size) and every depth in 0..count {
+    trace[depth] == coded[depth / band_size].rounded.restored[depth % band_size]
+  }
+}
+
+spec fn symbols_of(coded: [CodedBand]) -> [Symbol] { coded.flat_map(band => band.symbols) }
+
+spec fn TraceCoder.before(self, coded: [CodedBand], band: Int) -> TraceCoder {
+  if 0 < band <= coded.size { coded[band - 1].next } else { self }
+}
+
+spec fn above_of(coded: [CodedBand], band: Int) -> Above {
+  if 0 < band <= coded.size { coded[band - 1].rounded.above } else { Above.surface() }
+}
+
+// The rest are the coder's own steps, in the form that a claim can call. To a proof, each is none
+// if the step would panic.
+fn TraceCoder.forecast_along(self, band: Size, slope: Slope) -> Forecast? { @forecast(band, slope) }
+
+fn TraceCoder.learned(
+  self,
+  band: Size,
+  size: Size,
+  forecast: Forecast,
+  rounded: Rounded,
+) -> TraceCoder? {
+  var next = copy self
+  next.learn(band, size, forecast, rounded)
+  next
+}
+
+fn TraceCoder.finished(self) -> TraceCoder? {
+  var next = copy self
+  next.finish_trace()
+  next
+}
