@@ -26,8 +26,8 @@ pub data SlopeTally { count: Int = 0, cost: Int = 0, saved: Int = 0 }
 
 // All of this is the same in the encoder and the decoder.
 pub type TraceCoder {
-  samples: Size,
-  errors: List<MaxError>,
+  pub readonly samples: Size,
+  pub readonly errors: List<MaxError>,
   bands: List<Band>,
   ground: Ground,
   activity: ActivityMap,
@@ -62,7 +62,12 @@ pub simd fn TraceCoder.encode(edit self, edit trace: [i16], edit encoder: Encode
   }
 
   claim (old encoder.written).is_prefix_of(encoder.written)
-  claim (old self).codes(trace, encoder.written[old encoder.written.size..], self)
+  claim (old self).codes(CodedTrace {
+    restored: trace,
+    symbols: encoder.written[old encoder.written.size..],
+    next: self,
+  })
+
   claim @samples == old @samples and @errors == old @errors
 
   spec var coded = List<CodedBand>()
@@ -85,18 +90,23 @@ pub simd fn TraceCoder.encode(edit self, edit trace: [i16], edit encoder: Encode
   }
 
   @finish_trace()
-  prove (old self).codes_by(coded, trace, encoder.written[old encoder.written.size..], self)
+  prove (old self).codes_by(coded, CodedTrace {
+    restored: trace,
+    symbols: symbols_of(coded),
+    next: self,
+  })
+
   tally
 }
 
 pub simd fn TraceCoder.decode(edit self, edit decoder: Decoder, edit trace: [i16]) {
   require trace.size == @samples
-  claim every sent: List<i16>, symbols: List<Symbol>, next: TraceCoder {
-    if (old self).codes(sent, symbols, next) and symbols.is_prefix_of(old decoder.coming) {
+  claim every sent: CodedTrace {
+    if (old self).codes(sent) and sent.symbols.is_prefix_of(old decoder.coming) {
       succeeds
-        and trace == sent
-        and identical(self, next)
-        and decoder.coming == (old decoder.coming)[symbols.size..]
+        and trace == sent.restored
+        and identical(self, sent.next)
+        and old decoder.coming == sent.symbols + decoder.coming
     }
   }
 

@@ -5,30 +5,27 @@ part of traces
 // One band: what was written for it, what that restores, and the coder after it.
 spec data CodedBand { slope: Slope, rounded: Rounded, symbols: List<Symbol>, next: TraceCoder }
 
+// The same, for a whole trace.
+pub spec data CodedTrace { restored: List<i16>, symbols: List<Symbol>, next: TraceCoder }
+
+// Whether the symbols restore those samples, and leave the coder as `next`.
+pub spec fn TraceCoder.codes(self, trace: CodedTrace) -> Bool {
+  opaque
+  any coded: List<CodedBand> { @codes_by(coded, trace) }
+}
+
+spec fn TraceCoder.codes_by(self, coded: [CodedBand], trace: CodedTrace) -> Bool {
+  coded.size == @bands.size
+    and trace.restored.size == @samples
+    and @codes_bands(coded)
+    and restores(coded, trace.restored, @samples)
+    and trace.symbols == symbols_of(coded)
+    and @before(coded, coded.size).finished() is some(last)
+    and identical(last, trace.next)
+}
+
 spec fn Choice.coded_as(self, symbols: [Symbol], next: TraceCoder) -> CodedBand {
   CodedBand { slope: @forecast.slope, rounded: @rounded, symbols, next }
-}
-
-// Whether these symbols restore this trace, and leave the coder as `next`.
-pub spec fn TraceCoder.codes(self, trace: [i16], symbols: [Symbol], next: TraceCoder) -> Bool {
-  opaque
-  any coded: List<CodedBand> { @codes_by(coded, trace, symbols, next) }
-}
-
-spec fn TraceCoder.codes_by(
-  self,
-  coded: [CodedBand],
-  trace: [i16],
-  symbols: [Symbol],
-  next: TraceCoder,
-) -> Bool {
-  coded.size == @bands.size
-    and trace.size == @samples
-    and @codes_bands(coded)
-    and restores(coded, trace, trace.size)
-    and symbols == symbols_of(coded)
-    and @before(coded, coded.size).finished() is some(last)
-    and identical(last, next)
 }
 
 // Whether each band is coded from where the one above it left off.
