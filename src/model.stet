@@ -25,39 +25,48 @@ type Magnitude = Int where 0 <= it <= 65535
 pub type Token = Int where 0 <= it < token_count
 type LowBits = Int where 0 <= it <= 14
 
-type Starts = [u16; token_count + 1]
+type Counts = [u32; token_count]
+
+pub type Model { shares: Shares, counts: Counts, uses_until_update: Int }
 
 // A token has the parts of the range from its start up to the next token's.
-pub type Model {
-  starts: Starts = even_starts(),
-  costs: [u32; token_count] = [0; token_count],
-  counts: [u32; token_count] = [1; token_count],
-  uses_until_update: Int = 0,
-}
-  // Whatever it has learned, any number can be written.
-  claim has_part_for_each(@starts)
+type Shares { starts: [u16; token_count + 1], costs: [u32; token_count] }
+  // Whatever has been learned, any number can be written.
+  claim @starts[0] == 0 and @starts[token_count] == whole
+  claim rises(@starts, token_count)
+  // A cost is never out of date.
+  claim every token in 0..token_count { is_priced(@starts, @costs, token) }
 
-spec fn has_part_for_each(starts: Starts) -> Bool {
-  starts[0] == 0 and starts[token_count] == whole and every later in 0..=token_count {
+spec fn rises(starts: [u16; token_count + 1], last: Int) -> Bool {
+  last <= token_count and every later in 0..=last {
     every earlier in 0..later { starts[earlier] < starts[later] }
   }
 }
 
-fn even_starts() -> Starts {
-  claim has_part_for_each(result)
+spec fn is_priced(starts: [u16; token_count + 1], costs: [u32; token_count], token: Token) -> Bool {
+  parts = Int(starts[token + 1]) - starts[token]
+  costs[token] == price_of(parts, probability_bits) + price_of(1, plain_bits(token))
+}
 
-  var starts: Starts = [0; token_count + 1]
-  for token in 0..=token_count { starts[token] = u16(token * (whole / token_count)) }
-  starts
+// What some symbols cost, going only by the share of the range that each one takes.
+pub spec fn price(symbols: [Symbol]) -> Int {
+  symbols.sum(symbol => price_of(symbol.count, symbol.bits))
+}
+
+spec fn price_of(parts: Int, bits: Int) -> Int {
+  bits * cost_per_bit - if 0 < parts <= whole { log2_of(u16(parts)) } else { 0 }
 }
 
 pub fn Model.new() -> Model {
-  var model = Model {}
-  model.update()
-  model
+  counts: Counts = [1; token_count]
+  Model { shares: Shares.of(counts), counts, uses_until_update: 1 }
 }
 
-pub inline fn Model.cost(self, number: Number) -> u32 { @costs[token_of(number.abs())] }
+pub inline fn Model.cost(self, number: Number) -> u32 {
+  claim result == price(@symbols(number))
+
+  @shares.costs[token_of(number.abs())]
+}
 
 // What a number is written as: its token, and then its low bits and its sign.
 pub spec fn Model.symbols(self, number: Number) -> [Symbol] {
@@ -72,8 +81,8 @@ pub spec fn Model.symbols(self, number: Number) -> [Symbol] {
 
 pub spec fn Model.symbol(self, token: Token) -> Symbol {
   Symbol {
-    first: @starts[token],
-    count: @starts[token + 1] - @starts[token],
+    first: @shares.starts[token],
+    count: @shares.starts[token + 1] - @shares.starts[token],
     bits: probability_bits,
   }
 }
@@ -110,7 +119,11 @@ pub inline fn Model.learn(edit self, number: Number) { @learn_token(token_of(num
 pub inline fn Model.write_token(self, token: Token, edit encoder: Encoder) {
   claim encoder.written == old encoder.written + [@symbol(token)]
 
-  encoder.put(@starts[token], @starts[token + 1] - @starts[token], probability_bits)
+  encoder.put(
+    @shares.starts[token],
+    @shares.starts[token + 1] - @shares.starts[token],
+    probability_bits,
+  )
 }
 
 pub inline fn Model.read_token(self, edit decoder: Decoder) -> Token fails Invalid {
@@ -123,15 +136,19 @@ pub inline fn Model.read_token(self, edit decoder: Decoder) -> Token fails Inval
   part = decoder.peek(probability_bits)
   var passed = u16(0)
   for next in 1..=token_count {
-    invariant passed < next and @starts[passed] <= part
-    invariant passed + 1 == next or part < @starts[passed + 1]
+    invariant passed < next and @shares.starts[passed] <= part
+    invariant passed + 1 == next or part < @shares.starts[passed + 1]
 
-    passed += u16(@starts[next] <= part)
+    passed += u16(@shares.starts[next] <= part)
   }
 
-  prove @starts[passed] <= part < @starts[passed + 1]
+  prove @shares.starts[passed] <= part < @shares.starts[passed + 1]
   token: Token = Int(passed)
-  decoder.advance(@starts[token], @starts[token + 1] - @starts[token], probability_bits)
+  decoder.advance(
+    @shares.starts[token],
+    @shares.starts[token + 1] - @shares.starts[token],
+    probability_bits,
+  )
   token
 }
 
@@ -141,32 +158,46 @@ pub inline fn Model.learn_token(edit self, token: Token) {
   if @uses_until_update == 0 { @update() }
 }
 
-// Shares out the range by the counts. A young model does this often, and a settled one seldom.
+// A young model does this often, and a settled one seldom.
 fn Model.update(edit self) {
-  if @counts.sum(count => Int(count)) >= max_total {
+  if total_of(@counts) >= max_total {
     for edit count in @counts { count = count.ceil_div(2) }
   }
 
-  total = @counts.sum(count => Int(count))
-  var counted = 0
+  @shares = Shares.of(@counts)
+  @uses_until_update = min(1 + total_of(@counts) / (16 * count_per_use), max_uses_between_updates)
+}
+
+inline fn total_of(counts: Counts) -> Int { counts.sum(count => Int(count)) }
+
+// Shares out the range by the counts.
+fn Shares.of(counts: Counts) -> Shares {
+  require total_of(counts) > 0
+
+  total = total_of(counts)
+  var starts = [u16(0); token_count + 1], costs = [u32(0); token_count], counted = 0
   for token in 0..token_count {
-    invariant @starts[0] == 0 and counted == @counts[..token].sum()
-    invariant token == 0
-      or (total > 0 and @starts[token] == counted * (whole - token_count) / total + token)
-    invariant every later in 0..=token {
-      every earlier in 0..later { @starts[earlier] < @starts[later] }
-    }
+    invariant starts[0] == 0 and counted == counts[..token].sum()
+    invariant starts[token] == counted * (whole - token_count) / total + token
+    invariant rises(starts, token)
+    invariant every earlier in 0..token { is_priced(starts, costs, earlier) }
 
     // Each token gets one part besides its share, so that any number can be written.
-    counted += @counts[token]
-    @starts[token + 1] = u16(counted * (whole - token_count) / total + token + 1)
-    parts = @starts[token + 1] - @starts[token]
-    bits = F64(probability_bits + plain_bits(token)) - F64(parts).log2()
-    @costs[token] =
-      u32((bits * F64(cost_per_bit)).round().to_int() else panic("a token has no part"))
+    counted += counts[token]
+    starts[token + 1] = u16(counted * (whole - token_count) / total + token + 1)
+    parts = starts[token + 1] - starts[token]
+    costs[token] = u32((probability_bits + plain_bits(token)) * cost_per_bit - log2_of(parts))
   }
 
-  @uses_until_update = min(1 + total / (16 * count_per_use), max_uses_between_updates)
+  Shares { starts, costs }
+}
+
+// The logarithm of a number of parts, in the units of a cost.
+fn log2_of(parts: u16) -> Int {
+  require 0 < parts <= whole
+
+  if parts == 1 { return 0 }
+  (F64(parts).log2() * F64(cost_per_bit)).round().to_int_clamped(0, probability_bits * cost_per_bit)
 }
 
 inline fn token_of(magnitude: Magnitude) -> Token {

@@ -33,6 +33,14 @@ test token_of {
   65535 => 31
 }
 
+// The claims on prices take this function's word.
+test "the logarithm of every number of parts is right to the nearest unit" {
+  for parts in 1..=whole {
+    at = F64(log2_of(u16(parts)))
+    expect ((at - 0.5) / 4096.0).exp2() <= F64(parts) <= ((at + 0.5) / 4096.0).exp2()
+  }
+}
+
 test "numbers are read as they were written" (numbers: List<Number>) {
   expect decode(encode(numbers).0, numbers.size) == numbers
 }

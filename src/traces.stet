@@ -154,6 +154,15 @@ inline fn TraceCoder.encode_band(
     result.coded_as(encoder.written[old encoder.written.size..], self),
   )
 
+  // A new slope is written only if the band then costs less in all, with the slope counted.
+  claim (old self).slope_pays(
+    band,
+    samples,
+    above,
+    result.forecast.slope,
+    encoder.written[old encoder.written.size..],
+  )
+
   choice = @choose_slope(band, samples, above)
   @slope_model.write(choice.forecast.slope - @bands[band].slope, edit encoder)
   for i in 0..samples.size {
@@ -215,29 +224,6 @@ inline fn TraceCoder.decode_band(
   rounded
 }
 
-// What's written for a band's slope, and for the first `count` of its samples.
-spec fn TraceCoder.band_symbols(
-  self,
-  band: Size,
-  count: Int,
-  slope: Slope,
-  rounded: Rounded,
-) -> [Symbol] {
-  require band < @bands.size, 0 <= count <= band_size
-  claim result.size == 2 + 2 * count
-  claim result[..2] == @slope_model.symbols(slope - @bands[band].slope)
-  claim every i in 0..count {
-    result[2 + 2 * i..4 + 2 * i] == @step_models[rounded.contexts[i]].symbols(rounded.steps[i])
-  }
-
-  decreases count
-
-  if count == 0 { return @slope_model.symbols(slope - @bands[band].slope) }
-  last = count - 1
-  @band_symbols(band, last, slope, rounded)
-    + @step_models[rounded.contexts[last]].symbols(rounded.steps[last])
-}
-
 // How a band is to be written. `stored` counts its slope, if that's a new one.
 type Choice { forecast: Forecast, rounded: Rounded, stored: SlopeTally = SlopeTally {} }
 
@@ -253,10 +239,13 @@ simd fn TraceCoder.choose_slope(self, band: Size, samples: [i16], above: Above) 
   claim result.rounded
     == descent.descend(above, result.rounded.steps[..samples.size], @errors[band], result.forecast)
 
-  // A new slope is chosen only if the band then costs less in all, with the slope counted.
-  claim result.forecast.slope == @bands[band].slope
-    or @band_cost(band, samples.size, result)
-      < @band_cost(band, samples.size, @try_slope(band, samples, above, @bands[band].slope))
+  claim @slope_pays(
+    band,
+    samples,
+    above,
+    result.forecast.slope,
+    @band_symbols(band, samples.size, result.forecast.slope, result.rounded),
+  )
 
   current = @bands[band].slope
   kept = @try_slope(band, samples, above, current)
@@ -280,16 +269,17 @@ inline fn TraceCoder.try_slope(
 }
 
 fn TraceCoder.steps_cost(self, rounded: Rounded, size: Size) -> Int {
+  require size <= band_size
+  claim result == model.price(@step_symbols(size, rounded))
+
   var cost = 0
   for i in 0..size {
+    invariant cost == model.price(@step_symbols(i, rounded))
+
     cost += @step_models[rounded.contexts[i]].cost(rounded.steps[i])
   }
 
   cost
-}
-
-spec fn TraceCoder.band_cost(self, band: Size, size: Size, choice: Choice) -> Int {
-  @slope_model.cost(choice.forecast.slope - @bands[band].slope) + @steps_cost(choice.rounded, size)
 }
 
 fn TraceCoder.slope_cost(self, change: model.Number) -> Int {

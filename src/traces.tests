@@ -114,6 +114,68 @@ test "a slope that's stored never makes its band longer" {
   expect stored > 0 and turned_down > 0
 }
 
+// How many bits an encoder has used, to a hundredth, found by filling up its last word.
+fn bits_used(encoder: Encoder) -> F64 {
+  var probe = copy encoder, bits = 8.0 * F64(encoder.size())
+  while probe.size() == encoder.size() {
+    probe.put(0, 65_100, 16)
+    bits += (65_100.0 / 65_536.0).log2()
+  }
+
+  bits
+}
+
+// Writes a band along the slope that it inherited.
+fn write_inherited(
+  coder: TraceCoder,
+  band: Size,
+  samples: [i16],
+  above: Above,
+  edit encoder: Encoder,
+) {
+  forecast = coder.forecast(band, coder.bands[band].slope)
+  rounded = descent.round_band(samples, coder.errors[band], forecast, above)
+  coder.slope_model.write(0, edit encoder)
+  for i in 0..samples.size {
+    coder.step_models[rounded.contexts[i]].write(rounded.steps[i], edit encoder)
+  }
+}
+
+// The bands have different errors, and the last is short. Some stored slopes only just pay.
+test "in every band, a stored slope saves the bits that the tally says" {
+  errors: List<MaxError> = [60, 3, 20, 0]
+  var traces =
+    made_up.layers(12, 107, 2.5) + made_up.noise(40, 107, 300) + made_up.layers(12, 107, -1.0)
+  var coder = TraceCoder.new(107, errors), encoder = Encoder.new()
+  var stored = [0; 4], least_gain = F64.infinity()
+  for edit trace in traces {
+    var by_band = copy coder, written = copy encoder, above = Above.surface(), tally = SlopeTally {}
+    for band in 0..4 {
+      samples = trace.chunk_up_to(band, 32)
+      inherited = by_band.bands[band].slope
+      var unwritten = copy written
+      write_inherited(by_band, band, samples, above, edit unwritten)
+      choice = by_band.encode_band(band, samples, above, edit written)
+      if choice.forecast.slope == inherited {
+        expect written.finish() == unwritten.finish() and choice.stored == SlopeTally {}
+      } else {
+        gain = bits_used(unwritten) - bits_used(written)
+        expect gain > 0.0 and choice.stored.count == 1
+        expect (gain - F64(choice.stored.saved - choice.stored.cost) / 4096.0).abs() < 0.02
+        stored[band] += 1
+        least_gain = min(least_gain, gain)
+      }
+
+      above = choice.rounded.above
+      tally.add(choice.stored)
+    }
+
+    expect coder.encode(edit trace, edit encoder) == tally and encoder.finish() == written.finish()
+  }
+
+  expect stored.all(count => count > 0) and least_gain < 0.5
+}
+
 // Were it not, a change too small to pay for itself in one trace would never be followed.
 test "a slope is followed even when storing it costs too much" {
   var traces = made_up.layers(2, 32, 0.25)

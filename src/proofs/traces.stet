@@ -48,6 +48,50 @@ spec fn TraceCoder.codes_band(self, band: Int, size: Int, above: Above, coded: C
     and identical(next, coded.next)
 }
 
+// What's written for a band's slope, and for the first `count` of its samples.
+spec fn TraceCoder.band_symbols(
+  self,
+  band: Size,
+  count: Int,
+  slope: Slope,
+  rounded: Rounded,
+) -> [Symbol] {
+  require band < @bands.size, 0 <= count <= band_size
+
+  @slope_model.symbols(slope - @bands[band].slope) + @step_symbols(count, rounded)
+}
+
+spec fn TraceCoder.step_symbols(self, count: Int, rounded: Rounded) -> [Symbol] {
+  require 0 <= count <= band_size
+  claim result.size == 2 * count
+  claim every i in 0..count {
+    result[2 * i..2 * i + 2] == @step_models[rounded.contexts[i]].symbols(rounded.steps[i])
+  }
+
+  decreases count
+
+  if count == 0 { return [] }
+  last = count - 1
+  @step_symbols(last, rounded) + @step_models[rounded.contexts[last]].symbols(rounded.steps[last])
+}
+
+// Whether a band keeps its inherited slope, or else these symbols cost less than if it had.
+spec fn TraceCoder.slope_pays(
+  self,
+  band: Size,
+  samples: [i16],
+  above: Above,
+  slope: Slope,
+  symbols: [Symbol],
+) -> Bool {
+  require band < @bands.size, samples.size <= band_size
+
+  inherited = @bands[band].slope
+  slope == inherited
+    or (@rounded_along(band, samples, above, inherited) is some(kept)
+      and model.price(symbols) < model.price(@band_symbols(band, samples.size, inherited, kept)))
+}
+
 // Whether the first `count` samples of a trace are those of these bands.
 spec fn restores(coded: [CodedBand], trace: [i16], count: Int) -> Bool {
   count <= min(trace.size, coded.size * band_size) and every depth in 0..count {
@@ -68,6 +112,16 @@ spec fn above_of(coded: [CodedBand], band: Int) -> Above {
 // The rest are the coder's own steps, in the form that a claim can call. To a proof, each is none
 // if the step would panic.
 fn TraceCoder.forecast_along(self, band: Size, slope: Slope) -> Forecast? { @forecast(band, slope) }
+
+fn TraceCoder.rounded_along(
+  self,
+  band: Size,
+  samples: [i16],
+  above: Above,
+  slope: Slope,
+) -> Rounded? {
+  descent.round_band(samples, @errors[band], @forecast(band, slope), above)
+}
 
 fn TraceCoder.learned(
   self,
