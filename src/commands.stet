@@ -1,5 +1,6 @@
 // What each command does with its files, and what it prints.
 import cli
+import file_changes
 import io
 import printf
 import ./bands { band_size }
@@ -120,15 +121,35 @@ fn print_entry(entry: Entry) {
 }
 
 // Each file appears only once it's whole and checked. Those before any damage are kept.
-pub fn unpack(archive: Path, folder: Path) {
-  var reader = FrameReader.open(archive)
-  io.make_folders(folder)
+pub fn unpack(archive: Path, path: Path) {
+  claim before file_changes.SaveBatch.stage(_, _, _, options, _) { options.overwrite is :nothing }
+  claim never uses files except [
+    files.read,
+    io.make_folders,
+    io.Folder.open_to_edit,
+    io.Folder.lock,
+    file_changes.save_many,
+    file_changes.SaveBatch.stage,
+  ]
 
-  // This keeps another run from taking a name between our look and our save.
-  _lock = io.lock("{folder}/")
+  var reader = FrameReader.open(archive)
+  io.make_folders(path)
+  folder = io.Folder.open_to_edit(path)
+
+  // Two runs take turns, so that the folder doesn't get some files from each.
+  _lock = folder.lock()
   while unpacking.next_entry(edit reader) is some(entry) {
-    path: Path = "{folder}/{entry.name}"
-    if io.exists(path) { fail Refused.exists(entry.name) }
-    io.save_with(path, add => unpacking.restore_file(entry, edit reader, add))
+    save_new(folder, entry, edit reader) catch io.Error { reason: :exists, .. } {
+      fail Refused.exists(entry.name)
+    }
   }
+}
+
+// It's the rename that refuses a name that's taken. An earlier look would miss a recording that
+// another program saves while we decode.
+fn save_new(folder: io.Folder, entry: Entry, edit reader: FrameReader) {
+  options = file_changes.SaveOptions { mode: 0o666, overwrite: :nothing }
+  file_changes.save_many((edit batch) => {
+    batch.stage(folder, entry.name, options, add => unpacking.restore_file(entry, edit reader, add))
+  })
 }

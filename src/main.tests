@@ -3,6 +3,7 @@ import server/scenarios {
   CommandResult, check_all_or_nothing, check_concurrent, read_file, read_file_bytes, run_command,
   write_file,
 }
+import sim
 import ./made_up
 
 const notes = "ANTENNA SEPARATION = 0.25\r\n"
@@ -252,6 +253,23 @@ test "two runs that unpack the same name don't replace each other's file" with s
     _ = succeed("pack -o fine -e 1 a.DT1")
     _ = succeed("pack -o coarse -e 99 a.DT1")
     check_concurrent("unpack fine -o home", "unpack coarse -o home")
+  })
+}
+
+// Another program, such as a copy from the radar's card, knows nothing of our lock.
+test "a recording that arrives during an unpacking isn't overwritten" with scenarios {
+  with_survey(() => {
+    _ = succeed("pack -o day a.HD")
+    operation = each(1..=40)
+    (_, arrival) = sim.pause_at_file_operation(
+      operation,
+      1m,
+      () => run_command("unpack day -o home"),
+      _ => write_file("home/a.HD", "a new recording"),
+    )
+
+    if operation == 40 { expect arrival is none }  // So no operation was left out.
+    expect read_file("home/a.HD") == if arrival is none { notes } else { "a new recording" }
   })
 }
 
