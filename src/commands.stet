@@ -46,7 +46,10 @@ pub fn pack(files: [cli.File], out: Path, limits: Limits?, allowance: Size?) {
     none => day.plan_by_limits(sources, limits)
   }
 
-  (saved, tally) = day.write_archive(plan, out)
+  (saved, tally) = day.write_archive(plan, out) catch day.Taken(_) {
+    fail Refused.not_archive("{out}")
+  }
+
   recorded = sources.sum(source => source.size)
   Console.print("packed {recorded.with_commas()} bytes into {saved.size.with_commas()}")
   if plan.files.all(file => file.errors.all(error => error == 0)) {
@@ -84,14 +87,12 @@ fn open_sources(files: [cli.File]) -> List<Source> {
 
 // Without this, a slip such as `pack -o *.DT1` would write over the first line.
 fn check_output(out: Path, sources: [Source]) {
-  stat = io.stat(out) else return
+  if io.stat(out) is none { return }
   for source in sources {
     if io.is_same_file(out, source.path) { fail Refused.output_is_input("{out}") }
   }
 
-  if stat.kind is :file and stat.size > 0 {
-    _ = FrameReader.open(out) catch frames.Damaged(_) { fail Refused.not_archive("{out}") }
-  }
+  if not frames.may_replace(out) { fail Refused.not_archive("{out}") }
 }
 
 pub fn list(archive: Path) {

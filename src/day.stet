@@ -209,6 +209,9 @@ pub fn write_archive(plan: Plan, path: Path) -> (Saved, SlopeTally) {
     }
 
     writer.finish(add)
+
+    // Packing may take minutes, so we look again at the last moment.
+    if not frames.may_replace(path) { fail Taken {} }
   }) catch saving.WrongSize(_) {
     fail Changed {}
   }
@@ -218,3 +221,6 @@ pub fn write_archive(plan: Plan, path: Path) -> (Saved, SlopeTally) {
 
 // A file was rewritten between the search and the writing.
 pub data Changed {}
+
+// Something that isn't an archive was saved under the archive's name meanwhile.
+pub data Taken {}

@@ -33,3 +33,10 @@ test "a line that's rewritten after the search can't take the archive over the a
   expect write_archive(plan, "day") fails Changed {}
   expect not io.exists("day")
 }
+
+test "a recording that's saved under the archive's name during the search is kept" {
+  plan = plan_by_allowance([noisy_line(5)], none, 6000)
+  io.save("day", "a new recording")
+  expect write_archive(plan, "day") fails Taken {}
+  expect io.read_text("day") == "a new recording"
+}

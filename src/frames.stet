@@ -52,6 +52,14 @@ pub fn FrameReader.open(path: Path) -> FrameReader {
   FrameReader { input, checksum: 0 }
 }
 
+// Whether saving an archive here would lose nothing but an older archive.
+pub fn may_replace(path: Path) -> Bool {
+  stat = io.stat(path) else return true
+  if stat.kind is not :file or stat.size == 0 { return true }
+  _ = FrameReader.open(path) catch Damaged(_) { return false }
+  true
+}
+
 // Returns a frame's contents once they've been checked, or none at the end of the archive.
 pub fn FrameReader.next(edit self) -> List<u8>? {
   if @input.fill(size_bytes) < size_bytes { fail Damaged.cut_short }
