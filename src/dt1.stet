@@ -36,14 +36,24 @@ pub fn sample_count(header: [u8]) -> SampleCount fails Unsupported {
   count
 }
 
+// A sample is signed, and has its low byte first.
+spec fn sample_at(bytes: [u8], depth: Int) -> Int {
+  require 0 <= 2 * depth < bytes.size - 1
+
+  unsigned = Int(bytes[2 * depth]) + 256 * Int(bytes[2 * depth + 1])
+  if unsigned < 32768 { unsigned } else { unsigned - 65536 }
+}
+
 pub simd fn read_samples(bytes: [u8], edit samples: [i16]) {
   require bytes.size == 2 * samples.size
+  claim every depth, sample in samples { sample == sample_at(bytes, depth) }
 
   for i in 0..samples.size { samples[i] = i16.wrap(bytes.load_le16(2 * i)) }
 }
 
 pub simd fn write_samples(samples: [i16], edit bytes: [u8]) {
   require bytes.size == 2 * samples.size
+  claim every depth, sample in samples { sample == sample_at(bytes, depth) }
 
   for i in 0..samples.size { bytes.store_le16(2 * i, u16.wrap(samples[i])) }
 }

@@ -35,6 +35,26 @@ test "a line of several blocks comes back within its errors" {
   expect made_up.is_faithful(unpack(), recorded, 70, [50, 3, 0])
 }
 
+// The proofs are about the coders. This is about the entry, the blocks and the frames around them.
+test "any line comes back from its file, whatever its headers hold" (
+  traces: List<([u32; 32], [i16; 35])>,
+  errors: [MaxError; 2],
+  rest: List<u8>,
+) {
+  var recorded = made_up.line(made_up.noise(1, 35, 9))
+  for (words, samples) in traces {
+    var header = words.flat_map(word => copy word.le_bytes()[..])
+    header.store_le32(8, F32(35).bits())
+    header.store_le32(20, F32(2).bits())
+    recorded.extend(header)
+    for sample in samples { recorded.put_le16(u16.wrap(sample)) }
+  }
+
+  recorded.extend(rest.first_items(dt1.trace_size(35) - 1))
+  pack(source_of("a.DT1", recorded), errors)
+  expect made_up.is_faithful(unpack(), recorded, 35, errors)
+}
+
 test "a last trace that the radar didn't finish comes back exactly" {
   recorded =
     made_up.line(made_up.layers(3, 32, 1.0))[..each(0, 127, 128, 191, 192, 193, 575)].list()

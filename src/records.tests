@@ -21,3 +21,14 @@ test "a block is read as it was written" (size: Size, checksum: u32, coded: List
   bytes = block.encode()
   expect Block.decode(bytes) == block
 }
+
+test "an entry is read as it was written" (
+  name: FileName,
+  size: Size,
+  errors: List<MaxError>,
+  missing: u8,
+) {
+  samples = max(32 * errors.size - missing % 32, 0)
+  entry = Entry { name, size, samples, errors }
+  expect Entry.decode(entry.encode()) == entry
+}

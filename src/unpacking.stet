@@ -21,6 +21,11 @@ pub fn skip_file(entry: Entry, edit reader: FrameReader) {
 
 // Passes a file's bytes to `add`. If it fails, some of those may have been wrong.
 pub fn restore_file(entry: Entry, edit reader: FrameReader, add: fn([u8]) fails io.Error) {
+  // The samples are restored with the errors that the entry states.
+  claim before TraceCoder.new(samples, errors) {
+    samples == entry.samples and errors == entry.errors
+  }
+
   trace_size = header_size + 2 * entry.samples
   size_of_traces = entry.trace_count() * trace_size
   var header_coder = HeaderCoder.new(), trace_coder = TraceCoder.new(entry.samples, entry.errors)
