@@ -292,7 +292,7 @@ pub fn SlopeTally.add(edit self, other: SlopeTally) {
   @saved += other.saved
 }
 
-simd fn TraceCoder.forecast(self, band: Size, slope: Slope) -> Forecast {
+inline fn TraceCoder.forecast(self, band: Size, slope: Slope) -> Forecast {
   claim result.slope == slope
 
   Forecast {
@@ -303,7 +303,13 @@ simd fn TraceCoder.forecast(self, band: Size, slope: Slope) -> Forecast {
   }
 }
 
-simd fn TraceCoder.learn(edit self, band: Size, size: Size, forecast: Forecast, rounded: Rounded) {
+inline fn TraceCoder.learn(
+  edit self,
+  band: Size,
+  size: Size,
+  forecast: Forecast,
+  rounded: Rounded,
+) {
   claim @samples == old @samples and @errors == old @errors
 
   @slope_model.learn(forecast.slope - @bands[band].slope)
