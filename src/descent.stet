@@ -47,6 +47,7 @@ pub fn round_band(samples: [i16], error: MaxError, forecast: Forecast, above: Ab
 
   var rounded = Rounded.new(above)
   for i, sample in samples {
+    // A sample that's been restored is left alone.
     invariant every k in 0..i { (Int(rounded.restored[k]) - samples[k]).abs() <= error }
     invariant rounded == descend(above, rounded.steps[..i], error, forecast)
 

@@ -59,15 +59,7 @@ pub fn HeaderCoder.encode(edit self, header: [u8], edit encoder: Encoder) {
   claim (old encoder.written).is_prefix_of(encoder.written)
   claim (old self).codes(header, encoder.written[old encoder.written.size..], self)
 
-  spec start = encoder.written.size
-  for i, edit word in @words {
-    invariant (old encoder.written).is_prefix_of(encoder.written)
-    invariant encoder.written.size == start + symbols_per_word * i
-    invariant every k in i..@words.size { identical(@words[k], (old @words)[k]) }
-    invariant (old self).codes_words(i, header, encoder.written[start..], @words)
-
-    word.encode(header.load_le32(word_size * i), edit encoder)
-  }
+  for i, edit word in @words { word.encode(header.load_le32(word_size * i), edit encoder) }
 }
 
 pub fn HeaderCoder.decode(edit self, edit decoder: Decoder, edit header: [u8]) {
@@ -88,6 +80,18 @@ pub fn HeaderCoder.decode(edit self, edit decoder: Decoder, edit header: [u8]) {
         header[..word_size * i] == sent[..word_size * i]
           and identical(@words[..i], next.words[..i])
           and decoder.coming == (old decoder.coming)[symbols_per_word * i..]
+      }
+    }
+
+    // This word's symbols come next.
+    prove every sent: List<u8>, symbols: List<Symbol>, next: HeaderCoder {
+      if (old self).codes(sent, symbols, next) and symbols.is_prefix_of(old decoder.coming) {
+        decoder.coming.size >= symbols_per_word
+          and word.codes(
+            sent.load_le32(word_size * i),
+            decoder.coming[..symbols_per_word],
+            next.words[i],
+          )
       }
     }
 

@@ -142,7 +142,6 @@ pub inline fn Model.read_token(self, edit decoder: Decoder) -> Token fails Inval
     passed += u16(@shares.starts[next] <= part)
   }
 
-  prove @shares.starts[passed] <= part < @shares.starts[passed + 1]
   token: Token = Int(passed)
   decoder.advance(
     @shares.starts[token],

@@ -67,6 +67,7 @@ fn carry(edit bytes: [u8]) {
   claim big_endian(bytes) == big_endian(old bytes) + 1
 
   for at in reverse 0..bytes.size {
+    // The carry has passed only through full bytes, and has left them 0.
     invariant bytes[..at] == (old bytes)[..at]
     invariant every later in at..bytes.size { bytes[later] == 0 and (old bytes)[later] == 255 }
 

@@ -31,10 +31,7 @@ pub fn send(line: [Trace], samples: Size, errors: [MaxError]) -> List<Trace> {
 
     spec earlier = coded
     coded.push(writers.encode(recorded, edit encoder))
-
-    // The traces before this one begin where they did.
-    prove every k in 0..=number { identical(start.before(coded, k), start.before(earlier, k)) }
-    prove start.before(coded, number).code(coded[number])
+    proof codes_one_more(start, earlier, coded[number])
   }
 
   sent = encoder.written
@@ -105,6 +102,7 @@ fn Coders.decode(edit self, edit decoder: Decoder, _expected: Coded) -> Trace {
 }
 
 spec fn Coders.code(self, coded: Coded) -> Bool {
+  opaque
   @headers.codes(coded.trace.header, coded.header, coded.next.headers)
     and @traces.codes(CodedTrace {
       restored: coded.trace.samples,
@@ -116,6 +114,11 @@ spec fn Coders.code(self, coded: Coded) -> Bool {
 // Whether each trace is coded from where the one before it left off.
 spec fn Coders.code_all(self, coded: [Coded]) -> Bool {
   every number, each in coded { @before(coded, number).code(each) }
+}
+
+proof fn codes_one_more(start: Coders, coded: [Coded], last: Coded) {
+  require start.code_all(coded), start.before(coded, coded.size).code(last)
+  claim start.code_all(coded + [last])
 }
 
 spec fn Coders.before(self, coded: [Coded], number: Int) -> Coders {

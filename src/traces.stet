@@ -74,7 +74,6 @@ pub simd fn TraceCoder.encode(edit self, edit trace: [i16], edit encoder: Encode
   var above = Above.surface(), tally = SlopeTally {}
   for band in 0..@bands.size {
     invariant every depth in band * band_size..trace.size { trace[depth] == (old trace)[depth] }
-    invariant @samples == old @samples and @errors == old @errors
     invariant coded.size == band and (old self).codes_bands(coded)
     invariant identical(self, (old self).before(coded, band)) and above == above_of(coded, band)
     invariant encoder.written == old encoder.written + symbols_of(coded)
@@ -90,12 +89,6 @@ pub simd fn TraceCoder.encode(edit self, edit trace: [i16], edit encoder: Encode
   }
 
   @finish_trace()
-  prove (old self).codes_by(coded, CodedTrace {
-    restored: trace,
-    symbols: symbols_of(coded),
-    next: self,
-  })
-
   tally
 }
 
@@ -274,8 +267,6 @@ fn TraceCoder.steps_cost(self, rounded: Rounded, size: Size) -> Int {
 
   var cost = 0
   for i in 0..size {
-    invariant cost == model.price(@step_symbols(i, rounded))
-
     cost += @step_models[rounded.contexts[i]].cost(rounded.steps[i])
   }
 

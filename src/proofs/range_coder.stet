@@ -54,10 +54,7 @@ proof fn narrows_last(span: Span, symbols: [Symbol], last: Symbol) {
   claim narrowed(span, symbols + [last]) == narrowed(span, symbols).after(last)
   decreases symbols.size
 
-  if symbols.first() is some(next) {
-    narrows_last(span.after(next), symbols[1..], last)
-    prove (symbols + [last])[1..] == symbols[1..] + [last]
-  }
+  if symbols.first() is some(next) { narrows_last(span.after(next), symbols[1..], last) }
 }
 
 proof fn follows(bytes: [u8], span: Span, symbols: [Symbol]) {
@@ -70,7 +67,6 @@ proof fn follows(bytes: [u8], span: Span, symbols: [Symbol]) {
     follows(bytes, span.after(next), symbols[1..])
     stays_inside(span.range, next)
     if span.after(next).size > span.size {
-      prove bytes[..span.size + 4] == bytes[..span.size] + bytes[span.size..span.size + 4]
       big_endian_join(bytes[..span.size], bytes[span.size..span.size + 4])
     }
   }
@@ -93,8 +89,6 @@ proof fn ends_inside(before: [u8], low: u64, range: Int, symbols: [Symbol], byte
 
 proof fn adds_word(bytes: [u8], word: u32) {
   claim big_endian(bytes + big_endian_bytes(word, 4)) == big_endian(bytes) * (1 << word_bits) + word
-
-  big_endian_join(bytes, big_endian_bytes(word, 4))
 }
 
 proof fn adds_one(before: [u8], after: [u8], at: Int) {
