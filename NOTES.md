@@ -22,8 +22,9 @@
 ## Other rules that a user would notice
 - Errors and slopes go by bands of 32 samples. A band takes the strictest `--error` of its samples.
 - A band's strength is the median, along its line, of the mean difference from a trace up to 32
-  earlier. So flat layers and ringing don't add to it. A band in which nothing changes, as in a line
-  of one trace, stays exact unless `--error` allows otherwise.
+  earlier. So flat layers and ringing don't add to it. Differences of 0, as between dead traces, are
+  left out. A band in which nothing changes, as in a line of one trace, counts as a 32nd of a unit,
+  and so stays exact unless `--error` allows otherwise.
 - If everything fits exactly, nothing is rounded. What's left of an allowance goes to the faintest bands.
 - In an allowance, K and M are powers of 1,000, and KiB and MiB of 1,024.
 - A slope is in quarters of a sample, up to 8 samples a trace. A band inherits the slope measured in
@@ -33,6 +34,6 @@
 - Files are stored by name, without their folders. Two names that differ only in capitals are refused.
 - Inputs have to be files, and not pipes, since the search reads them several times. One whose size
   changes meanwhile is refused.
-- `pack` replaces only an archive or an empty file. `unpack` replaces nothing, and stops at the first
-  name that's taken.
+- `pack` replaces only an archive or an empty file. `unpack` replaces nothing, even a file that
+  arrives while it runs, and stops at the first name that's taken.
 - From a damaged archive, `unpack` keeps the whole files before the damage, and nothing after it.

@@ -36,29 +36,50 @@ On four cores, a made-up day of 387 MB in eight lines was fitted into 25 MB in 3
 11 s. Packing took under 10 MB of memory. It hasn't been tried on a real recording.
 
 ## What's proved
-- Every sample that the encoder rounds is within its depth's error, whatever the traces before it
-  were. That the decoder gets those same samples is tested, and checked by a CRC on every unpacking.
-- The encoder picks a new slope only if the band then costs less in all, by the coder's prices. That
-  those prices are the bits that get written is only tested.
-- A word of a trace's header is recovered exactly from its two coded halves. The round trip of whole
-  headers, with their positions and marks, is only tested.
-- The size that the search settles on is within the allowance. That the archive has that size is
-  checked on every run, before it's saved. How close it comes is only tested.
-- Each band's limit is within what `--error` gives for every sample in it. Reading that option
-  is only tested.
-- The formula for a band's error never passes its limit, never gives a fainter band with the same
-  limit a larger error, and stays within half the strength up to the coarsest default setting.
-  Measuring the strength, and putting these together for a day's files, are only tested.
+The proofs are about runs that finish. That none panics is, for most of the code, only tested.
 
-Also only tested: that damaged archives are refused, that no recording is overwritten, that a crash
-leaves no partial archive, and that a longer line takes no more memory.
+**What comes home.** Encode any line, of any length, and give the bytes to the decoder. It reads
+them without failing, every header comes back exactly, with its position and mark, and every sample
+is within its depth's error (src/round_trip.stet). Samples are read from a file's bytes and written
+back correctly, and both sides use the errors in the file's entry.
+- The proof sends a line as one block. Splitting a file into traces and blocks, a block's ending, the
+  layout of entries and frames, and files that are carried as they are, are only tested. A CRC of the
+  restored bytes checks every block on every unpacking.
+
+**The errors that are chosen.** With `--error`, every error in the plan that `pack` writes is within
+the limit for each sample that it covers, in every line. With only `--allowance`, it's within half of
+the strength that was measured for its band. With any allowance, it's within the share of that
+strength that the search settled on. All of that holds after the leftover is spent. With neither
+option, it's 0. At one setting and limit, the formula never gives a fainter band a larger error.
+- Reading the options, measuring the strength, printing the share as a percentage and printing the
+  errors in `list` are only tested.
+
+**The allowance.** The size that the search settles on is within the allowance. The bytes are counted
+as they're handed to the file, and checked against that size on every run, before it's saved. It's
+proved that `pack` can't succeed without that check.
+- That an allowance which can be met is accepted, and how nearly it's filled, are only tested.
+
+**Slopes.** A band is written with a new slope only if its symbols, with the slope's among them, cost
+less than they would with the inherited one. A symbol's cost is worked out from the share of the
+range that it's really given, to a 4,096th of a bit.
+- The logarithm in that cost, and that a band's saving is within a fiftieth of a bit of what the
+  range coder really saves, are only tested. So is finding a good slope. Nothing is claimed of a
+  slope's effect on later bands.
+
+**Recordings.** `unpack` saves a file only in a way that refuses a name that's taken.
+- `pack` checks what it would replace on every run, at the start and again just before it saves. That's
+  only tested, and a file that appears under the archive's name after the second look is replaced.
+
+Also only tested: that damaged archives are refused, that a crash leaves no partial archive, and that
+a longer file takes no more memory, whether it's exact, searched or carried as it is.
 
 ## The code
 | In src/ | |
 |-|-|
 | main, commands | The command line |
 | day, strength, levels, limits, search | Choosing the errors |
-| packing, unpacking, dt1, records, frames | Files, and the archive's layout |
+| packing, unpacking, dt1, records, frames, saving | Files, and the archive's layout |
 | traces, ground, slopes, descent, fit, rounding, bands | Predicting and rounding the samples |
 | headers, verbatim | What comes back exactly |
 | contexts, model, range_coder | Turning numbers into bits |
+| round_trip, proofs/ | The proof that a line comes back, and its definitions and lemmas |
