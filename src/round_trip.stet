@@ -29,9 +29,9 @@ pub fn send(line: [Trace], samples: Size, errors: [MaxError]) -> List<Trace> {
     invariant encoder.written == symbols_of(coded)
     invariant every k in 0..number { is_faithful(coded[k].trace, line[k], errors) }
 
-    spec earlier = coded
-    coded.push(writers.encode(recorded, edit encoder))
-    proof codes_one_more(start, earlier, coded[number])
+    latest = writers.encode(recorded, edit encoder)
+    proof codes_one_more(start, coded, latest)
+    coded.push(latest)
   }
 
   sent = encoder.written
@@ -113,6 +113,7 @@ spec fn Coders.code(self, coded: Coded) -> Bool {
 
 // Whether each trace is coded from where the one before it left off.
 spec fn Coders.code_all(self, coded: [Coded]) -> Bool {
+  opaque
   every number, each in coded { @before(coded, number).code(each) }
 }
 
