@@ -94,18 +94,36 @@ test "an allowance that holds everything, to the byte, loses nothing" with scena
   })
 }
 
+// Packs a.DT1 into the allowance that's asked for when half a kilobyte is refused.
+fn pack_tightly() {
+  result = run_command("pack -o day -a 0.5K a.DT1")
+  expect result.exit_code == 1 and read_file_bytes("day") is none
+  needed = result.stderr.replace(",", "").words().filter_map(word => word.to_int())[0]
+  _ = succeed("pack -o day -a {needed} a.DT1")
+}
+
+// Each error should be about half of its band's typical sample, and no more than that whole.
+fn expect_returns_kept() {
+  traces = made_up.layers(40, 96, 1.5, halving: 12.0)
+  for band, error in stated_errors("day") {
+    expect error < traces.sum(trace => trace.chunk(band, 32).sum(x => Int(x).abs())) / (40 * 32)
+  }
+}
+
 test "an allowance that's too small is refused, with one that would do" with scenarios {
   with_survey(() => {
-    result = run_command("pack -o day -a 0.5K a.DT1")
-    expect result.exit_code == 1 and read_file_bytes("day") is none
-    needed = result.stderr.replace(",", "").words().filter_map(word => word.to_int())[0]
-    _ = succeed("pack -o day -a {needed} a.DT1")
+    pack_tightly()
+    expect_returns_kept()
+  })
+}
 
-    // Each error is then about half of its band's typical sample, and no more than that whole.
-    traces = made_up.layers(40, 96, 1.5, halving: 12.0)
-    for band, error in stated_errors("day") {
-      expect error < traces.sum(trace => trace.chunk(band, 32).sum(x => Int(x).abs())) / (40 * 32)
-    }
+test "a glitch in a line's first trace doesn't cost it its deep returns" with scenarios {
+  with_survey(() => {
+    var traces = made_up.layers(40, 96, 1.5, halving: 12.0)
+    traces[0] = made_up.noise(1, 96, 20_000)[0]
+    write_file("a.DT1", made_up.line(traces))
+    pack_tightly()
+    expect_returns_kept()
   })
 }
 

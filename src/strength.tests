@@ -35,3 +35,29 @@ test "ringing, glitches and dead traces barely change the strength of a faint ba
   // The outliers move the median up by one class. A mean would be a thousand times as large.
   expect measure(traces) == [144]
 }
+
+// Noise that differs by 4 units on average, under ringing that's far stronger.
+fn faint_line(count: Size) -> List<List<i16>> {
+  made_up.noise(count, 32, 6)
+    .map(trace => List.filled_by(32, depth => { trace[depth] + i16(900 * (depth % 7)) }))
+}
+
+fn expect_faint(traces: [List<i16>]) { expect measure(traces)[0] <= 5 * strength_per_unit }
+
+test "a glitch that recurs doesn't make a faint band seem strong" {
+  var traces = faint_line(320)
+  for number in 0..320 by each(16, 32) { traces[number].fill(32767) }
+  expect_faint(traces)
+}
+
+test "dead traces don't let the ringing count as returns" {
+  var traces = faint_line(40)
+  for number in 0..40 by each(2, 40) { traces[number].fill(0) }
+  expect_faint(traces)
+}
+
+test "a pipe doesn't make a band that's otherwise flat seem strong" {
+  var traces = List.filled(100, faint_line(1)[0])
+  traces[50].fill(9000)
+  expect_faint(traces)
+}
