@@ -61,3 +61,37 @@ test "a pipe doesn't make a band that's otherwise flat seem strong" {
   traces[50].fill(9000)
   expect_faint(traces)
 }
+
+// These two are about the harm, and don't know which traces are compared.
+type TraceCount = Int where 1 <= it <= 130
+
+test "whatever a quarter of the traces hold, no band seems stronger than the rest make it" (
+  count: TraceCount,
+  background: [i8; 35],
+  height: u8,
+  glitches: List<(u8, [i16; 35])>,
+) {
+  var traces = made_up.noise(count, 35, height)
+  for edit trace in traces {
+    for depth, edit sample in trace { sample += 200 * i16(background[depth]) }
+    trace[0] = 30_000  // The direct wave, so that none of these is dead.
+  }
+
+  var number = 0
+  for (gap, glitch) in glitches.first_items(count / 4) {
+    number = (number + gap) % count
+    traces[number].copy_from(glitch)
+  }
+
+  // No two sound traces differ by more than twice the noise's height.
+  for strength in measure(traces) {
+    expect strength <= max(2 * Int(height) * strength_per_unit, 1)
+  }
+}
+
+test "dead traces change nothing, however many there are" (count: TraceCount, places: List<u8>) {
+  live = made_up.layers(count, 35, 1.5)
+  var traces = copy live
+  for place in places { traces.insert(place % (traces.size + 1), List.filled(35, 0)) }
+  expect measure(traces) == measure(live)
+}
