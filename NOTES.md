@@ -21,10 +21,11 @@
 
 ## Other rules that a user would notice
 - Errors and slopes go by bands of 32 samples. A band takes the strictest `--error` of its samples.
-- A band's strength is the median, along its line, of the mean difference from a trace up to 32
-  earlier. So flat layers and ringing don't add to it. Differences of 0, as between dead traces, are
-  left out. A band in which nothing changes, as in a line of one trace, counts as a 32nd of a unit,
-  and so stays exact unless `--error` allows otherwise.
+- A band's strength is the median, along its line, of the mean difference between two traces. Each
+  32 traces are paired from the ends inward, so flat layers and ringing don't add to it, and nor do
+  glitches in up to a quarter of the traces. Dead traces, whose samples are all 0, are passed over.
+  A band that's the same in half of the pairs, or has none, as in a line of one trace, counts as a
+  32nd of a unit, and so stays exact unless `--error` allows otherwise.
 - If everything fits exactly, nothing is rounded. What's left of an allowance goes to the faintest bands.
 - In an allowance, K and M are powers of 1,000, and KiB and MiB of 1,024.
 - A slope is in quarters of a sample, up to 8 samples a trace. A band inherits the slope measured in

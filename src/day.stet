@@ -9,7 +9,7 @@ import ./packing { Source }
 import ./rounding { MaxError }
 import ./saving { Saved }
 import ./search
-import ./strength { Gauge, Strength, strength_per_unit }
+import ./strength { Strength, strength_per_unit }
 import ./traces { SlopeTally }
 
 // A file, and the error of each of its bands.
@@ -152,9 +152,7 @@ fn measure(source: Source, limits: Limits?) -> Measured {
   claim if succeeds { result.source == source }
   claim if succeeds and limits is some(given) { result.has_limits(given) }
 
-  var gauge = Gauge.new(source.samples else 0)
-  _ = source.each_trace((_, edit trace) => gauge.add(trace))
-  strengths = gauge.strengths()
+  strengths = source.strengths()
   largest = limits_by_band(source, limits, MaxError.max_value())
   Measured {
     source,

@@ -71,11 +71,13 @@ pub fn plain_strength(traces: [List<i16>], band: Size) -> Int {
   start = 32 * band
   end = min(start + 32, traces[0].size)
   var means = List<Int>()
-  for number in 1..traces.size {
-    anchor = traces[(number - 1) / 32 * 32]
-    var total = 0
-    for depth in start..end { total += (Int(traces[number][depth]) - anchor[depth]).abs() }
-    if total > 0 { means.push(32 * total / (end - start)) }
+  for group in traces.filter(trace => trace.any(sample => sample != 0)).chunks(32) {
+    for k in 0..group.size / 2 {
+      (a, b) = (group[k], group.reversed()[k])
+      var total = 0
+      for depth in start..end { total += (Int(a[depth]) - b[depth]).abs() }
+      means.push(max(32 * total / (end - start), 1))
+    }
   }
 
   if means.is_empty() { 1 } else { means.sorted()[(means.size - 1) / 2] }

@@ -73,10 +73,18 @@ test "an allowance is nearly filled, and the deep returns get the smallest error
     allowance = each(2000, 2500, 3500)
     expect succeed("pack -o day -a {allowance} a.DT1 a.HD")
       .contains("% of the strength at each depth")
-    expect 97 * allowance <= 100 * bytes_of("day").size <= 100 * allowance
+    size = bytes_of("day").size
+    errors = stated_errors("day")
+    expect size <= allowance
+    if allowance == 2000 {
+      // More is left here, since the faintest band comes next, and making it exact won't fit.
+      _ = succeed("pack -o finer -e 0:{errors[0]},32:{errors[1]},64:0 a.DT1 a.HD")
+      expect errors[2] == 1 and bytes_of("finer").size > allowance
+    } else {
+      expect 97 * allowance <= 100 * size
+    }
 
     // The echoes halve every 12 samples.
-    errors = stated_errors("day")
     expect errors[0] > 4 * errors[1] and errors[1] >= 4 * errors[2]
     _ = succeed("unpack day -o home")
     expect made_up.is_faithful(bytes_of("home/a.DT1"), line(), 96, errors)

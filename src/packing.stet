@@ -7,6 +7,7 @@ import ./headers { HeaderCoder }
 import ./range_coder { Encoder }
 import ./records { Block, Entry, FileName }
 import ./rounding { MaxError }
+import ./strength { Strength }
 import ./traces { SlopeTally, TraceCoder }
 import ./verbatim { ByteCoder }
 
@@ -45,9 +46,20 @@ pub fn Source.entry(self, errors: [MaxError]) -> Entry {
   Entry { name: @name, size: @size, samples: @samples else 0, errors }
 }
 
+// Returns the strength of each band. The headers are left for `each_trace` to check.
+pub fn Source.strengths(self) -> List<Strength> {
+  samples = @samples else return []
+  trace_size = dt1.trace_size(samples)
+  file = io.open(@path)
+  strength.of_line(samples, @size / trace_size, (number, edit trace) => {
+    bytes = file.read_exact(number * trace_size + header_size, 2 * samples)
+    dt1.read_samples(bytes else fail file.error(:changed), edit trace)
+  })
+}
+
 // Calls `visit` with the header and the samples of each whole trace, and returns the rest of the
 // file.
-pub fn Source.each_trace<E>(self, visit: fn([u8], edit [i16]) fails E) -> io.Reader {
+fn Source.each_trace<E>(self, visit: fn([u8], edit [i16]) fails E) -> io.Reader {
   var input = io.reader(@path)
   if input.size() != @size { fail io.error(@path, :changed) }
   samples = @samples else return input

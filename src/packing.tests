@@ -70,6 +70,16 @@ test "any other file comes back exactly" {
   expect unpack() == contents
 }
 
+test "a line's strength is that of its whole traces' samples" {
+  traces = made_up.layers(70, 40, 1.5, halving: 12.0)
+  source = source_of("a.DT1", made_up.line(traces) + made_up.header(70, 40))
+  expect source.strengths()
+    == strength.of_line(40, 70, (number, edit trace) => trace.copy_from(traces[number]))
+
+  io.save("input", made_up.line(traces[..69]))
+  expect source.strengths() fails io.Error { reason: :changed, .. }
+}
+
 test "a line whose traces differ in length is refused" {
   recorded = made_up.line(made_up.layers(2, 32, 1.0) + made_up.layers(3, 40, 1.0))
   expect pack(source_of("a.DT1", recorded), [9]) fails BadTrace { number: 3, .. }

@@ -1,13 +1,13 @@
 // Measures how strong a line's returns are in each band.
 //
-// A trace is compared with one from a little earlier, so that what's the same in all of them, such
-// as the receiver's offset and the antennas' ringing, doesn't count. A band's strength is the
-// median of those comparisons, so that a buried pipe or a glitch doesn't make a faint depth seem
-// strong.
+// Traces that are near each other are compared in pairs, so that what's the same in all of them,
+// such as the receiver's offset and the antennas' ringing, doesn't count. A band's strength is the
+// median of those comparisons. No trace is in two pairs, so a buried pipe or a glitch would have to
+// be in over a quarter of the traces to make a faint depth seem strong.
 import ./bands { band_count, band_size }
 
-// The trace to compare with is replaced this often.
-const traces_per_anchor = 32
+// A group is paired from its ends inward, so that its pairs are at all distances.
+const group_size = 32
 
 // A mean difference between samples, in 32nds.
 pub const strength_per_unit = 32
@@ -17,40 +17,53 @@ pub type Strength = Int where 1 <= it < 65536 * strength_per_unit
 const class_count = 152
 type Class = Int where 1 <= it < class_count
 
-pub type Gauge { anchor: List<i16>, traces: Size, counts: List<[Size; class_count]> }
-
-pub fn Gauge.new(samples: Size) -> Gauge {
-  Gauge {
-    anchor: List.filled(samples, 0),
-    traces: 0,
-    counts: List.filled(band_count(samples), [0; class_count]),
-  }
-}
-
-pub simd fn Gauge.add(edit self, trace: [i16]) {
-  require trace.size == @anchor.size
-
-  if @traces > 0 {
-    for band, edit counts in @counts {
-      samples = trace.chunk_up_to(band, band_size)
-      anchor = @anchor.chunk_up_to(band, band_size)
-      var total = u32(0)
-      for i in 0..samples.size { total += (i32(samples[i]) - anchor[i]).abs() }
-
-      // Traces that are dead or repeated say nothing about the ground.
-      if total > 0 {
-        counts[class_of(Int(total) * strength_per_unit / samples.size)] += 1
-      }
-    }
-  }
-
-  if @traces % traces_per_anchor == 0 { @anchor.copy_from(trace) }
-  @traces += 1
-}
+// For each band, how many comparisons fell in each class.
+type Gauge { counts: List<[Size; class_count]> }
 
 // Returns each band's strength, rounded down. A band that nothing is known of counts as the
 // faintest.
-pub fn Gauge.strengths(self) -> List<Strength> { @counts.map(counts => weakest_of(median(counts))) }
+//
+// `read_trace` fetches one of the `count` traces by its number, so only two are held at once.
+pub fn of_line<E>(
+  samples: Size,
+  count: Size,
+  read_trace: fn(Size, edit [i16]) fails E,
+) -> List<Strength> fails E {
+  var gauge = Gauge { counts: List.filled(band_count(samples), [0; class_count]) }
+  var trace = List.filled(samples, i16(0)), partner = List.filled(samples, i16(0))
+  var group = List<Size>()
+  for number in 0..count {
+    read_trace(number, edit trace)
+
+    // A dead trace says nothing about the ground.
+    if trace.any(sample => sample != 0) { group.push(number) }
+    if group.size == group_size or number == count - 1 {
+      for k in 0..group.size / 2 {
+        read_trace(group[k], edit trace)
+        read_trace(group[group.size - 1 - k], edit partner)
+        gauge.compare(trace, partner)
+      }
+
+      group.clear()
+    }
+  }
+
+  gauge.counts.map(counts => weakest_of(median(counts)))
+}
+
+simd fn Gauge.compare(edit self, trace: [i16], partner: [i16]) {
+  require trace.size == partner.size
+
+  for band, edit counts in @counts {
+    samples = trace.chunk_up_to(band, band_size)
+    others = partner.chunk_up_to(band, band_size)
+    var total = u32(0)
+    for i in 0..samples.size { total += (i32(samples[i]) - others[i]).abs() }
+
+    // A difference of 0 counts too, or a quiet band would be judged by its one glitch.
+    counts[class_of(max(Int(total) * strength_per_unit / samples.size, 1))] += 1
+  }
+}
 
 fn median(counts: [Size; class_count]) -> Class {
   total = counts.sum()

@@ -1,9 +1,7 @@
 import ./made_up
 
 fn measure(traces: [List<i16>]) -> List<Strength> {
-  var gauge = Gauge.new(traces[0].size)
-  for trace in traces { gauge.add(trace) }
-  gauge.strengths()
+  of_line(traces[0].size, traces.size, (number, edit trace) => trace.copy_from(traces[number]))
 }
 
 fn expect_near_plain(traces: [List<i16>]) {
@@ -32,8 +30,8 @@ test "ringing, glitches and dead traces barely change the strength of a faint ba
   for number in [0, 50, 51, 200] { traces[number].fill(32767) }
   for _ in 0..600 { traces.push(List.filled(32, 0)) }
 
-  // The outliers move the median up by one class. A mean would be a thousand times as large.
-  expect measure(traces) == [144]
+  // The median stays in its class. A mean would be a thousand times as large.
+  expect measure(traces) == [128]
 }
 
 // Noise that differs by 4 units on average, under ringing that's far stronger.
