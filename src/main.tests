@@ -233,6 +233,15 @@ test "no recording is overwritten" with scenarios {
   })
 }
 
+test "notes that begin like an archive aren't overwritten" with scenarios {
+  with_survey(() => {
+    write_file("layers.txt", "strata1\nsand, to 2 m\n")
+    expect run_command("pack -o layers.txt a.DT1")
+      == refusal(2, "layers.txt exists and isn't an archive, so it wasn't replaced")
+    expect read_file("layers.txt") == "strata1\nsand, to 2 m\n"
+  })
+}
+
 test "files that can't be packed" with scenarios {
   with_survey(() => {
     write_file("b/A.hd", "")
