@@ -55,3 +55,15 @@ test "a frame that's lost whole is noticed" {
   archive = archive_of(["one", "two"])
   expect frames_in(archive[..8] + archive[19..]) fails :checksum
 }
+
+test "no text may be replaced, however much of the signature it begins with" (rest: Text) {
+  text = "{signature[..each(0..=signature.size)]}{rest}"
+  io.save("file", text)
+  expect may_replace("file") == text.is_empty()
+}
+
+test "an archive may be replaced, even if its end is lost" {
+  archive = archive_of(["one", "two"])
+  io.save("file", archive[..each(19..=archive.size)])
+  expect may_replace("file")
+}
