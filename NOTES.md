@@ -35,6 +35,6 @@
 - Files are stored by name, without their folders. Two names that differ only in capitals are refused.
 - Inputs have to be files, and not pipes, since the search reads them several times. One whose size
   changes meanwhile is refused.
-- `pack` replaces only an archive or an empty file. `unpack` replaces nothing, even a file that
-  arrives while it runs, and stops at the first name that's taken.
+- `pack` replaces only an empty file, or an archive whose first entry is undamaged. `unpack` replaces
+  nothing, even a file that arrives while it runs, and stops at the first name that's taken.
 - From a damaged archive, `unpack` keeps the whole files before the damage, and nothing after it.

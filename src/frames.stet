@@ -56,7 +56,15 @@ pub fn FrameReader.open(path: Path) -> FrameReader {
 pub fn may_replace(path: Path) -> Bool {
   stat = io.stat(path) else return true
   if stat.kind is not :file or stat.size == 0 { return true }
-  _ = FrameReader.open(path) catch Damaged(_) { return false }
+
+  // The signature is plain text, which anyone might write. A frame's checksum isn't.
+  {
+    var reader = FrameReader.open(path)
+    _ = reader.next()
+  } catch Damaged(_) {
+    return false
+  }
+
   true
 }
 
