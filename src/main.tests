@@ -258,6 +258,16 @@ test "files that can't be packed" with scenarios {
   })
 }
 
+test "names that differ only in capitals are refused, in any alphabet" with scenarios {
+  with_survey(() => {
+    (first, second) = each(("Écran.HD", "écran.HD"), ("ВАДИ.HD", "вади.HD"), ("ΟΔΟΣ", "οδος"))
+    for name in [first, second, "ecran.HD"] { write_file(name, notes) }
+    expect run_command("pack -o day {first} {second}")
+      == refusal(2, "two of the files are named {second}")
+    _ = succeed("pack -o day {first} ecran.HD")
+  })
+}
+
 test "a damaged archive gives only the files before the damage" with scenarios {
   with_survey(() => {
     _ = succeed("pack -o day a.HD a.DT1")
