@@ -3,6 +3,7 @@ import cli
 import file_changes
 import io
 import printf
+import unicode
 import ./bands { band_size }
 import ./day
 import ./frames { FrameReader }
@@ -77,8 +78,7 @@ fn open_sources(files: [cli.File]) -> List<Source> {
     name = FileName.of(copy (back else front)) else fail io.error(file.path(), :not_file)
 
     // The disk at home may not tell capitals apart.
-    if names.has(name.lower_ascii()) { fail Refused.same_name(name) }
-    names.add(name.lower_ascii())
+    if not names.add(unicode.fold_simple(name)) { fail Refused.same_name(name) }
     sources.push(Source.open(file.path(), name))
   }
 
