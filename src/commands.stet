@@ -34,6 +34,20 @@ pub fn pack(files: [cli.File], out: Path, limits: Limits?, allowance: Size?) {
     if limits is some(given) { day.keeps_limits(plan.files, given) }
   }
 
+  claim before day.write_archive(plan, _) {
+    if limits is none and allowance is none { day.is_exact(plan.files) }
+  }
+
+  // So the search's claims, on half the strength and on the share, are about what's written.
+  claim before day.write_archive(plan, _) {
+    if allowance is not none {
+      last day.plan_by_allowance(_, given, _) returned chosen and given == limits and chosen == plan
+    }
+  }
+
+  // No file is left out of the plan.
+  claim before day.write_archive(plan, _) { plan.files.size == files.size }
+
   claim if succeeds and allowance is some(bytes) {
     last day.write_archive returned (saved, _) and saved.contents.size <= bytes
   }
@@ -72,6 +86,8 @@ fn print_slopes(tally: SlopeTally) {
 }
 
 fn open_sources(files: [cli.File]) -> List<Source> {
+  claim if succeeds { result.size == files.size }
+
   var sources = List<Source>(), names = Set<Text>()
   for file in files {
     (front, back) = file.setting().path_text().cut_last('/')

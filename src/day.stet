@@ -25,11 +25,7 @@ data Measured { source: Source, bands: List<(Strength, MaxError)> }
 pub fn plan_by_limits(sources: [Source], limits: Limits?) -> Plan {
   claim result.files.map(file => file.source) == sources
   claim if limits is some(given) { keeps_limits(result.files, given) }
-  claim if limits is none {
-    every file in result.files {
-      every error in file.errors { error == 0 }
-    }
-  }
+  claim if limits is none { is_exact(result.files) }
 
   files = sources.map(source => Planned { source, errors: limits_by_band(source, limits, 0) })
   Plan { files, search: none }
@@ -71,6 +67,12 @@ pub fn plan_by_allowance(sources: [Source], limits: Limits?, allowance: Size) ->
   }
 
   Plan { files, search: search.Try { ..found, size } }
+}
+
+pub spec fn is_exact(files: [Planned]) -> Bool {
+  every file in files {
+    every error in file.errors { error == 0 }
+  }
 }
 
 pub spec fn keeps_limits(files: [Planned], limits: Limits) -> Bool {
@@ -195,9 +197,15 @@ fn archive_size(files: [Planned]) -> Size {
 pub fn write_archive(plan: Plan, path: Path) -> (Saved, SlopeTally) {
   claim if succeeds and plan.search is some(found) { result.0.contents.size == found.size }
   claim never uses files except [files.read, saving.save_with]
+
+  // Each file is written once, in order, with its planned errors.
   claim before packing.write_file(source, errors) {
-    any file in plan.files { file.source == source and file.errors == errors }
+    plan.files.get(packing.write_file.calls.size) is some(file)
+      and file.source == source
+      and file.errors == errors
   }
+
+  claim if succeeds { packing.write_file.calls.size == plan.files.size }
 
   var tally = SlopeTally {}
   saved = saving.save_with(path, plan.search?.size, add => {
