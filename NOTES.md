@@ -8,6 +8,22 @@
   `--allowance` the program chooses, within those limits. The archive always states what was used.
 - **What if the allowance is too small?** We refuse, and say what it would take. The other choice
   was to send the deep returns rounded away.
+- **May `pack` write beside its archive?** Rule 6 has one gap. A recording that another program saves
+  under the archive's own name, after `pack`'s last look and before its rename, is replaced. Closing
+  that takes a draft under another name, and package.stet lets `pack` edit only the `--out` path. We
+  kept that limit. The other choice is to let it edit more of the disk.
+- **Is one error for each depth enough for a whole line?** It follows the line's median. Where a depth
+  is strong along most of a line, a faint stretch of it can be rounded away, unless `--error` protects
+  it. The other choices are to go by the faintest stretch, or to let errors vary along the line.
+- **Must a slope pay over the whole line?** We make it pay in its own band. It also changes later
+  predictions, so on made-up lines, storing slopes made the archive from 23% smaller to 5% larger. The
+  other choice is to pack each line both ways, which takes twice as long.
+- **How full should the allowance be?** Errors are whole numbers, and we stop at the first step that
+  won't fit. On a single short line, that can leave a tenth of the allowance or more. The other choice
+  is to go on, and spend it on stronger bands.
+- **Should one bad header stop the day?** We refuse to pack, even for zeros that a power cut left at a
+  line's end. Under another ending than `.DT1`, that file is carried exactly. The other choice is to
+  carry the rest of such a line exactly, without being asked.
 
 ## Rules that must always hold
 1. Every sample comes back within the error stated for its depth, in the last trace as in the first.
@@ -27,6 +43,7 @@
   A band that's the same in half of the pairs, or has none, as in a line of one trace, counts as a
   32nd of a unit, and so stays exact unless `--error` allows otherwise.
 - If everything fits exactly, nothing is rounded. What's left of an allowance goes to the faintest bands.
+- The size that a refusal names will do, but a slightly smaller one may too.
 - In an allowance, K and M are powers of 1,000, and KiB and MiB of 1,024.
 - A slope is in quarters of a sample, up to 8 samples a trace. A band inherits the slope measured in
   the trace before, and one is stored only to override that. It has to pay for itself in that band.
@@ -37,4 +54,6 @@
   changes meanwhile is refused.
 - `pack` replaces only an empty file, or an archive whose first entry is undamaged. `unpack` replaces
   nothing, even a file that arrives while it runs, and stops at the first name that's taken.
+- `list` checks an archive's checksums and layout. Only `unpack` decodes it.
+- A run that's killed may leave a hidden file whose name ends in `.saving~`.
 - From a damaged archive, `unpack` keeps the whole files before the damage, and nothing after it.

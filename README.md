@@ -52,7 +52,11 @@ the strength that was measured for its band. With any allowance, it's within the
 strength that the search settled on. All of that holds after the leftover is spent. With neither
 option, it's 0. At one setting and limit, the formula never gives a fainter band a larger error.
 - Reading the options, measuring the strength, printing the share as a percentage and printing the
-  errors in `list` are only tested.
+  errors in `list` are only tested. So is that glitches in up to a quarter of the traces, or any number
+  of dead ones, don't make a faint depth seem strong.
+
+**Every file.** The plan has as many files as were named, and `pack` succeeds only if it has written
+each of those once, in order.
 
 **The allowance.** The size that the search settles on is within the allowance. The bytes are counted
 as they're handed to the file, and checked against that size on every run, before it's saved. It's
@@ -68,7 +72,8 @@ range that it's really given, to a 4,096th of a bit.
 
 **Recordings.** `unpack` saves a file only in a way that refuses a name that's taken.
 - `pack` checks what it would replace on every run, at the start and again just before it saves. That's
-  only tested, and a file that appears under the archive's name after the second look is replaced.
+  only tested, and a file that appears under the archive's name after the second look is replaced
+  (see NOTES.md).
 
 Also only tested: that damaged archives are refused, that a crash leaves no partial archive, and that
 a longer file takes no more memory, whether it's exact, searched or carried as it is.
