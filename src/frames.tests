@@ -56,8 +56,8 @@ test "a frame that's lost whole is noticed" {
   expect frames_in(archive[..8] + archive[19..]) fails :checksum
 }
 
-test "no text may be replaced, however much of the signature it begins with" (rest: Text) {
-  text = "{signature[..each(0..=signature.size)]}{rest}"
+test "no text may be replaced, however much of the signature it begins with" (cut: u8, rest: Text) {
+  text = "{signature[..signature.size - cut % (signature.size + 1)]}{rest}"
   io.save("file", text)
   expect may_replace("file") == text.is_empty()
 }
