@@ -39,7 +39,7 @@
 - Errors and slopes go by bands of 32 samples. A band takes the strictest `--error` of its samples.
 - A band's strength is the median, along its line, of the mean difference between two traces. Each
   32 traces are paired from the ends inward, so flat layers and ringing don't add to it, and nor do
-  glitches in up to a quarter of the traces. Dead traces, whose samples are all 0, are passed over.
+  glitches in up to a quarter of the live traces. Dead ones, whose samples are all 0, are passed over.
   A band that's the same in half of the pairs, or has none, as in a line of one trace, counts as a
   32nd of a unit, and so stays exact unless `--error` allows otherwise.
 - If everything fits exactly, nothing is rounded. What's left of an allowance goes to the faintest bands.

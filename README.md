@@ -52,8 +52,8 @@ the strength that was measured for its band. With any allowance, it's within the
 strength that the search settled on. All of that holds after the leftover is spent. With neither
 option, it's 0. At one setting and limit, the formula never gives a fainter band a larger error.
 - Reading the options, measuring the strength, printing the share as a percentage and printing the
-  errors in `list` are only tested. So is that glitches in up to a quarter of the traces, or any number
-  of dead ones, don't make a faint depth seem strong.
+  errors in `list` are only tested. So is that glitches in up to a quarter of the live traces, or any
+  number of dead ones, don't make a faint depth seem strong.
 
 **Every file.** The plan has as many files as were named, and `pack` succeeds only if it has written
 each of those once, in order.
