@@ -258,6 +258,36 @@ test "files that can't be packed" with scenarios {
   })
 }
 
+test "an allowance in bits is refused" with scenarios {
+  with_survey(() => {
+    write_file("notes.txt", "Wadi floor, dry. Line 3 was walked twice.\n")
+    result = run_command("pack -o day -a 4Mb notes.txt")
+    expect result.exit_code == 2 and result.stdout == "" and result.stderr.contains("in bytes")
+    expect read_file_bytes("day") is none
+    expect succeed("pack -o day -a 4MB notes.txt")
+      == "packed 42 bytes into 105\neverything is exact\n"
+  })
+}
+
+test "an option that's given twice is refused, in either spelling" with scenarios {
+  with_survey(() => {
+    _ = succeed("pack -o sent a.HD")
+    result = run_command(
+      each(
+        "pack -o day -a 500K -a 2M a.DT1",
+        "pack -o day -a 500K --allowance 500K a.DT1",
+        "pack -o day -e 0:200,384:2 -e 50 a.DT1",
+        "pack -o day --error=1 a.DT1 -e1",
+        "pack -o day --out other a.DT1",
+        "unpack sent --out day -o other",
+      )
+    )
+
+    expect result.exit_code == 2 and result.stdout == "" and result.stderr.contains("twice")
+    for name in ["day", "other", "day/a.HD", "other/a.HD"] { expect read_file_bytes(name) is none }
+  })
+}
+
 test "names that differ only in capitals are refused, in any alphabet" with scenarios {
   with_survey(() => {
     (first, second) = each(("Écran.HD", "écran.HD"), ("ВАДИ.HD", "вади.HD"), ("ΟΔΟΣ", "οδος"))
