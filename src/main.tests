@@ -269,6 +269,17 @@ test "an allowance in bits is refused" with scenarios {
   })
 }
 
+test "an allowance is never read as more bytes than its unit might mean" (count: u16) {
+  units = [("", 1), ("K", 1000), ("k", 1000), ("M", 1_000_000), ("Ki", 1024), ("Mi", 1 << 20)]
+  gap = each("", " ")
+  for (unit, factor) in units {
+    size = "{count}{gap}{unit}"
+    expect Allowance.read("{size}B")?.bytes == Int(count) * factor
+    expect Allowance.read("{size}b") is none
+    expect Allowance.read("{size}bit") is none
+  }
+}
+
 test "an option that's given twice is refused, in either spelling" with scenarios {
   with_survey(() => {
     _ = succeed("pack -o sent a.HD")
