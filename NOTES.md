@@ -44,7 +44,9 @@
   32nd of a unit, and so stays exact unless `--error` allows otherwise.
 - If everything fits exactly, nothing is rounded. What's left of an allowance goes to the faintest bands.
 - The size that a refusal names will do, but a slightly smaller one may too.
-- In an allowance, K and M are powers of 1,000, and KiB and MiB of 1,024.
+- In an allowance, K and M are powers of 1,000, and KiB and MiB of 1,024. One that ends in a small
+  `b`, which on a link's bill means bits, is refused.
+- An option that's given twice is refused, in either spelling, and even with the same value.
 - A slope is in quarters of a sample, up to 8 samples a trace. A band inherits the slope measured in
   the trace before, and one is stored only to override that. It has to pay for itself in that band.
 - A line is known by its ending, `.DT1` in either case. Its traces must all have the same number of

@@ -37,9 +37,10 @@ Allowance is Shown {
 
 // K and M are powers of 1,000, the smaller of the two things that a link's bill might mean.
 Allowance is FromText {
-  misfit = "must be a size, such as 80000, 500K or 2.5M"
+  misfit = "must be in bytes, such as 80000, 500K or 2.5MB, where a small b would mean bits"
 
   fn read(text: Str) -> Allowance? {
+    if text.ends_with("b") { return none }
     Allowance { bytes: try Size.of(try settings.SizeBase.decimal.parse_size(text)) }
   }
 }
@@ -66,7 +67,7 @@ fn report(exit_code: u8, message: Str) -> u8 {
 }
 
 fn main() -> u8 {
-  command = cli.read<Command>("strata") catch e { return cli.report(e) }
+  command = cli.read<Command>("strata", reject_repeats: true) catch e { return cli.report(e) }
   run(command) catch failure {
     return match failure {
       Refused(refused) => report(2, refused.text())
