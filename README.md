@@ -29,6 +29,10 @@ A radar line is a pulseEKKO `.DT1` file of 16-bit samples. Any other file, such 
 | `--allowance 500K` | the same share of the returns' strength at every depth, as small as the search can fit, and never over half |
 | both | chosen in the same way, but held to your limits in place of that half |
 
+**A faint stretch can be rounded away.** A depth has one error along a whole line, and an allowance
+sets it by the line's median strength there. So where a depth is strong along most of a line, a stretch
+where it's faint can be lost. `--error` protects it.
+
 It exits with 1 if the allowance is too small, a line's traces can't be followed or an archive is
 damaged, and with 2 for a wrong argument or a file that can't be read or written.
 
