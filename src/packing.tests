@@ -63,6 +63,15 @@ test "a last trace that the radar didn't finish comes back exactly" {
   expect made_up.is_faithful(unpack(), recorded, 32, [40])
 }
 
+test "a short trace doesn't cost the next one its position and mark" {
+  whole = made_up.line(made_up.layers(6, 160, 1.5))
+  start = 5 * dt1.trace_size(160)
+  short = whole[..start - 2 * 110]
+  header = made_up.header(5, 160, "well 3")
+  pack(source_of("a.DT1", concat([short, header, whole[start + header_size..]])), [200; 5])
+  expect unpack()[short.size..][..header_size] == header
+}
+
 test "any other file comes back exactly" {
   var rng = random.new(3)
   contents = rng.bytes(each(0, 1, 4096, 70_000))
