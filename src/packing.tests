@@ -72,6 +72,50 @@ test "a short trace doesn't cost the next one its position and mark" {
   expect unpack()[short.size..][..header_size] == header
 }
 
+// What may become of a trace as it's recorded.
+type Damage = intact | cut_by(u8) | zeroed | header_overwritten([u8; 24])
+
+const damaged_samples = 50
+
+// Returns what's left of each of a line's traces. All of them are marked.
+fn damaged_traces(damages: [Damage]) -> List<List<u8>> {
+  var traces = List<List<u8>>()
+  for number, samples in made_up.layers(damages.size, damaged_samples, 1.5) {
+    var bytes = made_up.header(number, damaged_samples, "well {number}")
+    for sample in samples { bytes.put_le16(u16.wrap(sample)) }
+    match damages[number] {
+      :intact => {}
+      :cut_by(lost) => bytes.truncate(max(bytes.size - lost, 0))
+      :zeroed => bytes.fill(0)
+      :header_overwritten(junk) => bytes[..junk.size].copy_from(junk)
+    }
+
+    traces.push(bytes)
+  }
+
+  traces
+}
+
+// This is about the harm. It knows where the radar put each header, and not how we find them.
+test "every position and mark comes back, whatever became of the traces" (damages: List<Damage>) {
+  traces = damaged_traces([Damage.intact] + damages + [Damage.intact])
+  pack(source_of("a.DT1", traces.flat_map(bytes => copy bytes)), [200, 200]) catch BadTrace(_) {
+    return
+  }
+
+  restored = unpack()
+  var starts: List<Int> = [0]
+  for bytes in traces { starts.push(starts[starts.size - 1] + bytes.size) }
+
+  size = dt1.trace_size(damaged_samples)
+  for number, bytes in traces {
+    // Short traces that add up to just one piece pass for a whole trace, as README.md says.
+    piece = starts[number] / size * size
+    if piece != starts[number] and starts.has(piece) and starts.has(piece + size) { continue }
+    expect restored[starts[number]..].starts_with(bytes.first_items(header_size))
+  }
+}
+
 test "any other file comes back exactly" {
   var rng = random.new(3)
   contents = rng.bytes(each(0, 1, 4096, 70_000))
