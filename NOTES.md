@@ -7,7 +7,7 @@
 
 ## Rules that must always hold
 1. Every sample comes back within the error stated for its depth, in the last trace as in the first.
-2. Trace positions and operator marks come back exactly.
+2. Trace positions and operator marks come back exactly, also after a trace that's short.
 3. The archive is never larger than the allowance.
 4. Faint returns aren't given up to make it fit. No error passes the limit that I gave, or, if I gave
    none, half the strength of the returns at that depth.
@@ -36,7 +36,10 @@
   the trace before, and one is stored only to override that. It has to pay for itself in that band,
   whatever it does to later ones.
 - A line is known by its ending, `.DT1` in either case. Its traces must all have the same number of
-  samples, at most 1,048,576. An unfinished last trace comes back exactly.
+  samples, at most 1,048,576. An unfinished last trace comes back exactly, and so does the one before
+  it, which doesn't count when strength is measured.
+- `pack` writes archives that begin with `strata2`, which an older program can't read. Those that begin
+  with `strata1` still open.
 - Files are stored by name, without their folders. Two names that differ only in capitals are refused.
 - Inputs have to be files, and not pipes, since the search reads them several times. One whose size
   changes meanwhile is refused.

@@ -36,6 +36,19 @@ pub fn sample_count(header: [u8]) -> SampleCount fails Unsupported {
   count
 }
 
+// A line is taken as pieces the size of its first trace, which has `samples`. This is whether the
+// piece at the start of these bytes is unfinished, or has a header that's unlike the first.
+pub fn is_bad(bytes: [u8], samples: SampleCount) -> Bool {
+  bytes.size < trace_size(samples) or (sample_count(bytes[..header_size]) catch _ { 0 }) != samples
+}
+
+// Whether a piece is bad or just before a bad one, in which case it may be a short trace and the
+// start of the next. `bytes` has the piece and the one after it, as far as the file goes.
+pub fn is_spoiled(bytes: [u8], samples: SampleCount) -> Bool {
+  size = trace_size(samples)
+  is_bad(bytes, samples) or (bytes.size > size and is_bad(bytes[size..], samples))
+}
+
 // A sample is signed, and has its low byte first.
 spec fn sample_at(bytes: [u8], depth: Int) -> Int {
   require 0 <= 2 * depth < bytes.size - 1

@@ -1,11 +1,16 @@
 // The outside of an archive: a signature, some frames, and then an empty frame.
 //
-// A frame is a 32-bit size, that many bytes, and a CRC-32 of the sizes and bytes of all the frames
-// so far, both little-endian. So a frame that's lost, repeated or moved is noticed too.
+// A frame is a 32-bit size, that many bytes, and a CRC-32 of the signature and of the sizes and
+// bytes of all the frames so far, both little-endian. So a frame that's lost, repeated or moved is
+// noticed too.
 import crc
 import io
 
-const signature = "strata1\n"
+const signature = "strata2\n"
+
+// In the first format, a line's pieces had no kinds, and the CRC left out the signature.
+const first_signature = "strata1\n"
+
 const size_bytes = 4
 const checksum_bytes = 4
 pub const empty_archive_size = signature.size + size_bytes + checksum_bytes
@@ -26,7 +31,7 @@ pub type FrameWriter { pub readonly size: Size, checksum: u32 }
 
 pub fn FrameWriter.start(add: fn([u8]) fails io.Error) -> FrameWriter {
   add(signature)
-  FrameWriter { size: signature.size, checksum: 0 }
+  FrameWriter { size: signature.size, checksum: crc.crc32(0, signature) }
 }
 
 pub fn FrameWriter.write(edit self, contents: [u8], add: fn([u8]) fails io.Error) {
@@ -42,14 +47,19 @@ pub fn FrameWriter.write(edit self, contents: [u8], add: fn([u8]) fails io.Error
 
 pub fn FrameWriter.finish(edit self, add: fn([u8]) fails io.Error) { @write([], add) }
 
-pub type FrameReader { input: io.Reader, checksum: u32 }
+pub type FrameReader { pub readonly is_first_format: Bool, input: io.Reader, checksum: u32 }
 
 pub fn FrameReader.open(path: Path) -> FrameReader {
   var input = io.reader(path)
   _ = input.fill(signature.size)
-  if not input.buffered().starts_with(signature) { fail Damaged.not_archive }
+  is_first_format = input.buffered().starts_with(first_signature)
+  if not is_first_format and not input.buffered().starts_with(signature) {
+    fail Damaged.not_archive
+  }
+
   input.skip(signature.size)
-  FrameReader { input, checksum: 0 }
+  checksum = if is_first_format { 0 } else { crc.crc32(0, signature) }
+  FrameReader { is_first_format, input, checksum }
 }
 
 // Whether saving an archive here would lose nothing but an older archive.

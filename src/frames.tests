@@ -44,6 +44,10 @@ test "any flipped bit is noticed" {
   }
 }
 
+test "an archive can't pass for one in the first format" {
+  expect frames_in(concat([first_signature, archive_of(["one"])[signature.size..]])) fails :checksum
+}
+
 test "an archive that's cut short anywhere, or too long, is refused" {
   archive = archive_of(["one", "two"])
   for size in signature.size..archive.size { expect frames_in(archive[..size]) fails :cut_short }
@@ -57,7 +61,8 @@ test "a frame that's lost whole is noticed" {
 }
 
 test "no text may be replaced, however much of the signature it begins with" (cut: u8, rest: Text) {
-  text = "{signature[..signature.size - cut % (signature.size + 1)]}{rest}"
+  start = each(signature, first_signature)
+  text = "{start[..start.size - cut % (start.size + 1)]}{rest}"
   io.save("file", text)
   expect may_replace("file") == text.is_empty()
 }

@@ -49,13 +49,34 @@ pub fn line(traces: [List<i16>]) -> List<u8> {
   bytes
 }
 
-// Whether each sample is within its band's error, and every other byte is the same.
+// Whether a piece of a line is unfinished, or doesn't give these samples and 16 bits.
+pub fn is_bad(piece: [u8], samples: Size) -> Bool {
+  piece.size < 128 + 2 * samples
+    or piece.load_le32(8) != F32(samples).bits()
+    or piece.load_le32(20) != F32(2).bits()
+}
+
+// Whether each piece of a line has to come back exactly: a bad one, and the one just before it.
+pub fn spoiled_pieces(recorded: [u8], samples: Size) -> List<Bool> {
+  var spoiled = List<Bool>()
+  for piece in recorded.chunks(128 + 2 * samples) {
+    if is_bad(piece, samples) and spoiled.size > 0 { spoiled[spoiled.size - 1] = true }
+    spoiled.push(is_bad(piece, samples))
+  }
+
+  spoiled
+}
+
+// Whether each sample of a sound trace is within its band's error, and every other byte is the
+// same.
 pub fn is_faithful(restored: [u8], recorded: [u8], samples: Size, errors: [u16]) -> Bool {
   if restored.size != recorded.size { return false }
   trace_size = 128 + 2 * samples
   whole_size = recorded.size - recorded.size % trace_size
+  spoiled = spoiled_pieces(recorded, samples)
   for start in 0..whole_size by trace_size {
-    if restored[start..start + 128] != recorded[start..start + 128] { return false }
+    exact_size = if spoiled[start / trace_size] { trace_size } else { 128 }
+    if restored[start..][..exact_size] != recorded[start..][..exact_size] { return false }
     for depth in 0..samples {
       at = start + 128 + 2 * depth
       miss = Int(i16.wrap(restored.load_le16(at))) - i16.wrap(recorded.load_le16(at))

@@ -367,6 +367,13 @@ const golden_archive: [u8] = embed "golden/line.strata"
 test "an archive that an earlier, optimized build made is still read" with scenarios {
   scenarios.run(main, autostart: false, files: [("old", golden_archive)], () => {
     _ = succeed("unpack old -o home")
-    expect made_up.is_faithful(bytes_of("home/line.DT1"), golden_line, 80, [60, 8, 0])
+
+    // The first format rounded the trace before an unfinished one too, so they're judged apart.
+    restored = bytes_of("home/line.DT1")
+    end = 64 * (128 + 2 * 80)
+    expect made_up.is_faithful(restored[..end], golden_line[..end], 80, [60, 8, 0])
+    expect restored[end..] == golden_line[end..]
+
+    _ = succeed("pack -o old home/line.DT1")
   })
 }

@@ -1,14 +1,14 @@
-// Writes files into an archive, reading one trace at a time.
+// Writes files into an archive, reading only one trace ahead.
 import crc
 import io
 import ./dt1 { SampleCount, header_size }
 import ./frames { FrameWriter }
-import ./headers { HeaderCoder }
+import ./pieces { Kind, PieceCoder }
 import ./range_coder { Encoder }
 import ./records { Block, Entry, FileName }
 import ./rounding { MaxError }
 import ./strength { Strength }
-import ./traces { SlopeTally, TraceCoder }
+import ./traces { SlopeTally }
 import ./verbatim { ByteCoder }
 
 // A block ends once it has this many coded bytes.
@@ -46,20 +46,26 @@ pub fn Source.entry(self, errors: [MaxError]) -> Entry {
   Entry { name: @name, size: @size, samples: @samples else 0, errors }
 }
 
-// Returns the strength of each band. The headers are left for `each_trace` to check.
+// Returns the strength of each band. A spoiled piece is passed over, as a dead trace is.
 pub fn Source.strengths(self) -> List<Strength> {
   samples = @samples else return []
   trace_size = dt1.trace_size(samples)
   file = io.open(@path)
   strength.of_line(samples, @size / trace_size, (number, edit trace) => {
-    bytes = file.read_exact(number * trace_size + header_size, 2 * samples)
-    dt1.read_samples(bytes else fail file.error(:changed), edit trace)
+    start = number * trace_size
+    bytes =
+      file.read_exact(start, min(2 * trace_size, @size - start)) else fail file.error(:changed)
+    if dt1.is_spoiled(bytes, samples) {
+      trace.fill(0)
+    } else {
+      dt1.read_samples(bytes[header_size..trace_size], edit trace)
+    }
   })
 }
 
-// Calls `visit` with the header and the samples of each whole trace, and returns the rest of the
-// file.
-fn Source.each_trace<E>(self, visit: fn([u8], edit [i16]) fails E) -> io.Reader {
+// Calls `visit` with the kind, the header and the samples of each whole piece, and returns the rest
+// of the file.
+fn Source.each_piece<E>(self, visit: fn(Kind, [u8], edit [i16]) fails E) -> io.Reader {
   var input = io.reader(@path)
   if input.size() != @size { fail io.error(@path, :changed) }
   samples = @samples else return input
@@ -67,16 +73,16 @@ fn Source.each_trace<E>(self, visit: fn([u8], edit [i16]) fails E) -> io.Reader 
   var trace = List.filled(samples, i16(0))
   trace_size = dt1.trace_size(samples)
   for number in 1..=@size / trace_size {
-    if input.fill(trace_size) < trace_size { fail io.error(@path, :changed) }
-    header = input.buffered()[..header_size]
-
-    // If we went on, we might take a later header for samples, and round it.
-    if (dt1.sample_count(header) catch _ { 0 }) != samples {
+    wanted = min(2 * trace_size, @size - input.position())
+    if input.fill(wanted) < wanted { fail io.error(@path, :changed) }
+    bytes = input.buffered()[..wanted]
+    if dt1.is_bad(bytes, samples) {
       fail BadTrace { file: @name, number, reason: "its samples aren't laid out like the first's" }
     }
 
-    dt1.read_samples(input.buffered()[header_size..trace_size], edit trace)
-    visit(header, edit trace)
+    dt1.read_samples(bytes[header_size..trace_size], edit trace)
+    kind: Kind = if dt1.is_spoiled(bytes, samples) { :spoiled } else { :sound }
+    visit(kind, bytes[..header_size], edit trace)
     input.skip(trace_size)
   }
 
@@ -108,16 +114,15 @@ pub fn write_file(
 ) -> SlopeTally {
   // The errors that the entry states are those that the samples are rounded to.
   claim before Entry.encode(entry) { entry.errors == errors }
-  claim before TraceCoder.new(_, used) { used == errors }
+  claim before PieceCoder.new(_, used) { used == errors }
 
   writer.write(source.entry(errors).encode(), add)
 
-  var header_coder = HeaderCoder.new(), trace_coder = TraceCoder.new(source.samples else 0, errors)
+  var coder = PieceCoder.new(source.samples else 0, errors)
   var block = OpenBlock {}, restored = List.filled(2 * (source.samples else 0), u8(0))
   var tally = SlopeTally {}
-  var rest = source.each_trace((header, edit trace) => {
-    header_coder.encode(header, edit block.encoder)
-    tally.add(trace_coder.encode(edit trace, edit block.encoder))
+  var rest = source.each_piece((kind, header, edit trace) => {
+    tally.add(coder.encode(kind, header, edit trace, edit block.encoder))
     dt1.write_samples(trace, edit restored)
     block.restores(header)
     block.restores(restored)

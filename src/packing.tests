@@ -123,11 +123,11 @@ test "any other file comes back exactly" {
   expect unpack() == contents
 }
 
-test "a line's strength is that of its whole traces' samples" {
+test "a line's strength is that of its sound traces' samples" {
   traces = made_up.layers(70, 40, 1.5, halving: 12.0)
   source = source_of("a.DT1", made_up.line(traces) + made_up.header(70, 40))
   expect source.strengths()
-    == strength.of_line(40, 70, (number, edit trace) => trace.copy_from(traces[number]))
+    == strength.of_line(40, 69, (number, edit trace) => trace.copy_from(traces[number]))
 
   io.save("input", made_up.line(traces[..69]))
   expect source.strengths() fails io.Error { reason: :changed, .. }

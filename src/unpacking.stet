@@ -3,10 +3,9 @@ import crc
 import io
 import ./dt1 { header_size }
 import ./frames { Damaged, FrameReader }
-import ./headers { HeaderCoder }
+import ./pieces { PieceCoder }
 import ./range_coder { Decoder, Invalid }
 import ./records { Block, Entry }
-import ./traces { TraceCoder }
 import ./verbatim { ByteCoder }
 
 const bytes_per_write = 4096
@@ -22,19 +21,24 @@ pub fn skip_file(entry: Entry, edit reader: FrameReader) {
 // Passes a file's bytes to `add`. If it fails, some of those may have been wrong.
 pub fn restore_file(entry: Entry, edit reader: FrameReader, add: fn([u8]) fails io.Error) {
   // The samples are restored with the errors that the entry states.
-  claim before TraceCoder.new(samples, errors) {
+  claim before PieceCoder.new(samples, errors) {
     samples == entry.samples and errors == entry.errors
   }
 
   trace_size = header_size + 2 * entry.samples
   size_of_traces = entry.trace_count() * trace_size
-  var header_coder = HeaderCoder.new(), trace_coder = TraceCoder.new(entry.samples, entry.errors)
+  is_first_format = reader.is_first_format
+  var coder = PieceCoder.new(entry.samples, entry.errors)
   var trace = List.filled(entry.samples, i16(0))
   each_block(size_of_traces, edit reader, block => {
     if block.size % trace_size != 0 { fail Damaged.malformed }
     decode_block(block, trace_size, add, (edit decoder, edit bytes) => {
-      header_coder.decode(edit decoder, edit bytes[..header_size])
-      trace_coder.decode(edit decoder, edit trace)
+      if is_first_format {
+        coder.decode_as(:sound, edit decoder, edit bytes[..header_size], edit trace)
+      } else {
+        coder.decode(edit decoder, edit bytes[..header_size], edit trace)
+      }
+
       dt1.write_samples(trace, edit bytes[header_size..])
     })
   })
