@@ -1,5 +1,6 @@
 import random
 import system { FakeDisk }
+import ./bands
 import ./frames { Damaged, FrameReader }
 import ./made_up
 import ./unpacking
@@ -98,10 +99,9 @@ fn damaged_traces(damages: [Damage]) -> List<List<u8>> {
 
 // This is about the harm. It knows where the radar put each header, and not how we find them.
 test "every position and mark comes back, whatever became of the traces" (damages: List<Damage>) {
-  traces = damaged_traces([Damage.intact] + damages + [Damage.intact])
-  pack(source_of("a.DT1", traces.flat_map(bytes => copy bytes)), [200, 200]) catch BadTrace(_) {
-    return
-  }
+  traces = damaged_traces(damages + [Damage.intact])
+  source = source_of("a.DT1", traces.flat_map(bytes => copy bytes))
+  pack(source, List.filled(bands.band_count(source.samples else 0), 200))
 
   restored = unpack()
   var starts: List<Int> = [0]
@@ -114,6 +114,44 @@ test "every position and mark comes back, whatever became of the traces" (damage
     if piece != starts[number] and starts.has(piece) and starts.has(piece + size) { continue }
     expect restored[starts[number]..].starts_with(bytes.first_items(header_size))
   }
+}
+
+type Gap = Int where 1 <= it <= 5
+
+test "spoiled pieces are exact, and the rest are rounded and measured as a line of their own" (
+  damages: List<(Gap, Damage)>,
+  last_gap: Gap,
+) {
+  fates = damages.flat_map(((gap, damage)) => List.filled(gap, Damage.intact) + [damage])
+  traces = damaged_traces(fates + List.filled(last_gap, Damage.intact))
+  recorded = traces.flat_map(bytes => copy bytes)
+  source = source_of("a.DT1", recorded)
+  pack(source, [200, 20])
+  restored = unpack()
+  expect made_up.is_faithful(restored, recorded, damaged_samples, [200, 20])
+
+  strengths = source.strengths()
+  sound = sound_pieces(recorded, recorded)
+  alone = source_of("b.DT1", sound)
+  if sound.is_empty() {
+    expect strengths == [1, 1]
+  } else {
+    expect strengths == alone.strengths()
+    pack(alone, [200, 20])
+    expect sound_pieces(restored, recorded) == unpack()
+  }
+}
+
+// The parts of `bytes` that lie where the recording has sound traces.
+fn sound_pieces(bytes: [u8], recorded: [u8]) -> List<u8> {
+  var sound = List<u8>()
+  for number, is_spoiled in made_up.spoiled_pieces(recorded, damaged_samples) {
+    if not is_spoiled {
+      sound.extend(bytes.chunk(number, dt1.trace_size(damaged_samples)))
+    }
+  }
+
+  sound
 }
 
 test "any other file comes back exactly" {
