@@ -1,13 +1,15 @@
 # Notes
 
 ## Open questions about the spec
-- **Should one bad header stop the day?** We refuse to pack, even for zeros that a power cut left at a
-  line's end. Under another ending than `.DT1`, that file is carried exactly. The other choice is to
-  carry the rest of such a line exactly, without being asked.
+- **Should `pack` look for headers among the samples?** Rule 2 has one gap. Short traces in a row that
+  add up to exactly one piece pass for a whole trace, so all their headers but the first are rounded.
+  We keep to the owner's rule, which looks only at where each piece starts. The other choice is to
+  search every piece for a header, and keep it exactly if it has one.
 
 ## Rules that must always hold
 1. Every sample comes back within the error stated for its depth, in the last trace as in the first.
-2. Trace positions and operator marks come back exactly, also after a trace that's short.
+2. Trace positions and operator marks come back exactly, also after a trace that's short or has a bad
+   header. README.md says what damage can't be seen.
 3. The archive is never larger than the allowance.
 4. Faint returns aren't given up to make it fit. No error passes the limit that I gave, or, if I gave
    none, half the strength of the returns at that depth.
@@ -15,7 +17,8 @@
 6. A damaged archive is refused, and no recording is ever overwritten. This has one gap, since `pack`
    writes only the archive's path: a file that another program saves under that very name, between
    `pack`'s last look and its rename, is replaced.
-7. A longer line takes no more memory.
+7. A longer line takes no more memory, and nor do more spoiled traces.
+8. No file is refused for a bad header.
 
 ## Other rules that a user would notice
 - Errors and slopes go by bands of 32 samples. A band takes the strictest `--error` of its samples.
@@ -35,9 +38,9 @@
 - A slope is in quarters of a sample, up to 8 samples a trace. A band inherits the slope measured in
   the trace before, and one is stored only to override that. It has to pay for itself in that band,
   whatever it does to later ones.
-- A line is known by its ending, `.DT1` in either case. Its traces must all have the same number of
-  samples, at most 1,048,576. An unfinished last trace comes back exactly, and so does the one before
-  it, which doesn't count when strength is measured.
+- A line is known by its ending, `.DT1` in either case. Its first header is bad unless it gives 16
+  bits and from 1 to 1,048,576 samples. A file that's shorter than a header is carried exactly, with no
+  warning, and nor does an unfinished last piece get one.
 - `pack` writes archives that begin with `strata2`, which an older program can't read. Those that begin
   with `strata1` still open.
 - Files are stored by name, without their folders. Two names that differ only in capitals are refused.

@@ -33,11 +33,29 @@ A radar line is a pulseEKKO `.DT1` file of 16-bit samples. Any other file, such 
 sets it by the line's median strength there. So where a depth is strong along most of a line, a stretch
 where it's faint can be lost. `--error` protects it.
 
-It exits with 1 if the allowance is too small, a line's traces can't be followed or an archive is
-damaged, and with 2 for a wrong argument or a file that can't be read or written.
+It exits with 1 if the allowance is too small or an archive is damaged, and with 2 for a wrong
+argument or a file that can't be read or written.
 
 On four cores, a made-up day of 387 MB in eight lines was fitted into 25 MB in 32 s, and unpacked in
 11 s. Packing took under 10 MB of memory. It hasn't been tried on a real recording.
+
+## Spoiled traces
+A line is taken as pieces the size of its first trace. A piece is bad if it's unfinished, or if its
+header doesn't give the first's number of samples and 16 bits. A bad piece comes back exactly, and so
+does the one just before it, which may be a short trace. Neither counts when strength is measured. If
+the first header is bad, the whole file is carried exactly. `list` counts every whole piece as a
+trace, and `pack` names each file's first bad header on standard error, and goes on:
+
+    strata: LINE01.DT1: bad header at trace 101, kept exactly
+
+A short trace puts the pieces after it out of step, so the rest of its line is exact. That can take
+several times the room, and the day may need a larger allowance.
+
+**What this can't see.** It looks only at those two numbers, at the start of each piece.
+- Short traces in a row that add up to exactly one piece pass for a whole trace. The headers after the
+  first are rounded as samples, so their positions and marks can be lost, with no warning.
+- Samples that are damaged under a good header are rounded like any others. A wrong position or mark
+  comes back just as it was recorded, and a trace that's missing or repeated isn't noticed.
 
 ## What's proved
 The proofs are about runs that finish. That none panics is, for most of the code, only tested.

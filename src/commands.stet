@@ -3,6 +3,7 @@ import cli
 import file_changes
 import io
 import printf
+import system
 import unicode
 import ./bands { band_size }
 import ./day
@@ -56,6 +57,7 @@ pub fn pack(files: [cli.File], out: Path, limits: Limits?, allowance: Size?) {
 
   sources = open_sources(files)
   check_output(out, sources)
+  warn_of_bad_headers(sources)
   plan = match allowance {
     some(bytes) => day.plan_by_allowance(sources, limits, bytes)
     none => day.plan_by_limits(sources, limits)
@@ -75,6 +77,14 @@ pub fn pack(files: [cli.File], out: Path, limits: Limits?, allowance: Size?) {
   }
 
   if tally.count > 0 { print_slopes(tally) }
+}
+
+fn warn_of_bad_headers(sources: [Source]) {
+  for source in sources {
+    number = source.first_bad_header() else continue
+    name = system.unquoted_line(source.name)
+    Log.line("strata: {name}: bad header at trace {number}, kept exactly")
+  }
 }
 
 fn print_slopes(tally: SlopeTally) {

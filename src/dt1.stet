@@ -18,28 +18,25 @@ pub const max_samples = 1 << 20
 
 pub type SampleCount = Int where 1 <= it <= max_samples
 
-pub table Unsupported | message: Str {
-  sample_count        | "its header doesn't give a number of samples from 1 to 1,048,576"
-  sample_size         | "its header doesn't say that samples have 16 bits"
-}
+pub fn is_line(name: Str) -> Bool { name.lower_ascii().ends_with(".dt1") }
 
 pub fn trace_size(samples: SampleCount) -> Size { header_size + 2 * samples }
 
-// Returns the number of samples that follow a header.
-pub fn sample_count(header: [u8]) -> SampleCount fails Unsupported {
+// Returns the number of samples that follow a header, or none if it doesn't give that and 16 bits.
+pub fn sample_count(header: [u8]) -> SampleCount? {
   require header.size == header_size
 
   stated = F32.from_bits(header.load_le32(sample_count_offset))
-  count = stated.to_int(1, max_samples) else fail :sample_count
-  if F32(count) != stated { fail :sample_count }
-  if F32.from_bits(header.load_le32(sample_size_offset)) != 2.0 { fail :sample_size }
+  count = try stated.to_int(1, max_samples)
+  if F32(count) != stated { return none }
+  if F32.from_bits(header.load_le32(sample_size_offset)) != 2.0 { return none }
   count
 }
 
 // A line is taken as pieces the size of its first trace, which has `samples`. This is whether the
 // piece at the start of these bytes is unfinished, or has a header that's unlike the first.
 pub fn is_bad(bytes: [u8], samples: SampleCount) -> Bool {
-  bytes.size < trace_size(samples) or (sample_count(bytes[..header_size]) catch _ { 0 }) != samples
+  bytes.size < trace_size(samples) or sample_count(bytes[..header_size]) != samples
 }
 
 // Whether a piece is bad or just before a bad one, in which case it may be a short trace and the

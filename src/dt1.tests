@@ -11,10 +11,10 @@ test "a header gives the number of samples" {
   expect sample_count(made_up.header(7, samples)) == samples
 }
 
-test "a header that we can't follow is refused" {
+test "a header that we can't follow gives none" {
   count = each(F32(0), -4.0, 2.5, 1048577.0, F32.infinity(), F32.from_bits(0x7fc0_0000))
-  expect sample_count(header_with(8, count)) fails :sample_count
-  expect sample_count(header_with(20, 4.0)) fails :sample_size
+  expect sample_count(header_with(8, count)) is none
+  expect sample_count(header_with(20, 4.0)) is none
 }
 
 test "samples are signed, with the low byte first" {

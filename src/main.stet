@@ -1,5 +1,5 @@
-// The command line. It exits with 1 if a recording, an archive or the allowance is refused, and
-// with 2 for a mistake in the arguments or a file that can't be read or written.
+// The command line. It exits with 1 if an archive or the allowance is refused, and with 2 for a
+// mistake in the arguments or a file that can't be read or written.
 import cli
 import io
 import settings
@@ -8,7 +8,6 @@ import ./commands { Refused }
 import ./day
 import ./frames
 import ./limits { Limits }
-import ./packing
 import ./search
 
 // Compresses ground-penetrating radar lines, with an error that suits each depth.
@@ -72,7 +71,6 @@ fn main() -> u8 {
     return match failure {
       Refused(refused) => report(2, refused.text())
       io.Error(error) => report(2, error.unquoted())
-      packing.BadTrace(bad) => report(1, bad.text())
       search.TooSmall(small) => report(
         1,
         "the allowance is too small: this takes {small.needed.with_commas()} bytes, unless --error allows more",

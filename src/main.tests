@@ -245,15 +245,10 @@ test "notes that begin like an archive aren't overwritten" with scenarios {
 test "files that can't be packed" with scenarios {
   with_survey(() => {
     write_file("b/A.hd", "")
-    write_file("bad.DT1", [u8(0); 200])
     expect run_command("pack -o day a.HD b/A.hd") == refusal(2, "two of the files are named A.hd")
     expect run_command("pack -o day c.DT1") == refusal(2, "c.DT1: no such file or folder")
     expect run_command("pack -o day b") == refusal(2, "b: it's a folder")
     expect run_command("pack -o day -e 5:1 a.DT1").exit_code == 2
-    expect run_command("pack -o day bad.DT1") == refusal(
-      1,
-      "bad.DT1: trace 1: its header doesn't give a number of samples from 1 to 1,048,576",
-    )
     expect read_file_bytes("day") is none
   })
 }

@@ -15,15 +15,8 @@ import ./verbatim { ByteCoder }
 const block_size = 32 * 1024
 const bytes_per_read = 4096
 
-// A file to pack. Only a radar line with at least one header has `samples`.
+// A file to pack. Only a radar line with a good first header has `samples`.
 pub data Source { path: Path, name: FileName, size: Size, samples: SampleCount? }
-
-// A trace whose header can't be followed. The first is number 1.
-pub data BadTrace { file: Text, number: Int, reason: Text }
-
-pub BadTrace is Shown {
-  fn text(self) -> Text { "{@file}: trace {@number}: {@reason}" }
-}
 
 pub fn Source.open(path: Path, name: FileName) -> Source {
   // A pipe wouldn't do, since a file may be read more than once.
@@ -33,10 +26,8 @@ pub fn Source.open(path: Path, name: FileName) -> Source {
 
   file = io.open(path)
   var samples: SampleCount? = none
-  if name.lower_ascii().ends_with(".dt1") and file.read_exact(0, header_size) is some(header) {
-    samples = dt1.sample_count(header) catch e {
-      fail BadTrace { file: name, number: 1, reason: e.message }
-    }
+  if dt1.is_line(name) and file.read_exact(0, header_size) is some(header) {
+    samples = dt1.sample_count(header)
   }
 
   Source { path, name, size: file.size(), samples }
@@ -44,6 +35,23 @@ pub fn Source.open(path: Path, name: FileName) -> Source {
 
 pub fn Source.entry(self, errors: [MaxError]) -> Entry {
   Entry { name: @name, size: @size, samples: @samples else 0, errors }
+}
+
+// Returns the number of a line's first whole piece that's bad, counting from 1. If the first header
+// is bad, there's no size for a piece, so the header alone has to be whole.
+pub fn Source.first_bad_header(self) -> Int? {
+  if not dt1.is_line(@name) or @size < header_size { return none }
+  samples = @samples else return 1
+
+  var input = io.reader(@path)
+  trace_size = dt1.trace_size(samples)
+  for number in 1..=@size / trace_size {
+    if input.fill(trace_size) < trace_size { fail io.error(@path, :changed) }
+    if dt1.is_bad(input.buffered(), samples) { return number }
+    input.skip(trace_size)
+  }
+
+  none
 }
 
 // Returns the strength of each band. A spoiled piece is passed over, as a dead trace is.
@@ -72,14 +80,10 @@ fn Source.each_piece<E>(self, visit: fn(Kind, [u8], edit [i16]) fails E) -> io.R
 
   var trace = List.filled(samples, i16(0))
   trace_size = dt1.trace_size(samples)
-  for number in 1..=@size / trace_size {
+  for _ in 0..@size / trace_size {
     wanted = min(2 * trace_size, @size - input.position())
     if input.fill(wanted) < wanted { fail io.error(@path, :changed) }
     bytes = input.buffered()[..wanted]
-    if dt1.is_bad(bytes, samples) {
-      fail BadTrace { file: @name, number, reason: "its samples aren't laid out like the first's" }
-    }
-
     dt1.read_samples(bytes[header_size..trace_size], edit trace)
     kind: Kind = if dt1.is_spoiled(bytes, samples) { :spoiled } else { :sound }
     visit(kind, bytes[..header_size], edit trace)

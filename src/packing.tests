@@ -130,6 +130,12 @@ test "spoiled pieces are exact, and the rest are rounded and measured as a line 
   restored = unpack()
   expect made_up.is_faithful(restored, recorded, damaged_samples, [200, 20])
 
+  size = dt1.trace_size(damaged_samples)
+  first_bad = recorded.chunks(size)
+    .map(piece => piece.size == size and made_up.is_bad(piece, damaged_samples))
+    .find(true)
+  expect source.first_bad_header() == first_bad.map(number => number + 1)
+
   strengths = source.strengths()
   sound = sound_pieces(recorded, recorded)
   alone = source_of("b.DT1", sound)
@@ -171,10 +177,13 @@ test "a line's strength is that of its sound traces' samples" {
   expect source.strengths() fails io.Error { reason: :changed, .. }
 }
 
-test "a line whose traces differ in length is refused" {
+test "a line whose traces differ in length is exact from there on" {
   recorded = made_up.line(made_up.layers(2, 32, 1.0) + made_up.layers(3, 40, 1.0))
-  expect pack(source_of("a.DT1", recorded), [9]) fails BadTrace { number: 3, .. }
-  expect source_of("a.DT1", [u8(0); 128]) fails BadTrace { number: 1, .. }
+  source = source_of("a.DT1", recorded)
+  pack(source, [9])
+  expect source.first_bad_header() == 3
+  expect unpack()[dt1.trace_size(32)..] == recorded[dt1.trace_size(32)..]
+  expect source_of("a.DT1", [u8(0); 128]).first_bad_header() == 1
 }
 
 test "a file that's still being recorded is refused" {

@@ -73,6 +73,10 @@ check("searched.DT1", line, 60, 100_000, is_exact=False)
 shallow = b"".join(header(2) + rng.randbytes(4) for _ in range(4000))
 check("shallow.DT1", shallow, 75, 16_000, is_exact=False)
 
+# Half of these have a bad header, or are just before one, and they're kept exactly.
+spoiled = b"".join((bytes(128) if n % 4 == 3 else header(2)) + rng.randbytes(4) for n in range(4000))
+check("spoiled.DT1", spoiled, 75, 21_200, is_exact=False)
+
 # Other files are carried as they are, and these bytes don't shrink.
 check("photo.JPG", rng.randbytes(400_000), 40, 500_000, is_exact=True)
 
