@@ -67,3 +67,30 @@ assert size < exact_size
 size, errors = send("fitted", "--allowance", "200K")
 assert 195_000 <= size <= 200_000, size
 assert errors[64] > 50 * errors[-1], errors
+
+# The rest spoils one line of the demo's whole day.
+make_survey.main("day")
+LINE = read("day/LINE01.DT1")
+
+
+def start_of(trace):
+    return (trace - 1) * TRACE_SIZE
+
+
+def send_spoiled(name, line):
+    """Fits the day into 500K with this as its second line, and returns what comes home of that."""
+    with open("day/LINE01.DT1", "wb") as file:
+        file.write(line)
+    size, _ = send(name, "--allowance", "500K")
+    assert size <= 500_000, size
+    return read(f"{name}.home/LINE01.DT1")
+
+
+line = LINE[: start_of(1999) + 128 + 2 * 150] + make_survey.header(1999, b"well 3") + LINE[-2 * SAMPLES :]
+assert send_spoiled("short", line)[start_of(1999) :] == line[start_of(1999) :]
+
+line = LINE[: start_of(101)] + bytes(TRACE_SIZE) + LINE[start_of(102) :]
+assert send_spoiled("zeroed", line)[start_of(100) : start_of(102)] == line[start_of(100) : start_of(102)]
+
+line = LINE + bytes(4096)
+assert send_spoiled("power-cut", line)[start_of(2000) :] == line[start_of(2000) :]
