@@ -2,6 +2,7 @@
 """Sends a made-up survey through the built program, and checks what comes home."""
 import array
 import os
+import random
 import re
 import subprocess
 import sys
@@ -94,3 +95,18 @@ assert send_spoiled("zeroed", line)[start_of(100) : start_of(102)] == line[start
 
 line = LINE + bytes(4096)
 assert send_spoiled("power-cut", line)[start_of(2000) :] == line[start_of(2000) :]
+
+
+def with_bursts(height):
+    rng, samples = random.Random(height), array.array("h", LINE)
+    for trace in range(51, 2000, 100):
+        for at in range((start_of(trace) + 128) // 2, start_of(trace + 1) // 2):
+            samples[at] = max(-32768, min(32767, samples[at] + rng.randint(-height, height)))
+    return samples.tobytes()
+
+
+# The clean line takes about 162,000 bytes with these errors.
+for height in (2000, 20_000):
+    send_spoiled(f"bursts-{height}", with_bursts(height))
+    strata("pack", "-o", "line", "--error", "0:216,128:20,256:3,384:1", "day/LINE01.DT1")
+    assert os.path.getsize("line") <= 210_000, (height, os.path.getsize("line"))
