@@ -38,6 +38,12 @@ pub fn noise(count: Size, samples: Size, height: i16) -> List<List<i16>> {
   List.filled_by(count, _ => List.filled_by(samples, _ => i16(rng.between(-height, height))))
 }
 
+// A trace with interference of up to `height` in every sample.
+pub fn with_burst(trace: [i16], height: i16) -> List<i16> {
+  added = noise(1, trace.size, height)[0]
+  List.filled_by(trace.size, depth => trace[depth].saturating_add(added[depth]))
+}
+
 // A DT1 file of these traces, in which the operator marked the third.
 pub fn line(traces: [List<i16>]) -> List<u8> {
   var bytes = List<u8>()

@@ -160,6 +160,26 @@ fn sound_pieces(bytes: [u8], recorded: [u8]) -> List<u8> {
   sound
 }
 
+type InnerTrace = Int where 1 <= it <= 78
+type Height = i16 where it >= 0
+
+// This is about the harm, and doesn't know how a burst is told from a trace.
+test "a lone burst, however loud, costs no more than twice its trace's size" (
+  number: InnerTrace,
+  height: Height,
+) {
+  errors: List<MaxError> = [200, 20, 3, 1]
+  var traces = made_up.layers(80, 128, 1.5, halving: 12.0)
+  pack(source_of("a.DT1", made_up.line(traces)), errors)
+  clean_size = io.read("archive").size
+
+  traces[number] = made_up.with_burst(traces[number], height)
+  recorded = made_up.line(traces)
+  pack(source_of("a.DT1", recorded), errors)
+  expect io.read("archive").size <= clean_size + 2 * dt1.trace_size(128)
+  expect made_up.is_faithful(unpack(), recorded, 128, errors)
+}
+
 test "any other file comes back exactly" {
   var rng = random.new(3)
   contents = rng.bytes(each(0, 1, 4096, 70_000))
