@@ -57,6 +57,16 @@ several times the room, and the day may need a larger allowance.
 - Samples that are damaged under a good header are rounded like any others. A wrong position or mark
   comes back just as it was recorded, and a trace that's missing or repeated isn't noticed.
 
+## Bursts of interference
+A lone burst is rounded within the stated errors, like any trace, but later traces aren't predicted
+from it, so it costs about its own size or less. A trace is taken for one if, in an eighth of its bands
+of 32 samples, it's over four times as far from each neighbor as they are from each other, and neither
+of the two traces before it was so.
+
+**The limit.** That misses a burst in a line's first trace, in two traces running or just after
+another, one that's weaker or shorter than that, and any in traces of under 32 samples. Those still
+come back within the errors, but a loud one can cost fifty times its trace's size.
+
 ## What's proved
 The proofs are about runs that finish. That none panics is, for most of the code, only tested.
 
@@ -106,6 +116,7 @@ a longer file takes no more memory, whether it's exact, searched or carried as i
 | main, commands | The command line |
 | day, strength, levels, limits, search | Choosing the errors |
 | packing, unpacking, dt1, records, frames, saving | Files, and the archive's layout |
+| pieces, bursts | Keeping spoiled traces and bursts apart from the rest |
 | traces, ground, slopes, descent, fit, rounding, bands | Predicting and rounding the samples |
 | headers, verbatim | What comes back exactly |
 | contexts, model, range_coder | Turning numbers into bits |

@@ -1,6 +1,7 @@
 // Writes files into an archive, reading only one trace ahead.
 import crc
 import io
+import ./bursts { BurstFinder }
 import ./dt1 { SampleCount, header_size }
 import ./frames { FrameWriter }
 import ./pieces { Kind, PieceCoder }
@@ -78,14 +79,20 @@ fn Source.each_piece<E>(self, visit: fn(Kind, [u8], edit [i16]) fails E) -> io.R
   if input.size() != @size { fail io.error(@path, :changed) }
   samples = @samples else return input
 
-  var trace = List.filled(samples, i16(0))
+  var trace = List.filled(samples, i16(0)), next = List.filled(samples, i16(0))
+  var finder = BurstFinder.new()
   trace_size = dt1.trace_size(samples)
   for _ in 0..@size / trace_size {
     wanted = min(2 * trace_size, @size - input.position())
     if input.fill(wanted) < wanted { fail io.error(@path, :changed) }
     bytes = input.buffered()[..wanted]
     dt1.read_samples(bytes[header_size..trace_size], edit trace)
-    kind: Kind = if dt1.is_spoiled(bytes, samples) { :spoiled } else { :sound }
+    var kind: Kind = if dt1.is_spoiled(bytes, samples) { :spoiled } else { :sound }
+    if kind is :sound and wanted > trace_size {
+      dt1.read_samples(bytes[trace_size + header_size..], edit next)
+      if finder.is_burst(trace, next) { kind = :burst }
+    }
+
     visit(kind, bytes[..header_size], edit trace)
     input.skip(trace_size)
   }

@@ -11,6 +11,7 @@ import ./traces { SlopeTally, TraceCoder }
 pub type Kind =
   | sound    // a trace, which is rounded
   | spoiled  // perhaps not one trace, so there may be a header among its samples, and it's exact
+  | burst    // a trace that's rounded too, but that later ones aren't predicted from
 
 // Spoiled pieces have coders of their own, so that the traces' coders learn nothing from them.
 pub type PieceCoder { kinds: Model, rounded: Coders, exact: Coders }
@@ -37,10 +38,8 @@ pub fn PieceCoder.encode(
 ) -> SlopeTally {
   @kinds.write_token(Int(kind), edit encoder)
   @kinds.learn_token(Int(kind))
-  match kind {
-    :sound => @rounded.encode(header, edit samples, edit encoder)
-    :spoiled => @exact.encode(header, edit samples, edit encoder)
-  }
+  edit coders = if kind is :spoiled { @exact } else { @rounded }
+  coders.encode(kind is :burst, header, edit samples, edit encoder)
 }
 
 pub fn PieceCoder.decode(edit self, edit decoder: Decoder, edit header: [u8], edit samples: [i16]) {
@@ -57,10 +56,8 @@ pub fn PieceCoder.decode_as(
   edit header: [u8],
   edit samples: [i16],
 ) {
-  match kind {
-    :sound => @rounded.decode(edit decoder, edit header, edit samples)
-    :spoiled => @exact.decode(edit decoder, edit header, edit samples)
-  }
+  edit coders = if kind is :spoiled { @exact } else { @rounded }
+  coders.decode(kind is :burst, edit decoder, edit header, edit samples)
 }
 
 type Coders { headers: HeaderCoder, traces: TraceCoder }
@@ -69,17 +66,29 @@ fn Coders.new(samples: Size, errors: [MaxError]) -> Coders {
   Coders { headers: HeaderCoder.new(), traces: TraceCoder.new(samples, errors) }
 }
 
+// A burst's samples go through a copy of the coder, so all that's learned from them is dropped.
 fn Coders.encode(
   edit self,
+  is_burst: Bool,
   header: [u8],
   edit samples: [i16],
   edit encoder: Encoder,
 ) -> SlopeTally {
   @headers.encode(header, edit encoder)
-  @traces.encode(edit samples, edit encoder)
+  if not is_burst { return @traces.encode(edit samples, edit encoder) }
+  var spare = copy @traces
+  spare.encode(edit samples, edit encoder)
 }
 
-fn Coders.decode(edit self, edit decoder: Decoder, edit header: [u8], edit samples: [i16]) {
+fn Coders.decode(
+  edit self,
+  is_burst: Bool,
+  edit decoder: Decoder,
+  edit header: [u8],
+  edit samples: [i16],
+) {
   @headers.decode(edit decoder, edit header)
-  @traces.decode(edit decoder, edit samples)
+  if not is_burst { return @traces.decode(edit decoder, edit samples) }
+  var spare = copy @traces
+  spare.decode(edit decoder, edit samples)
 }

@@ -78,7 +78,7 @@ inline fn mismatch(next: [i16], shifted: [i16]) -> Int {
   distance(next, shifted)
 }
 
-inline fn distance(a: [i16], b: [i16]) -> Int {
+pub inline fn distance(a: [i16], b: [i16]) -> Int {
   require a.size <= band_size <= b.size
 
   var total = u32(0)
