@@ -427,3 +427,15 @@ test "an archive that an earlier, optimized build made is still read" with scena
     _ = succeed("pack -o old home/line.DT1")
   })
 }
+
+const golden_spoiled_archive: [u8] = embed "golden/spoiled.strata"
+
+test "so is one in the second format, with spoiled pieces and a burst" with scenarios {
+  var recorded = copy golden_line
+  recorded[20 * 288..21 * 288].fill(0)
+  for i in 0..160 { recorded[40 * 288 + 128 + i] = u8(i * i % 251) }
+  scenarios.run(main, autostart: false, files: [("sent", golden_spoiled_archive)], () => {
+    _ = succeed("unpack sent -o home")
+    expect made_up.is_faithful(bytes_of("home/line.DT1"), recorded, 80, [60, 8, 0])
+  })
+}
