@@ -19,6 +19,7 @@
    `pack`'s last look and its rename, is replaced.
 7. A longer line takes no more memory, and nor do more spoiled traces.
 8. No file is refused for a bad header.
+9. Archives that were already sent still open.
 
 ## Other rules that a user would notice
 - Errors and slopes go by bands of 32 samples. A band takes the strictest `--error` of its samples.
@@ -41,8 +42,6 @@
 - A line is known by its ending, `.DT1` in either case. Its first header is bad unless it gives 16
   bits and from 1 to 1,048,576 samples. A file that's shorter than a header is carried exactly, with no
   warning, and nor does an unfinished last piece get one.
-- `pack` writes archives that begin with `strata2`, which an older program can't read. Those that begin
-  with `strata1` still open.
 - Files are stored by name, without their folders. Two names that differ only in capitals are refused.
 - Inputs have to be files, and not pipes, since the search reads them several times. One whose size
   changes meanwhile is refused.

@@ -36,6 +36,9 @@ where it's faint can be lost. `--error` protects it.
 It exits with 1 if the allowance is too small or an archive is damaged, and with 2 for a wrong
 argument or a file that can't be read or written.
 
+Archives now begin with `strata2`, so the program at home has to be as new as the camp's. It still
+opens those that begin with `strata1`.
+
 On four cores, a made-up day of 387 MB in eight lines was fitted into 25 MB in 32 s, and unpacked in
 11 s. Packing took under 10 MB of memory. It hasn't been tried on a real recording.
 
@@ -72,11 +75,14 @@ The proofs are about runs that finish. That none panics is, for most of the code
 
 **What comes home.** Encode any line, of any length, and give the bytes to the decoder. It reads
 them without failing, every header comes back exactly, with its position and mark, and every sample
-is within its depth's error (src/round_trip.stet). Samples are read from a file's bytes and written
-back correctly, and both sides use the errors in the file's entry.
-- The proof sends a line as one block. Splitting a file into traces and blocks, a block's ending, the
-  layout of entries and frames, and files that are carried as they are, are only tested. A CRC of the
-  restored bytes checks every block on every unpacking.
+is within its depth's error (src/round_trip.stet). That holds whichever pieces are taken for bursts or
+as spoiled, and one that's taken as spoiled comes back exactly. Samples are read from a file's bytes
+and written back correctly, and both sides use the errors in the file's entry.
+- A header there is the start of a piece. Finding the spoiled pieces, and so that a header after a
+  short trace comes back too, is only tested. So are the warning, finding bursts, and what they cost.
+- The proof sends a line as one block. Splitting a file into pieces and blocks, a block's ending, the
+  layout of entries and frames, files that are carried as they are, and opening `strata1` archives are
+  only tested. A CRC of the restored bytes checks every block on every unpacking.
 
 **The errors that are chosen.** With `--error`, every error in the plan that `pack` writes is within
 the limit for each sample that it covers, in every line. With only `--allowance`, it's within half of
@@ -85,7 +91,7 @@ strength that the search settled on. All of that holds after the leftover is spe
 option, it's 0. At one setting and limit, the formula never gives a fainter band a larger error.
 - Reading the options, measuring the strength, printing the share as a percentage and printing the
   errors in `list` are only tested. So is that glitches in up to a quarter of the live traces, or any
-  number of dead ones, don't make a faint depth seem strong.
+  number of dead ones, don't make a faint depth seem strong, and that spoiled pieces don't count.
 
 **Every file.** The plan has as many files as were named, and `pack` succeeds only if it has written
 each of those once, in order.
@@ -108,7 +114,7 @@ range that it's really given, to a 4,096th of a bit.
   (see NOTES.md).
 
 Also only tested: that damaged archives are refused, that a crash leaves no partial archive, and that
-a longer file takes no more memory, whether it's exact, searched or carried as it is.
+a longer file takes no more memory, whether it's exact, searched, spoiled or carried as it is.
 
 ## The code
 | In src/ | |

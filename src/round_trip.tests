@@ -10,8 +10,11 @@ test "a marked line is sent, with errors at the top and none below" {
     })
   }
 
-  home = send(line, 40, [25, 0])
-  expect home != line
+  var kinds = List.filled(12, Kind.sound)
+  kinds[3] = :spoiled
+  kinds[8] = :burst
+  home = send(line, kinds, 40, [25, 0])
+  expect home[3] == line[3] and home[7] != line[7] and home[8] != line[8]
   for number, trace in line {
     expect home[number].header == trace.header
     expect home[number].samples[32..] == trace.samples[32..]
