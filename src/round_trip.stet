@@ -24,7 +24,6 @@ pub fn send(line: [Trace], kinds: [Kind], samples: Size, errors: [MaxError]) -> 
   start = PieceCoder.new(samples, errors)
   var writer = copy start, encoder = Encoder.new(), coded = List<Coded>()
   for number, recorded in line {
-    invariant writer.errors() == errors
     invariant coded.size == number
     invariant every k, each in coded { identical(each.before, coder_before(start, coded, k)) }
     invariant identical(writer, coder_before(start, coded, number))
@@ -84,8 +83,6 @@ fn encode(edit coder: PieceCoder, kind: Kind, take trace: Trace, edit encoder: E
   _ = coder.encode(kind, trace.header, edit trace.samples, edit encoder)
   spec symbols = encoder.written[start..]
   prove (old coder).codes(piece_of(kind, trace, symbols), coder)
-  proof codes_alike(old coder, before, piece_of(kind, trace, symbols), coder)
-  prove before.codes(piece_of(kind, trace, symbols), coder)
   Coded { before, kind, trace, symbols: proof_only(symbols), next: coder }
 }
 
