@@ -40,8 +40,8 @@
   the trace before, and one is stored only to override that. It has to pay for itself in that band,
   whatever it does to later ones.
 - A line is known by its ending, `.DT1` in either case. Its first header is bad unless it gives 16
-  bits and from 1 to 1,048,576 samples. A file that's shorter than a header is carried exactly, with no
-  warning, and nor does an unfinished last piece get one.
+  bits and from 1 to 1,048,576 samples. There's no warning for a file that's shorter than a header,
+  or for an unfinished last piece. Both are carried exactly.
 - Files are stored by name, without their folders. Two names that differ only in capitals are refused.
 - Inputs have to be files, and not pipes, since the search reads them several times. One whose size
   changes meanwhile is refused.

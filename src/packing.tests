@@ -138,14 +138,19 @@ test "spoiled pieces are exact, and the rest are rounded and measured as a line 
 
   strengths = source.strengths()
   sound = sound_pieces(recorded, recorded)
+  if sound.is_empty() { return }
   alone = source_of("b.DT1", sound)
-  if sound.is_empty() {
-    expect strengths == [1, 1]
-  } else {
-    expect strengths == alone.strengths()
-    pack(alone, [200, 20])
-    expect sound_pieces(restored, recorded) == unpack()
-  }
+  expect strengths == alone.strengths()
+  pack(alone, [200, 20])
+  expect sound_pieces(restored, recorded) == unpack()
+}
+
+test "a line with no sound trace counts as the faintest, and comes back exactly" {
+  recorded = damaged_traces([:intact, :zeroed, :intact, :cut_by(9)]).flat_map(bytes => copy bytes)
+  source = source_of("a.DT1", recorded)
+  expect source.strengths() == [1, 1]
+  pack(source, [200, 20])
+  expect unpack() == recorded
 }
 
 // The parts of `bytes` that lie where the recording has sound traces.
