@@ -1,34 +1,41 @@
 # Notes
 
 ## Open questions about the spec
-- **Should `pack` look for headers among the samples?** Rule 2 has one gap. Short traces in a row that
-  add up to exactly one piece pass for a whole trace, so all their headers but the first are rounded.
-  We keep to the owner's rule, which looks only at where each piece starts. The other choice is to
-  search every piece for a header, and keep it exactly if it has one.
+- **Should `list --by-stretch` read a pipe?** It may print nothing for a damaged file, and may not
+  hold a line's stretches in memory, so it reads each file twice. A pipe can't be read twice, so we
+  refuse one with 2. Plain `list` and `unpack` still take one.
 
 ## Rules that must always hold
-1. Every sample comes back within the error stated for its depth, in the last trace as in the first.
+1. Every sample comes back within the error that `list --by-stretch` states for its trace and depth,
+   in the last trace as in the first, and in the first after the errors change.
 2. Trace positions and operator marks come back exactly, also after a trace that's short or has a bad
-   header. README.md says what damage can't be seen.
-3. The archive is never larger than the allowance.
+   header. `pack` doesn't look for headers among the samples, and README.md says what damage that hides.
+3. The archive, with the errors that it states, is never larger than the allowance.
 4. Faint returns aren't given up to make it fit. No error passes the limit that I gave, or, if I gave
-   none, half the strength of the returns at that depth.
+   none, half the strength of the returns at that depth in its own stretch. The day has one share of
+   the strength, and the one that `pack` prints holds in every stretch.
 5. A slope is stored only when it saves more bits than it costs.
-6. A damaged archive is refused, and no recording is ever overwritten. This has one gap, since `pack`
-   writes only the archive's path: a file that another program saves under that very name, between
-   `pack`'s last look and its rename, is replaced.
-7. A longer line takes no more memory, and nor do more spoiled traces.
+6. A damaged archive is refused, and `list` prints nothing for the file that was hit. No recording is
+   ever overwritten. This has one gap, since `pack` writes only the archive's path: a file that another
+   program saves under that very name, between `pack`'s last look and its rename, is replaced.
+7. A longer line takes no more memory, and nor do more spoiled traces or more stretches.
 8. No file is refused for a bad header.
 9. Archives that were already sent still open.
 
 ## Other rules that a user would notice
 - Errors and slopes go by bands of 32 samples. A band takes the strictest `--error` of its samples.
-- A band's strength is the median, along its line, of the mean difference between two traces. Each
+- With an allowance, a line is cut into stretches of 256 whole pieces, or `--stretch`'s number. A last
+  one of under 32 joins the one before. A length that's too large to count is the same as `line`.
+- A stretch is measured as if it were a whole line, but its spoiled pieces are those of the real line.
+  So one with no two live, sound traces stays exact, unless `--error` allows otherwise.
+- A band's strength is the median, along its stretch, of the mean difference between two traces. Each
   32 traces are paired from the ends inward, so flat layers and ringing don't add to it, and nor do
   glitches in up to a quarter of the live traces. Dead ones, whose samples are all 0, are passed over.
   A band that's the same in half of the pairs, or has none, as in a line of one trace, counts as a
   32nd of a unit, and so stays exact unless `--error` allows otherwise.
-- If everything fits exactly, nothing is rounded. What's left of an allowance goes to the faintest bands.
+- If everything fits exactly, nothing is rounded, and stretches take no room. What's left of an
+  allowance goes to the faintest bands of any stretch. Among equals it goes to the deepest, and then
+  to the earliest in the day.
 - An allowance needn't be filled. Errors are whole numbers, and we stop at the first step that won't
   fit, which on a single short line can leave a tenth of it or more.
 - An allowance that's too small is refused. The size that the refusal names will do, but a slightly
@@ -48,5 +55,6 @@
 - `pack` replaces only an empty file, or an archive whose first entry is undamaged. `unpack` replaces
   nothing, even a file that arrives while it runs, and stops at the first name that's taken.
 - `list` checks an archive's checksums and layout. Only `unpack` decodes it.
+- A range of traces is printed without commas, like a range of samples: `traces 1025-1280`.
 - A run that's killed may leave a hidden file whose name ends in `.saving~`.
 - From a damaged archive, `unpack` keeps the whole files before the damage, and nothing after it.
