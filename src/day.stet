@@ -10,6 +10,7 @@ import ./rounding { MaxError }
 import ./saving { Saved }
 import ./search
 import ./strength { Strength, strength_per_unit }
+import ./stretches
 import ./traces { SlopeTally }
 
 // A file, and the error of each of its bands.
@@ -154,7 +155,7 @@ fn measure(source: Source, limits: Limits?) -> Measured {
   claim if succeeds { result.source == source }
   claim if succeeds and limits is some(given) { result.has_limits(given) }
 
-  strengths = source.strengths()
+  strengths = source.strengths(source.stretch_at(0, stretches.whole_line))
   largest = limits_by_band(source, limits, MaxError.max_value())
   Measured {
     source,

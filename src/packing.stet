@@ -9,6 +9,7 @@ import ./range_coder { Encoder }
 import ./records { Block, Entry, FileName }
 import ./rounding { MaxError }
 import ./strength { Strength }
+import ./stretches { Length, Stretch }
 import ./traces { SlopeTally }
 import ./verbatim { ByteCoder }
 
@@ -55,13 +56,23 @@ pub fn Source.first_bad_header(self) -> Int? {
   none
 }
 
-// Returns the strength of each band. A spoiled piece is passed over, as a dead trace is.
-pub fn Source.strengths(self) -> List<Strength> {
+// How many whole pieces it has.
+pub fn Source.trace_count(self) -> Size {
+  if @samples is some(samples) { @size / dt1.trace_size(samples) } else { 0 }
+}
+
+pub fn Source.stretch_at(self, start: Size, length: Length) -> Stretch {
+  stretches.starting_at(start, @trace_count(), length)
+}
+
+// Returns the strength of each band in a stretch. A spoiled piece is passed over, as a dead trace
+// is, even if the bad piece that spoils it is in the next stretch.
+pub fn Source.strengths(self, stretch: Stretch) -> List<Strength> {
   samples = @samples else return []
   trace_size = dt1.trace_size(samples)
   file = io.open(@path)
-  strength.of_line(samples, @size / trace_size, (number, edit trace) => {
-    start = number * trace_size
+  strength.of_line(samples, stretch.end - stretch.start, (number, edit trace) => {
+    start = (stretch.start + number) * trace_size
     bytes =
       file.read_exact(start, min(2 * trace_size, @size - start)) else fail file.error(:changed)
     if dt1.is_spoiled(bytes, samples) {

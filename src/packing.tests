@@ -20,6 +20,10 @@ fn pack(source: Source, errors: [MaxError]) {
   })
 }
 
+fn strengths_of(source: Source) -> List<Strength> {
+  source.strengths(source.stretch_at(0, stretches.whole_line))
+}
+
 fn unpack() -> List<u8> {
   var reader = FrameReader.open("archive"), restored = List<u8>()
   while unpacking.next_entry(edit reader) is some(entry) {
@@ -136,11 +140,11 @@ test "spoiled pieces are exact, and the rest are rounded and measured as a line 
     .find(true)
   expect source.first_bad_header() == first_bad.map(number => number + 1)
 
-  strengths = source.strengths()
+  strengths = strengths_of(source)
   sound = sound_pieces(recorded, recorded)
   if sound.is_empty() { return }
   alone = source_of("b.DT1", sound)
-  expect strengths == alone.strengths()
+  expect strengths == strengths_of(alone)
   pack(alone, [200, 20])
   expect sound_pieces(restored, recorded) == unpack()
 }
@@ -148,7 +152,7 @@ test "spoiled pieces are exact, and the rest are rounded and measured as a line 
 test "a line with no sound trace counts as the faintest, and comes back exactly" {
   recorded = damaged_traces([:intact, :zeroed, :intact, :cut_by(9)]).flat_map(bytes => copy bytes)
   source = source_of("a.DT1", recorded)
-  expect source.strengths() == [1, 1]
+  expect strengths_of(source) == [1, 1]
   pack(source, [200, 20])
   expect unpack() == recorded
 }
@@ -195,11 +199,27 @@ test "any other file comes back exactly" {
 test "a line's strength is that of its sound traces' samples" {
   traces = made_up.layers(70, 40, 1.5, halving: 12.0)
   source = source_of("a.DT1", made_up.line(traces) + made_up.header(70, 40))
-  expect source.strengths()
+  expect strengths_of(source)
     == strength.of_line(40, 69, (number, edit trace) => trace.copy_from(traces[number]))
 
   io.save("input", made_up.line(traces[..69]))
-  expect source.strengths() fails io.Error { reason: :changed, .. }
+  expect strengths_of(source) fails io.Error { reason: :changed, .. }
+}
+
+test "a stretch is measured as a line of its own, but the next one may spoil its last piece" {
+  traces = made_up.layers(100, 40, 1.5, halving: 12.0)
+  var recorded = made_up.line(traces)
+  recorded.chunk(67, dt1.trace_size(40))[..header_size].fill(0)
+  (start, end, sound) = each(
+    (0, 33, copy traces[..33]),
+    (33, 67, copy traces[33..66]),
+    (64, 68, copy traces[64..66]),
+    (65, 67, copy traces[65..66]),
+    (67, 100, copy traces[68..]),
+  )
+
+  measured = source_of("a.DT1", recorded).strengths(Stretch { start, end })
+  expect measured == strengths_of(source_of("b.DT1", made_up.line(sound)))
 }
 
 test "a line whose traces differ in length is exact from there on" {
