@@ -31,6 +31,13 @@ pub fn PieceCoder.new(samples: Size, errors: [MaxError]) -> PieceCoder {
   }
 }
 
+// Changes the errors from the next piece on. The decoder has to do so at the same piece.
+pub fn PieceCoder.set_errors(edit self, errors: [MaxError]) {
+  claim @errors() == errors
+
+  @rounded.traces.set_errors(errors)
+}
+
 // Writes a piece, and replaces its samples with those that the decoder will get. Returns the slopes
 // that it stored.
 pub fn PieceCoder.encode(

@@ -9,27 +9,33 @@ import ./rounding { MaxError }
 pub data Trace { header: List<u8>, samples: List<i16> }
 
 // Encodes a line as one block, and returns what a new decoder makes of its bytes. Its pieces may be
-// of any `kinds`.
-pub fn send(line: [Trace], kinds: [Kind], samples: Size, errors: [MaxError]) -> List<Trace> {
-  require errors.size == band_count(samples), kinds.size == line.size
+// of any `kinds`, and each has its own `errors`, which both sides are told.
+pub fn send(line: [Trace], kinds: [Kind], samples: Size, errors: [List<MaxError>]) -> List<Trace> {
+  require errors.size == line.size, kinds.size == line.size
+  require every each in errors { each.size == band_count(samples) }
   require every trace in line {
     trace.header.size == header_size and trace.samples.size == samples
   }
 
   claim succeeds and result.size == line.size
   claim succeeds and every number, recorded in line {
-    is_faithful(result[number], recorded, kinds[number], errors)
+    is_faithful(result[number], recorded, kinds[number], errors[number])
   }
 
-  start = PieceCoder.new(samples, errors)
+  start = PieceCoder.new(samples, List.filled(band_count(samples), MaxError(0)))
   var writer = copy start, encoder = Encoder.new(), coded = List<Coded>()
   for number, recorded in line {
     invariant coded.size == number
-    invariant every k, each in coded { identical(each.before, coder_before(start, coded, k)) }
+    invariant every k, each in coded {
+      with_errors(coder_before(start, coded, k), errors[k]) is some(before)
+        and identical(each.before, before)
+    }
+
     invariant identical(writer, coder_before(start, coded, number))
     invariant encoder.written == symbols_of(coded)
-    invariant every k in 0..number { is_faithful(coded[k].trace, line[k], kinds[k], errors) }
+    invariant every k in 0..number { is_faithful(coded[k].trace, line[k], kinds[k], errors[k]) }
 
+    writer.set_errors(errors[number])
     coded.push(encode(edit writer, kinds[number], recorded, edit encoder))
   }
 
@@ -42,6 +48,7 @@ pub fn send(line: [Trace], kinds: [Kind], samples: Size, errors: [MaxError]) -> 
     invariant decoder.coming == symbols_of(coded[number..])
     invariant restored.size == number and every k in 0..number { restored[k] == coded[k].trace }
 
+    reader.set_errors(errors[number])
     restored.push(decode(edit reader, samples, edit decoder, expected))
   }
 
@@ -102,6 +109,13 @@ fn decode(edit coder: PieceCoder, size: Size, edit decoder: Decoder, _expected: 
 proof fn codes_alike(writer: PieceCoder, reader: PieceCoder, piece: CodedPiece, next: PieceCoder) {
   require identical(writer, reader), writer.codes(piece, next)
   claim reader.codes(piece, next)
+}
+
+// The coder's own step, in the form that a claim can call. To a proof, it's none if it would panic.
+fn with_errors(coder: PieceCoder, errors: [MaxError]) -> PieceCoder? {
+  var next = copy coder
+  next.set_errors(errors)
+  next
 }
 
 spec fn coder_before(start: PieceCoder, coded: [Coded], number: Int) -> PieceCoder {

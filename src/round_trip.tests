@@ -13,10 +13,16 @@ test "a marked line is sent, with errors at the top and none below" {
   var kinds = List.filled(12, Kind.sound)
   kinds[3] = :spoiled
   kinds[8] = :burst
-  home = send(line, kinds, 40, [25, 0])
+
+  // The errors fall at the burst.
+  errors = List.filled_by(12, number => [if number < 8 { MaxError(25) } else { 3 }, 0].list())
+  home = send(line, kinds, 40, errors)
   expect home[3] == line[3] and home[7] != line[7] and home[8] != line[8]
   for number, trace in line {
     expect home[number].header == trace.header
     expect home[number].samples[32..] == trace.samples[32..]
+    for depth in 0..32 {
+      expect (Int(home[number].samples[depth]) - trace.samples[depth]).abs() <= errors[number][0]
+    }
   }
 }

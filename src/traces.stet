@@ -51,6 +51,14 @@ pub fn TraceCoder.new(samples: Size, errors: [MaxError]) -> TraceCoder {
   }
 }
 
+// Changes the errors from the next trace on. All that's been learned of the ground is kept.
+pub fn TraceCoder.set_errors(edit self, errors: [MaxError]) {
+  require errors.size == @errors.size
+  claim @errors == errors
+
+  @errors = errors
+}
+
 // Writes a trace, and replaces its samples with those that the decoder will get. Returns the slopes
 // that it stored.
 pub simd fn TraceCoder.encode(edit self, edit trace: [i16], edit encoder: Encoder) -> SlopeTally {
