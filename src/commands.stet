@@ -13,6 +13,7 @@ import ./limits { Limits }
 import ./model { cost_per_bit }
 import ./packing { Source }
 import ./records { Entry, FileName }
+import ./stretches
 import ./traces { SlopeTally }
 import ./unpacking
 
@@ -42,7 +43,9 @@ pub fn pack(files: [cli.File], out: Path, limits: Limits?, allowance: Size?) {
   // So the search's claims, on half the strength and on the share, are about what's written.
   claim before day.write_archive(plan, _) {
     if allowance is not none {
-      last day.plan_by_allowance(_, given, _) returned chosen and given == limits and chosen == plan
+      last day.plan_by_allowance(_, given, _, _) returned chosen
+        and given == limits
+        and chosen == plan
     }
   }
 
@@ -59,7 +62,7 @@ pub fn pack(files: [cli.File], out: Path, limits: Limits?, allowance: Size?) {
   check_output(out, sources)
   warn_of_bad_headers(sources)
   plan = match allowance {
-    some(bytes) => day.plan_by_allowance(sources, limits, bytes)
+    some(bytes) => day.plan_by_allowance(sources, limits, bytes, stretches.whole_line)
     none => day.plan_by_limits(sources, limits)
   }
 
@@ -69,14 +72,14 @@ pub fn pack(files: [cli.File], out: Path, limits: Limits?, allowance: Size?) {
 
   recorded = sources.sum(source => source.size)
   Console.print("packed {recorded.with_commas()} bytes into {saved.size.with_commas()}")
-  if plan.files.all(file => file.errors.all(error => error == 0)) {
+  if tally.is_exact {
     Console.print("everything is exact")
-  } else if plan.search is some(found) {
-    share = ((100.0 * levels.percentage(found.level)).ceil() / 100.0).to_fixed(2)
+  } else if plan.fit is some(fit) {
+    share = ((100.0 * levels.percentage(fit.setting.level)).ceil() / 100.0).to_fixed(2)
     Console.print("errors are at most {share}% of the strength at each depth")
   }
 
-  if tally.count > 0 { print_slopes(tally) }
+  if tally.slopes.count > 0 { print_slopes(tally.slopes) }
 }
 
 fn warn_of_bad_headers(sources: [Source]) {

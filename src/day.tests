@@ -1,5 +1,7 @@
 import system { FakeDisk }
+import ./frames { FrameReader }
 import ./made_up
+import ./unpacking
 
 with Fs, Disk, FileInfo, FileControl = FakeDisk.new()
 
@@ -13,29 +15,30 @@ test "an allowance between two levels is spent on the deepest of the faintest ba
   sources = [noisy_line(5)]
   (exact, _) = write_archive(plan_by_limits(sources, none), "day")
   allowance = exact.size * 8 / 10
-  plan = plan_by_allowance(sources, none, allowance)
+  plan = plan_by_allowance(sources, none, allowance, stretches.whole_line)
   size = write_archive(plan, "day").0.size
   expect size == io.read("day").size and 96 * allowance <= 100 * size <= 100 * allowance
 
-  bands = measure(sources[0], none).bands
-  errors = plan.files[0].errors
+  bands = sources[0].strengths(sources[0].stretch_at(0, stretches.whole_line))
+  var reader = FrameReader.open("day")
+  errors = unpacking.next_entry(edit reader)?.errors else panic("the line has an entry")
   expect errors.has(0) and errors.has(1)
   for a in 0..bands.size {
     for b in 0..bands.size {
-      if (bands[a].0, -a) < (bands[b].0, -b) { expect errors[a] <= errors[b] }
+      if (bands[a], -a) < (bands[b], -b) { expect errors[a] <= errors[b] }
     }
   }
 }
 
 test "a line that's rewritten after the search can't take the archive over the allowance" {
-  plan = plan_by_allowance([noisy_line(5)], none, 6000)
+  plan = plan_by_allowance([noisy_line(5)], none, 6000, stretches.default_length)
   _ = noisy_line(500)
   expect write_archive(plan, "day") fails Changed {}
   expect not io.exists("day")
 }
 
 test "a recording that's saved under the archive's name during the search is kept" {
-  plan = plan_by_allowance([noisy_line(5)], none, 6000)
+  plan = plan_by_allowance([noisy_line(5)], none, 6000, stretches.default_length)
   io.save("day", "a new recording")
   expect write_archive(plan, "day") fails Taken {}
   expect io.read_text("day") == "a new recording"

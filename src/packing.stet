@@ -1,8 +1,10 @@
 // Writes files into an archive, reading only one trace ahead.
 import crc
 import io
+import ./bands { band_count }
 import ./bursts { BurstFinder }
 import ./dt1 { SampleCount, header_size }
+import ./fitting { Rank, Setting }
 import ./frames { FrameWriter }
 import ./pieces { Kind, PieceCoder }
 import ./range_coder { Encoder }
@@ -111,6 +113,46 @@ fn Source.each_piece<E>(self, visit: fn(Kind, [u8], edit [i16]) fails E) -> io.R
   input
 }
 
+// A file, its place in the day, and the largest error that each of its bands may have.
+pub data Planned { number: Size, source: Source, limits: List<MaxError> }
+  where limits.size == band_count(source.samples else 0)
+
+// Returns the error of each band in a stretch. With no setting, they're the limits.
+//
+// The stretch is measured again each time that it's packed, so that nothing is kept for it.
+fn Planned.errors_in(self, stretch: Stretch, setting: Setting?) -> List<MaxError> {
+  claim if succeeds { @allows(result) }
+  claim if succeeds and setting is some(chosen) {
+    last Source.strengths(source, measured) returned strengths
+      and source == @source
+      and measured == stretch
+      and strengths.size == result.size
+      and every band, error in result { chosen.allows(error, strengths[band]) }
+  }
+
+  chosen = setting else return @limits
+  strengths = @source.strengths(stretch)
+  List.filled_by(@limits.size, band => {
+    chosen.error(Rank.of(@number, stretch, band, strengths[band]), @limits[band])
+  })
+}
+
+spec fn Planned.allows(self, errors: [MaxError]) -> Bool {
+  errors.size == @limits.size and every band, error in errors { error <= @limits[band] }
+}
+
+// The slopes that were stored, and whether every error that was stated is 0.
+pub data Tally { slopes: SlopeTally = SlopeTally {}, is_exact: Bool = true }
+
+pub fn Tally.add(edit self, other: Tally) {
+  @slopes.add(other.slopes)
+  @is_exact = @is_exact and other.is_exact
+}
+
+fn Tally.add_errors(edit self, errors: [MaxError]) {
+  @is_exact = @is_exact and errors.all(error => error == 0)
+}
+
 // The block that's being filled.
 type OpenBlock { encoder: Encoder = Encoder.new(), size: Size = 0, checksum: u32 = 0 }
 
@@ -127,24 +169,36 @@ fn OpenBlock.flush(edit self, edit writer: FrameWriter, add: fn([u8]) fails io.E
   writer.write(Block { size, checksum, coded }.encode(), add)
 }
 
-// Writes a file's entry and blocks. `errors` has the error of each band.
+// Writes a file's entry and blocks.
 pub fn write_file(
-  source: Source,
-  errors: [MaxError],
+  file: Planned,
+  setting: Setting?,
   edit writer: FrameWriter,
   add: fn([u8]) fails io.Error,
-) -> SlopeTally {
+) -> Tally {
   // The errors that the entry states are those that the samples are rounded to.
-  claim before Entry.encode(entry) { entry.errors == errors }
-  claim before PieceCoder.new(_, used) { used == errors }
+  claim before PieceCoder.new(_, used) {
+    last Entry.encode(entry) returned _ and entry.errors == used
+  }
 
+  // They're those that were chosen for this file, by this setting.
+  claim before Entry.encode(entry) {
+    last Planned.errors_in(planned, _, given) returned chosen
+      and planned == file
+      and given == setting
+      and entry.errors == chosen
+  }
+
+  source = file.source
+  errors = file.errors_in(source.stretch_at(0, stretches.whole_line), setting)
   writer.write(source.entry(errors).encode(), add)
 
   var coder = PieceCoder.new(source.samples else 0, errors)
   var block = OpenBlock {}, restored = List.filled(2 * (source.samples else 0), u8(0))
-  var tally = SlopeTally {}
+  var tally = Tally {}
+  tally.add_errors(errors)
   var rest = source.each_piece((kind, header, edit trace) => {
-    tally.add(coder.encode(kind, header, edit trace, edit block.encoder))
+    tally.slopes.add(coder.encode(kind, header, edit trace, edit block.encoder))
     dt1.write_samples(trace, edit restored)
     block.restores(header)
     block.restores(restored)

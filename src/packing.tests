@@ -15,7 +15,7 @@ fn source_of(name: FileName, contents: [u8]) -> Source {
 fn pack(source: Source, errors: [MaxError]) {
   io.save_with("archive", add => {
     var writer = FrameWriter.start(add)
-    _ = write_file(source, errors, edit writer, add)
+    _ = write_file(Planned { number: 0, source, limits: errors }, none, edit writer, add)
     writer.finish(add)
   })
 }
