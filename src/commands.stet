@@ -13,6 +13,7 @@ import ./limits { Limits }
 import ./model { cost_per_bit }
 import ./packing { Source }
 import ./records { Entry, FileName }
+import ./rounding { MaxError }
 import ./stretches
 import ./traces { SlopeTally }
 import ./unpacking
@@ -127,8 +128,12 @@ fn check_output(out: Path, sources: [Source]) {
 pub fn list(archive: Path) {
   var reader = FrameReader.open(archive)
   while unpacking.next_entry(edit reader) is some(entry) {
-    unpacking.skip_file(entry, edit reader)
-    print_entry(entry)
+    var largest = List.filled(entry.errors.size, MaxError(0))
+    unpacking.skip_file(entry, edit reader, (_, errors) => {
+      for band, error in errors { largest[band] = max(largest[band], error) }
+    })
+
+    print_entry(Entry { ..entry, errors: largest })
   }
 }
 

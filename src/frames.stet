@@ -6,7 +6,10 @@
 import crc
 import io
 
-const signature = "strata2\n"
+const signature = "strata3\n"
+
+// In the second format, a line's errors never changed, so it's read just like this one.
+const second_signature = "strata2\n"
 
 // In the first format, a line's pieces had no kinds, and the CRC left out the signature.
 const first_signature = "strata1\n"
@@ -52,13 +55,14 @@ pub type FrameReader { pub readonly is_first_format: Bool, input: io.Reader, che
 pub fn FrameReader.open(path: Path) -> FrameReader {
   var input = io.reader(path)
   _ = input.fill(signature.size)
-  is_first_format = input.buffered().starts_with(first_signature)
-  if not is_first_format and not input.buffered().starts_with(signature) {
+  start = input.buffered().first_items(signature.size)
+  is_first_format = start == first_signature.bytes
+  if not is_first_format and start != second_signature.bytes and start != signature.bytes {
     fail Damaged.not_archive
   }
 
+  checksum = if is_first_format { 0 } else { crc.crc32(0, start) }
   input.skip(signature.size)
-  checksum = if is_first_format { 0 } else { crc.crc32(0, signature) }
   FrameReader { is_first_format, input, checksum }
 }
 

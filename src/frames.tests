@@ -44,8 +44,9 @@ test "any flipped bit is noticed" {
   }
 }
 
-test "an archive can't pass for one in the first format" {
-  expect frames_in(concat([first_signature, archive_of(["one"])[signature.size..]])) fails :checksum
+test "an archive can't pass for one in an earlier format" {
+  earlier = each(first_signature, second_signature)
+  expect frames_in(concat([earlier, archive_of(["one"])[signature.size..]])) fails :checksum
 }
 
 test "an archive that's cut short anywhere, or too long, is refused" {
@@ -61,7 +62,7 @@ test "a frame that's lost whole is noticed" {
 }
 
 test "no text may be replaced, however much of the signature it begins with" (cut: u8, rest: Text) {
-  start = each(signature, first_signature)
+  start = each(signature, second_signature, first_signature)
   text = "{start[..start.size - cut % (start.size + 1)]}{rest}"
   io.save("file", text)
   expect may_replace("file") == text.is_empty()

@@ -76,6 +76,17 @@ pub fn spoiled_pieces(recorded: [u8], samples: Size) -> List<Bool> {
 // Whether each sample of a sound trace is within its band's error, and every other byte is the
 // same.
 pub fn is_faithful(restored: [u8], recorded: [u8], samples: Size, errors: [u16]) -> Bool {
+  count = recorded.size / (128 + 2 * samples)
+  is_faithful_by_trace(restored, recorded, samples, List.filled(count, copy errors))
+}
+
+// The same, where each trace has its own errors.
+pub fn is_faithful_by_trace(
+  restored: [u8],
+  recorded: [u8],
+  samples: Size,
+  errors: [List<u16>],
+) -> Bool {
   if restored.size != recorded.size { return false }
   trace_size = 128 + 2 * samples
   whole_size = recorded.size - recorded.size % trace_size
@@ -86,11 +97,26 @@ pub fn is_faithful(restored: [u8], recorded: [u8], samples: Size, errors: [u16])
     for depth in 0..samples {
       at = start + 128 + 2 * depth
       miss = Int(i16.wrap(restored.load_le16(at))) - i16.wrap(recorded.load_le16(at))
-      if miss.abs() > errors[depth / 32] { return false }
+      if miss.abs() > errors[start / trace_size][depth / 32] { return false }
     }
   }
 
   restored[whole_size..] == recorded[whole_size..]
+}
+
+// A line's stretches as (start, end), found the plain way.
+pub fn plain_stretches(count: Size, length: Size) -> List<(Size, Size)> {
+  var found = List<(Size, Size)>()
+  for start in 0..count by length {
+    end = min(start + length, count)
+    if end - start < 32 and found.size > 0 {
+      found[found.size - 1].1 = end
+    } else {
+      found.push((start, end))
+    }
+  }
+
+  found
 }
 
 // A band's strength in 32nds, found the plain way, by keeping every comparison and sorting them.

@@ -85,9 +85,9 @@ pub fn Source.strengths(self, stretch: Stretch) -> List<Strength> {
   })
 }
 
-// Calls `visit` with the kind, the header and the samples of each whole piece, and returns the rest
-// of the file.
-fn Source.each_piece<E>(self, visit: fn(Kind, [u8], edit [i16]) fails E) -> io.Reader {
+// Calls `visit` with the number, the kind, the header and the samples of each whole piece, and
+// returns the rest of the file.
+fn Source.each_piece<E>(self, visit: fn(Size, Kind, [u8], edit [i16]) fails E) -> io.Reader {
   var input = io.reader(@path)
   if input.size() != @size { fail io.error(@path, :changed) }
   samples = @samples else return input
@@ -95,7 +95,7 @@ fn Source.each_piece<E>(self, visit: fn(Kind, [u8], edit [i16]) fails E) -> io.R
   var trace = List.filled(samples, i16(0)), next = List.filled(samples, i16(0))
   var finder = BurstFinder.new()
   trace_size = dt1.trace_size(samples)
-  for _ in 0..@size / trace_size {
+  for number in 0..@trace_count() {
     wanted = min(2 * trace_size, @size - input.position())
     if input.fill(wanted) < wanted { fail io.error(@path, :changed) }
     bytes = input.buffered()[..wanted]
@@ -106,7 +106,7 @@ fn Source.each_piece<E>(self, visit: fn(Kind, [u8], edit [i16]) fails E) -> io.R
       if finder.is_burst(trace, next) { kind = :burst }
     }
 
-    visit(kind, bytes[..header_size], edit trace)
+    visit(number, kind, bytes[..header_size], edit trace)
     input.skip(trace_size)
   }
 
@@ -169,7 +169,7 @@ fn OpenBlock.flush(edit self, edit writer: FrameWriter, add: fn([u8]) fails io.E
   writer.write(Block { size, checksum, coded }.encode(), add)
 }
 
-// Writes a file's entry and blocks.
+// Writes a file's entry and blocks, and a change wherever a stretch has other errors than the last.
 pub fn write_file(
   file: Planned,
   setting: Setting?,
@@ -190,14 +190,26 @@ pub fn write_file(
   }
 
   source = file.source
-  errors = file.errors_in(source.stretch_at(0, stretches.whole_line), setting)
+  length = setting?.length else stretches.whole_line
+  var stretch = source.stretch_at(0, length), errors = file.errors_in(stretch, setting)
   writer.write(source.entry(errors).encode(), add)
 
   var coder = PieceCoder.new(source.samples else 0, errors)
   var block = OpenBlock {}, restored = List.filled(2 * (source.samples else 0), u8(0))
   var tally = Tally {}
   tally.add_errors(errors)
-  var rest = source.each_piece((kind, header, edit trace) => {
+  var rest = source.each_piece((number, kind, header, edit trace) => {
+    if number == stretch.end {
+      stretch = source.stretch_at(number, length)
+      before = replace(edit errors, file.errors_in(stretch, setting))
+      if errors != before {
+        block.flush(edit writer, add)
+        writer.write(records.encode_change(errors), add)
+        coder.set_errors(errors)
+        tally.add_errors(errors)
+      }
+    }
+
     tally.slopes.add(coder.encode(kind, header, edit trace, edit block.encoder))
     dt1.write_samples(trace, edit restored)
     block.restores(header)

@@ -1,7 +1,7 @@
 import random
 import system { FakeDisk }
-import ./bands
 import ./frames { Damaged, FrameReader }
+import ./levels { Level }
 import ./made_up
 import ./unpacking
 
@@ -12,10 +12,10 @@ fn source_of(name: FileName, contents: [u8]) -> Source {
   Source.open("input", name)
 }
 
-fn pack(source: Source, errors: [MaxError]) {
+fn pack(source: Source, limits: [MaxError], setting: Setting? = none) {
   io.save_with("archive", add => {
     var writer = FrameWriter.start(add)
-    _ = write_file(Planned { number: 0, source, limits: errors }, none, edit writer, add)
+    _ = write_file(Planned { number: 0, source, limits }, setting, edit writer, add)
     writer.finish(add)
   })
 }
@@ -189,6 +189,100 @@ test "a lone burst, however loud, costs no more than twice its trace's size" (
   expect made_up.is_faithful(unpack(), recorded, 128, errors)
 }
 
+// The errors that the archive states for each trace.
+fn stated_errors() -> List<List<MaxError>> {
+  var reader = FrameReader.open("archive"), stated = List<List<MaxError>>()
+  entry = unpacking.next_entry(edit reader) else panic("there's one file")
+  unpacking.skip_file(entry, edit reader, (run, errors) => {
+    expect run.start == stated.size < run.end and stated.last() != errors
+    stated.grow_to(run.end, copy errors)
+  })
+
+  stated
+}
+
+// What a few traces in a row may hold.
+type Patch = noise(Height) | faint | dead | burst | bad_header
+type PatchLength = Int where 1 <= it <= 40
+type ShortLength = Int where 32 <= it <= 50
+
+fn patchy_line(patches: [(Patch, PatchLength)]) -> List<u8> {
+  var traces = made_up.noise(30, 35, 900), bad = List<Size>()
+  for (patch, count) in patches {
+    match patch {
+      :noise(height) => traces += made_up.noise(count, 35, height)
+      :faint => traces += made_up.noise(count, 35, 9)
+      :dead => traces += made_up.noise(count, 35, 0)
+      :burst => traces += made_up.noise(1, 35, 30_000)
+      :bad_header => {
+        bad.push(traces.size)
+        traces += made_up.noise(1, 35, 900)
+      }
+    }
+  }
+
+  var recorded = made_up.line(traces)
+  for number in bad {
+    recorded.chunk(number, dt1.trace_size(35))[..header_size].fill(0)
+  }
+
+  recorded
+}
+
+type FittingLevel = Level where levels.half_level - 200 <= it <= levels.half_level
+
+test "each stretch has the errors of its own strength, and comes back within them" (
+  patches: [(Patch, PatchLength); 8],
+  length: ShortLength,
+  level: FittingLevel,
+) {
+  recorded = patchy_line(patches)
+  pack(source_of("a.DT1", recorded), [65535, 300], Setting { length, level })
+  stated = stated_errors()
+  expect made_up.is_faithful_by_trace(unpack(), recorded, 35, stated)
+
+  // A spoiled piece counts for as little as a dead trace.
+  spoiled = made_up.spoiled_pieces(recorded, 35)
+  traces = List.filled_by(spoiled.size, number => List.filled_by(35, depth => {
+    sample = recorded.load_le16(number * dt1.trace_size(35) + header_size + 2 * depth)
+    if spoiled[number] { i16(0) } else { i16.wrap(sample) }
+  }))
+
+  for (start, end) in made_up.plain_stretches(traces.size, length) {
+    expect stated[start..end].all(errors => errors == stated[start])
+    for band, limit in [MaxError(65535), 300] {
+      // The measured strength is up to an eighth below the plain one.
+      plain = made_up.plain_strength(traces[start..end], band)
+      expect stated[start][band] >= levels.error_at(level, max(8 * plain / 9, 1), limit)
+      expect stated[start][band] <= levels.error_at(level, plain, limit)
+      expect 2 * 32 * Int(stated[start][band]) <= plain
+    }
+  }
+}
+
+test "the errors may fall at a burst or a spoiled piece, or just after one" {
+  var traces = made_up.noise(32, 35, 900) + made_up.noise(32, 35, 9)
+  number = each(30..=33)
+  traces[number] = made_up.with_burst(traces[number], 30_000)
+  var recorded = made_up.line(traces)
+  if each(false, true) {
+    recorded.chunk(number, dt1.trace_size(35))[..header_size].fill(0)
+  }
+
+  pack(source_of("a.DT1", recorded), [999, 999], Setting { length: 32, level: levels.half_level })
+  stated = stated_errors()
+  expect stated[31][0] > 200 and 0 < stated[32][0] < 4
+  expect made_up.is_faithful_by_trace(unpack(), recorded, 35, stated)
+}
+
+test "stretches with the same errors take no more room than one" {
+  source = source_of("a.DT1", made_up.line(made_up.noise(100, 35, 900)))
+  pack(source, [9, 0])
+  whole = io.read("archive")
+  pack(source, [9, 0], Setting { length: 32, level: levels.half_level })
+  expect io.read("archive") == whole
+}
+
 test "any other file comes back exactly" {
   var rng = random.new(3)
   contents = rng.bytes(each(0, 1, 4096, 70_000))
@@ -238,18 +332,33 @@ test "a file that's still being recorded is refused" {
 }
 
 // The frames' checksums keep ordinary damage from the decoder, so this makes them match again.
-test "a forged block is refused, or else changes nothing" (position: u16, byte: u8) {
-  recorded = made_up.line(made_up.layers(6, 40, 1.0)) + [1, 2, 3]
-  pack(source_of("a.DT1", recorded), [0, 0])
+fn forge(alter: fn(edit List<List<u8>>)) {
   var reader = FrameReader.open("archive"), contents = List<List<u8>>()
   while reader.next() is some(frame) { contents.push(frame) }
-  edit block = contents[1 + Int(position) % 2]
-  block[Int(position) / 2 % block.size] = byte
+  alter(edit contents)
   io.save_with("archive", add => {
     var writer = FrameWriter.start(add)
     for frame in contents { writer.write(frame, add) }
     writer.finish(add)
   })
+}
+
+test "a forged block is refused, or else changes nothing" (position: u16, byte: u8) {
+  recorded = made_up.line(made_up.layers(6, 40, 1.0)) + [1, 2, 3]
+  pack(source_of("a.DT1", recorded), [0, 0])
+  forge((edit contents) => {
+    edit block = contents[1 + Int(position) % 2]
+    block[Int(position) / 2 % block.size] = byte
+  })
 
   expect (unpack() catch Damaged(_) { return }) == recorded
+}
+
+test "a forged change of errors is refused" {
+  traces = made_up.noise(32, 35, 900) + made_up.noise(32, 35, 9)
+  source = source_of("a.DT1", made_up.line(traces))
+  pack(source, [999, 999], Setting { length: 32, level: levels.half_level })
+  forged = records.encode_change(each(List<MaxError>(), [1], [1, 1], [1, 1, 1]))
+  forge((edit contents) => { contents[2] = forged })
+  expect unpack() fails Damaged.malformed
 }

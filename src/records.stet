@@ -3,6 +3,9 @@
 // An entry is the file's name with its length first, its size, the number of samples in each of its
 // traces, and the error of each band. A block is the number of bytes that it restores, their
 // CRC-32, and the range coder's bytes. A CRC is little-endian, and the other numbers are LEB128.
+//
+// An entry's errors hold until a change, which may come before any block of traces. That's a 0,
+// which no block begins with, and then the new error of each band.
 import cursor
 import leb128
 import ./bands { band_count }
@@ -27,6 +30,11 @@ pub fn Entry.trace_count(self) -> Size {
   if SampleCount.of(@samples) is some(samples) { @size / dt1.trace_size(samples) } else { 0 }
 }
 
+pub fn Entry.trace_size(self) -> Size { dt1.header_size + 2 * @samples }
+
+// How many of the file's bytes come after its last whole trace.
+pub fn Entry.size_of_rest(self) -> Size { @size - @trace_count() * @trace_size() }
+
 pub fn Entry.encode(self) -> List<u8> {
   var bytes = List<u8>()
   cursor.put_length_prefixed(edit bytes, @name)
@@ -43,16 +51,32 @@ pub fn Entry.decode(bytes: [u8]) -> Entry fails Damaged {
     name = FileName.of(copy text) else fail Damaged.malformed
     size = fields.varint_size()
     samples = SampleCountOrZero.of(fields.varint_size()) else fail Damaged.malformed
-    var errors = List<MaxError>()
-    while not fields.is_at_end() {
-      errors.push(MaxError.of(fields.varint()) else fail Damaged.malformed)
-    }
-
-    if errors.size != band_count(samples) { fail Damaged.malformed }
-    Entry { name, size, samples, errors }
+    Entry { name, size, samples, errors: decode_errors(fields.rest, samples) }
   } catch _ {
     fail Damaged.malformed
   }
+}
+
+fn decode_errors(bytes: [u8], samples: Size) -> List<MaxError> fails Damaged {
+  var fields = cursor.new(bytes), errors = List<MaxError>()
+  while not fields.is_at_end() {
+    error = fields.varint() catch _ { fail Damaged.malformed }
+    errors.push(MaxError.of(error) else fail Damaged.malformed)
+  }
+
+  if errors.size != band_count(samples) { fail Damaged.malformed }
+  errors
+}
+
+pub fn encode_change(errors: [MaxError]) -> List<u8> {
+  var bytes: List<u8> = [0]
+  for error in errors { leb128.put(edit bytes, error) }
+  bytes
+}
+
+// Returns the new errors for traces of this many samples, or none if these bytes aren't a change.
+pub fn decode_change(bytes: [u8], samples: Size) -> List<MaxError>? fails Damaged {
+  decode_errors(try bytes.strip_prefix([0]), samples)
 }
 
 pub fn Block.encode(self) -> List<u8> {

@@ -32,3 +32,19 @@ test "an entry is read as it was written" (
   entry = Entry { name, size, samples, errors }
   expect Entry.decode(entry.encode()) == entry
 }
+
+test "a change of errors, worked by hand" {
+  expect encode_change([300, 2]) == [0, 0xac, 2, 2]
+  expect decode_change([0, 0xac, 2, 2], 33) == [300, 2]
+  expect decode_change([0, 0xac, 2, 2], each(32, 65)) fails :malformed
+  expect decode_change([0, 0xac], 1) fails :malformed
+  expect decode_change([0, 0x80, 0x80, 4], 1) fails :malformed
+}
+
+test "a change is read as it was written" (errors: List<MaxError>) {
+  expect decode_change(encode_change(errors), 32 * errors.size) == errors
+}
+
+test "a block that restores anything isn't taken for a change" (size: Size, coded: List<u8>) {
+  expect decode_change(Block { size: max(size, 1), checksum: 0, coded }.encode(), 32) is none
+}

@@ -6,6 +6,8 @@ import ./frames { Damaged, FrameReader }
 import ./pieces { PieceCoder }
 import ./range_coder { Decoder, Invalid }
 import ./records { Block, Entry }
+import ./rounding { MaxError }
+import ./stretches { Stretch }
 import ./verbatim { ByteCoder }
 
 const bytes_per_write = 4096
@@ -13,26 +15,37 @@ const bytes_per_write = 4096
 // Returns none at the end of the archive. Otherwise, the file's blocks have to be read next.
 pub fn next_entry(edit reader: FrameReader) -> Entry? { Entry.decode(try reader.next()) }
 
-// Checks a file's blocks for damage, without decoding them.
-pub fn skip_file(entry: Entry, edit reader: FrameReader) {
-  each_block(entry.size, edit reader, _ => {})
+// Checks a file's blocks for damage, without decoding them. On the way, it calls `visit` with each
+// run of traces that have the same errors.
+pub fn skip_file(entry: Entry, edit reader: FrameReader, visit: fn(Stretch, [MaxError])) {
+  var run = Stretch { start: 0, end: 0 }, run_errors = copy entry.errors
+  each_block_of_traces(entry, edit reader, (block, errors) => {
+    if errors != run_errors {
+      if run.end > 0 { visit(run, run_errors) }
+      run.start = run.end
+      run_errors = errors
+    }
+
+    run.end += block.size / entry.trace_size()
+  })
+
+  if run.end > 0 { visit(run, run_errors) }
+  each_block_of_rest(entry, edit reader, _ => {})
 }
 
 // Passes a file's bytes to `add`. If it fails, some of those may have been wrong.
 pub fn restore_file(entry: Entry, edit reader: FrameReader, add: fn([u8]) fails io.Error) {
-  // The samples are restored with the errors that the entry states.
+  // The samples are restored with the errors that the entry states, until the archive changes them.
   claim before PieceCoder.new(samples, errors) {
     samples == entry.samples and errors == entry.errors
   }
 
-  trace_size = header_size + 2 * entry.samples
-  size_of_traces = entry.trace_count() * trace_size
   is_first_format = reader.is_first_format
   var coder = PieceCoder.new(entry.samples, entry.errors)
   var trace = List.filled(entry.samples, i16(0))
-  each_block(size_of_traces, edit reader, block => {
-    if block.size % trace_size != 0 { fail Damaged.malformed }
-    decode_block(block, trace_size, add, (edit decoder, edit bytes) => {
+  each_block_of_traces(entry, edit reader, (block, errors) => {
+    coder.set_errors(errors)
+    decode_block(block, entry.trace_size(), add, (edit decoder, edit bytes) => {
       if is_first_format {
         coder.decode_as(:sound, edit decoder, edit bytes[..header_size], edit trace)
       } else {
@@ -43,18 +56,40 @@ pub fn restore_file(entry: Entry, edit reader: FrameReader, add: fn([u8]) fails 
     })
   })
 
-  if size_of_traces == entry.size { return }
+  if entry.size_of_rest() == 0 { return }
   var byte_coder = ByteCoder.new()
-  each_block(entry.size - size_of_traces, edit reader, block => {
+  each_block_of_rest(entry, edit reader, block => {
     decode_block(block, bytes_per_write, add, (edit decoder, edit bytes) => {
       byte_coder.decode(edit decoder, edit bytes)
     })
   })
 }
 
-// Visits the blocks that make up the next `size` bytes of a file.
-fn each_block<E>(size: Size, edit reader: FrameReader, visit: fn(Block) fails E) {
-  var left = size
+// Visits the blocks that make up a file's whole traces, each with the errors that are stated for
+// it.
+fn each_block_of_traces<E>(
+  entry: Entry,
+  edit reader: FrameReader,
+  visit: fn(Block, [MaxError]) fails E,
+) {
+  var errors = copy entry.errors, left = entry.size - entry.size_of_rest()
+  while left > 0 {
+    frame = reader.next() else fail Damaged.malformed
+    if records.decode_change(frame, entry.samples) is some(changed) {
+      errors = changed
+      continue
+    }
+
+    block = Block.decode(frame)
+    if not 0 < block.size <= left or block.size % entry.trace_size() != 0 { fail Damaged.malformed }
+    visit(block, errors)
+    left -= block.size
+  }
+}
+
+// Visits the blocks that come after those.
+fn each_block_of_rest<E>(entry: Entry, edit reader: FrameReader, visit: fn(Block) fails E) {
+  var left = entry.size_of_rest()
   while left > 0 {
     frame = reader.next() else fail Damaged.malformed
     block = Block.decode(frame)
