@@ -125,19 +125,36 @@ fn check_output(out: Path, sources: [Source]) {
   if not frames.may_replace(out) { fail Refused.not_archive("{out}") }
 }
 
-pub fn list(archive: Path) {
+// Nothing is printed for a file until all of it has been checked.
+pub fn list(archive: Path, by_stretch: Bool) {
   var reader = FrameReader.open(archive)
   while unpacking.next_entry(edit reader) is some(entry) {
-    var largest = List.filled(entry.errors.size, MaxError(0))
-    unpacking.skip_file(entry, edit reader, (_, errors) => {
-      for band, error in errors { largest[band] = max(largest[band], error) }
-    })
-
-    print_entry(Entry { ..entry, errors: largest })
+    if by_stretch { list_stretches(entry, edit reader) } else { list_largest(entry, edit reader) }
   }
 }
 
-fn print_entry(entry: Entry) {
+fn list_largest(entry: Entry, edit reader: FrameReader) {
+  var largest = List.filled(entry.errors.size, MaxError(0))
+  unpacking.skip_file(entry, edit reader, (_, errors) => {
+    for band, error in errors { largest[band] = max(largest[band], error) }
+  })
+
+  print_heading(entry)
+  if entry.trace_count() > 0 { print_errors("  ", entry.samples, largest) }
+}
+
+// It reads the file twice, since holding the stretches until it's checked would take memory for
+// each.
+fn list_stretches(entry: Entry, edit reader: FrameReader) {
+  reader.look_ahead((edit ahead) => unpacking.skip_file(entry, edit ahead, (_, _) => {}))
+  print_heading(entry)
+  unpacking.skip_file(entry, edit reader, (run, errors) => {
+    Console.print("  traces {run.start + 1}-{run.end}")
+    print_errors("    ", entry.samples, errors)
+  })
+}
+
+fn print_heading(entry: Entry) {
   name = printf.replace_control_chars(entry.name)
   if entry.trace_count() == 0 {
     Console.print("{name}: {entry.size.with_noun("byte", "bytes")}, exact")
@@ -146,11 +163,14 @@ fn print_entry(entry: Entry) {
 
   traces = entry.trace_count().with_noun("trace", "traces")
   Console.print("{name}: {traces} of {entry.samples.with_noun("sample", "samples")}")
+}
+
+fn print_errors(indent: Str, samples: Size, errors: [MaxError]) {
   var start = 0
-  for run in entry.errors.chunks_by(error => error) {
-    end = min(start + band_size * run.size, entry.samples)
+  for run in errors.chunks_by(error => error) {
+    end = min(start + band_size * run.size, samples)
     accuracy = if run[0] == 0 { "exact" } else { "within {run[0]}" }
-    Console.print("  samples {start}-{end - 1}: {accuracy}")
+    Console.print("{indent}samples {start}-{end - 1}: {accuracy}")
     start = end
   }
 }

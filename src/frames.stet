@@ -66,6 +66,16 @@ pub fn FrameReader.open(path: Path) -> FrameReader {
   FrameReader { is_first_format, input, checksum }
 }
 
+// Lets `look` read on, and then comes back to where it began. A pipe won't do.
+pub fn FrameReader.look_ahead<E>(edit self, look: fn(edit FrameReader) fails E) {
+  if @input.size() is none { fail io.Error { path: @input.name, reason: :not_file } }
+  position = @input.position()
+  checksum = @checksum
+  look(edit self)
+  if not @input.seek(position) { fail Damaged.cut_short }
+  @checksum = checksum
+}
+
 // Whether saving an archive here would lose nothing but an older archive.
 pub fn may_replace(path: Path) -> Bool {
   stat = io.stat(path) else return true

@@ -22,6 +22,19 @@ test "frames are read as they were written" {
   expect frames_in(archive_of([])) == []
 }
 
+test "frames that were looked at ahead are read again" {
+  long = "x".repeat(200_000)
+  io.save("archive", archive_of(["one", long, "two"]))
+  var reader = FrameReader.open("archive")
+  _ = reader.next()
+  reader.look_ahead((edit ahead) => {
+    while ahead.next() is not none {}
+  })
+
+  expect reader.next()?.utf8_lossy() == long and reader.next()?.utf8_lossy() == "two"
+  expect reader.next() is none
+}
+
 // The search goes by this count, and never sees the bytes.
 test "the writer counts every byte that it hands over" (frames: List<List<u8>>) {
   var handed = 0

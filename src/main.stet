@@ -13,7 +13,7 @@ import ./search
 // Compresses ground-penetrating radar lines, with an error that suits each depth.
 type Command =
   | pack(files: Files, PackOptions)  // put DT1 lines, and other files as they are, in an archive
-  | list(archive: cli.File)  // check an archive, and state its errors at each depth
+  | list(archive: cli.File, ListOptions)  // check an archive, and state its errors at each depth
   | unpack(archive: cli.File, UnpackOptions)  // restore an archive's files
 
 type Files = List<cli.File> where it.size > 0
@@ -22,6 +22,10 @@ data PackOptions {
   out: cli.File,          // the archive to write
   allowance: Allowance?,  // the most bytes that the archive may take, such as 500K or 2.5M
   error: Limits?,         // the largest error, as N or by depth in samples: 0:200,128:20
+}
+
+data ListOptions {
+  by_stretch: Bool,  // state the errors of each stretch, and not the largest along each line
 }
 
 data UnpackOptions {
@@ -50,13 +54,14 @@ PackOptions is cli.Cli {
   out as "-o --out ARCHIVE", allowance as "-a --allowance SIZE", error as "-e --error LIMITS"
 }
 
+ListOptions is cli.Cli
 UnpackOptions is cli.Cli { out as "-o --out FOLDER" }
 
 fn run(command: Command) {
   match command {
     :pack(files, options) =>
       commands.pack(files, options.out.path(), options.error, options.allowance?.bytes)
-    :list(archive) => commands.list(archive.path())
+    :list(archive, options) => commands.list(archive.path(), options.by_stretch)
     :unpack(archive, options) => commands.unpack(archive.path(), options.out.path())
   }
 }

@@ -48,6 +48,15 @@ test "the errors that were asked for are stated and kept" with scenarios {
 
       """
 
+    expect succeed("list --by-stretch day") == """
+      a.DT1: 40 traces of 96 samples
+        traces 1-40
+          samples 0-63: within 200
+          samples 64-95: exact
+      a.HD: 27 bytes, exact
+
+      """
+
     _ = succeed("unpack day -o home")
     expect made_up.is_faithful(bytes_of("home/a.DT1"), line(), 96, [200, 200, 0])
   })
@@ -368,12 +377,13 @@ test "a damaged archive gives only the files before the damage" with scenarios {
     write_file("day", archive)
     expect run_command("unpack day -o home") == refusal(1, "the archive is damaged")
     expect read_file("home/a.HD") == notes and read_file_bytes("home/a.DT1") is none
-    expect run_command("list short") == CommandResult {
+    list = each("list", "list --by-stretch")
+    expect run_command("{list} short") == CommandResult {
       ..refusal(1, "the archive is cut short"),
       stdout: "a.HD: 27 bytes, exact\n",
     }
 
-    expect run_command("list a.HD") == refusal(1, "it isn't a strata archive")
+    expect run_command("{list} a.HD") == refusal(1, "it isn't a strata archive")
   })
 }
 
@@ -437,5 +447,19 @@ test "so is one in the second format, with spoiled pieces and a burst" with scen
   scenarios.run(main, autostart: false, files: [("sent", golden_spoiled_archive)], () => {
     _ = succeed("unpack sent -o home")
     expect made_up.is_faithful(bytes_of("home/line.DT1"), recorded, 80, [60, 8, 0])
+  })
+}
+
+test "a line in an earlier format is listed as one stretch" with scenarios {
+  archive = each(golden_archive, golden_spoiled_archive)
+  scenarios.run(main, autostart: false, files: [("sent", archive)], () => {
+    expect succeed("list --by-stretch sent") == """
+      line.DT1: 64 traces of 80 samples
+        traces 1-64
+          samples 0-31: within 60
+          samples 32-63: within 8
+          samples 64-79: exact
+
+      """
   })
 }
