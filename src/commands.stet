@@ -14,7 +14,7 @@ import ./model { cost_per_bit }
 import ./packing { Source }
 import ./records { Entry, FileName }
 import ./rounding { MaxError }
-import ./stretches
+import ./stretches { Length }
 import ./traces { SlopeTally }
 import ./unpacking
 
@@ -32,7 +32,8 @@ pub Refused is Shown {
   }
 }
 
-pub fn pack(files: [cli.File], out: Path, limits: Limits?, allowance: Size?) {
+// `length` is that of a stretch, which matters only with an allowance.
+pub fn pack(files: [cli.File], out: Path, limits: Limits?, allowance: Size?, length: Length) {
   claim before day.write_archive(plan, _) {
     if limits is some(given) { day.keeps_limits(plan.files, given) }
   }
@@ -63,7 +64,7 @@ pub fn pack(files: [cli.File], out: Path, limits: Limits?, allowance: Size?) {
   check_output(out, sources)
   warn_of_bad_headers(sources)
   plan = match allowance {
-    some(bytes) => day.plan_by_allowance(sources, limits, bytes, stretches.whole_line)
+    some(bytes) => day.plan_by_allowance(sources, limits, bytes, length)
     none => day.plan_by_limits(sources, limits)
   }
 

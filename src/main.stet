@@ -9,6 +9,7 @@ import ./day
 import ./frames
 import ./limits { Limits }
 import ./search
+import ./stretches
 
 // Compresses ground-penetrating radar lines, with an error that suits each depth.
 type Command =
@@ -19,9 +20,10 @@ type Command =
 type Files = List<cli.File> where it.size > 0
 
 data PackOptions {
-  out: cli.File,          // the archive to write
-  allowance: Allowance?,  // the most bytes that the archive may take, such as 500K or 2.5M
-  error: Limits?,         // the largest error, as N or by depth in samples: 0:200,128:20
+  out: cli.File,            // the archive to write
+  allowance: Allowance?,    // the most bytes that the archive may take, such as 500K or 2.5M
+  error: Limits?,           // the largest error, as N or by depth in samples: 0:200,128:20
+  stretch: StretchLength?,  // traces in a stretch: 32 or more, or line (default: 256)
 }
 
 data ListOptions {
@@ -48,10 +50,32 @@ Allowance is FromText {
   }
 }
 
+data StretchLength { traces: stretches.Length }
+
+StretchLength is Shown {
+  fn text(self) -> Text {
+    if @traces == stretches.whole_line { "line" } else { "{@traces}" }
+  }
+}
+
+StretchLength is FromText {
+  misfit = "must be a whole number from 32 up, or line"
+
+  fn read(text: Str) -> StretchLength? {
+    if text == "line" { return StretchLength { traces: stretches.whole_line } }
+
+    // A number that's too large for a Size is longer than any line too.
+    StretchLength { traces: try stretches.Length.of(try text.bytes.parse_size_clamped()) }
+  }
+}
+
 Command is cli.Cli
 
 PackOptions is cli.Cli {
-  out as "-o --out ARCHIVE", allowance as "-a --allowance SIZE", error as "-e --error LIMITS"
+  out as "-o --out ARCHIVE",
+  allowance as "-a --allowance SIZE",
+  error as "-e --error LIMITS",
+  stretch as "-s --stretch N"
 }
 
 ListOptions is cli.Cli
@@ -59,8 +83,10 @@ UnpackOptions is cli.Cli { out as "-o --out FOLDER" }
 
 fn run(command: Command) {
   match command {
-    :pack(files, options) =>
-      commands.pack(files, options.out.path(), options.error, options.allowance?.bytes)
+    :pack(files, options) => {
+      length = options.stretch?.traces else stretches.default_length
+      commands.pack(files, options.out.path(), options.error, options.allowance?.bytes, length)
+    }
     :list(archive, options) => commands.list(archive.path(), options.by_stretch)
     :unpack(archive, options) => commands.unpack(archive.path(), options.out.path())
   }
@@ -72,6 +98,10 @@ fn report(exit_code: u8, message: Str) -> u8 {
 
 fn main() -> u8 {
   command = cli.read<Command>("strata", reject_repeats: true) catch e { return cli.report(e) }
+  if command is :pack(_, options) and options.stretch is not none and options.allowance is none {
+    return cli.report(cli.invalid("strata", "--stretch needs --allowance"))
+  }
+
   run(command) catch failure {
     return match failure {
       Refused(refused) => report(2, refused.text())

@@ -64,14 +64,22 @@ test "the errors that were asked for are stated and kept" with scenarios {
 
 // The error that `list` states for each band of a line.
 fn stated_errors(archive: Str, name: Str = "a.DT1") -> List<u16> {
-  var errors = List<u16>(), is_named = false
-  for row in succeed("list {archive}").lines() {
+  listing = succeed("list {archive}")
+  var rows = List<Str>(), is_named = false
+  for row in listing.lines() {
     if not row.starts_with(" ") { is_named = row.starts_with("{name}: ") }
+    if is_named { rows.push(row) }
+  }
+
+  errors_in(rows)
+}
+
+fn errors_in(rows: [Str]) -> List<u16> {
+  var errors = List<u16>()
+  for row in rows {
     ["samples", range, ..] = row.words().list() else continue
     end = range.trim_suffix(":").cut('-').1?.to_int() else panic("a range has an end")
-    if is_named {
-      errors.grow_to(end / 32 + 1, u16(row.words().last()?.to_int() else 0))
-    }
+    errors.grow_to(end / 32 + 1, u16(row.words().last()?.to_int() else 0))
   }
 
   errors
@@ -228,6 +236,147 @@ test "lines of different lengths each keep to the limits of their own depths" wi
   })
 }
 
+// Ground that's strong for `strong` traces, and then 30 times as faint.
+fn sand_then_salt(strong: Size, faint: Size) -> List<List<i16>> {
+  made_up.noise(strong, 40, 3000) + made_up.noise(faint, 40, 100)
+}
+
+// Each heading of `list --by-stretch`, as (first, last), for an archive of one line.
+fn stated_runs(archive: Str) -> List<(Int, Int)> {
+  succeed("list --by-stretch {archive}").lines().filter_map(row => {
+    (first, last) = (try row.strip_prefix("  traces ")).cut('-')
+    (try first.to_int(), try last?.to_int())
+  })
+}
+
+// The errors that `list --by-stretch` states for each trace of that line.
+fn stated_by_trace(archive: Str) -> List<List<u16>> {
+  var stated = List<List<u16>>()
+  sections = succeed("list --by-stretch {archive}").split_text("\n  traces ").map(text => copy text)
+  for at, (first, last) in stated_runs(archive) {
+    expect first == stated.size + 1
+    stated.grow_to(last, errors_in(sections[at + 1].lines()))
+  }
+
+  stated
+}
+
+test "faint ground keeps its returns, and the printed share holds in every stretch" with scenarios {
+  with_survey(() => {
+    traces = sand_then_salt(256, 70)
+    write_file("a.DT1", made_up.line(traces))
+    (option, length) = each(("", 256), (" -s 32", 32), (" --stretch 100", 100))
+    share = stated_share(succeed("pack -o day -a 5K{option} a.DT1"))
+    expect 4850 <= bytes_of("day").size <= 5000 and share <= 50.0
+
+    stated = stated_by_trace("day")
+    for (start, end) in made_up.plain_stretches(traces.size, length) {
+      for band in 0..2 {
+        allowed = share / 100.0 * F64(made_up.plain_strength(traces[start..end], band)) / 32.0
+        for errors in stated[start..end] { expect 0.7 * allowed < F64(errors[band]) <= allowed }
+      }
+    }
+
+    expect stated_errors("day")
+      == [0, 1].map(band => stated.map(errors => errors[band]).max() else 0)
+    _ = succeed("unpack day -o home")
+    expect made_up.is_faithful_by_trace(bytes_of("home/a.DT1"), bytes_of("a.DT1"), 40, stated)
+  })
+}
+
+test "a last stretch of under 32 traces joins the one before" with scenarios {
+  with_survey(() => {
+    (count, option, runs) = each(
+      (287, "", [(1, 287)].list()),
+      (288, "", [(1, 256), (257, 288)]),
+      (288, " -s line", [(1, 288)]),
+      (288, " -s 99999999999999999999999", [(1, 288)]),
+    )
+
+    write_file("a.DT1", made_up.line(sand_then_salt(256, count - 256)))
+    _ = succeed("pack -o day -a 5K{option} a.DT1")
+    expect stated_runs("day") == runs
+  })
+}
+
+test "limits hold in every stretch, and neighbors with the same errors share a heading"
+    with scenarios {
+  with_survey(() => {
+    write_file("a.DT1", made_up.line(made_up.noise(64, 40, 0) + made_up.noise(96, 40, 3000)))
+
+    // That leaves room for one change of errors, and little else.
+    _ = succeed("pack -o limits -e 0:20,32:5 a.DT1")
+    _ = succeed("pack -o day -a {bytes_of("limits").size + 45} -s 32 -e 0:20,32:5 a.DT1")
+    expect succeed("list --by-stretch day") == """
+      a.DT1: 160 traces of 40 samples
+        traces 1-64
+          samples 0-39: exact
+        traces 65-160
+          samples 0-31: within 20
+          samples 32-39: within 5
+
+      """
+  })
+}
+
+test "a line isn't called exact because its first or last stretch is" with scenarios {
+  with_survey(() => {
+    dead = made_up.noise(32, 40, 0)
+    write_file("a.DT1", made_up.line(dead + made_up.noise(32, 40, 3000) + dead))
+    expect succeed("pack -o day -a 2500 -s 32 a.DT1").contains("errors are at most")
+    expect stated_runs("day") == [(1, 32), (33, 64), (65, 96)]
+  })
+}
+
+test "damage in a line's last stretch keeps its first from being listed" with scenarios {
+  with_survey(() => {
+    write_file("a.DT1", made_up.line(sand_then_salt(32, 32)) + [1, 2, 3])
+    _ = succeed("pack -o day -a 2K -s 32 a.HD a.DT1")
+    var archive = bytes_of("day")
+    archive[archive.size - each(15, 60)] ^= 1
+    write_file("day", archive)
+    expect run_command(each("list day", "list --by-stretch day"))
+      == CommandResult { ..refusal(1, "the archive is damaged"), stdout: "a.HD: 27 bytes, exact\n" }
+  })
+}
+
+// One stretch for the line would fit, by rounding away the noise in its last third.
+test "an allowance that only a faint stretch's loss would meet is refused" with scenarios {
+  with_survey(() => {
+    var traces = List.filled_by(64, number => List.filled(128, i16(0x3061 + 256 * number)))
+    for trace in made_up.noise(32, 128, 32) { traces.push(trace.map(sample => sample + 0x6f50)) }
+    write_file("F.DT1", made_up.line(traces))
+    result = run_command("pack -o day -a 800 -s 32 F.DT1")
+    expect result.exit_code == 1 and result.stdout == "" and result.stderr.contains("too small")
+    _ = succeed("pack -o day -a 800 -s line F.DT1")
+  })
+}
+
+test "a stretch has to be 32 or more, and needs an allowance" with scenarios {
+  with_survey(() => {
+    (options, named) = each(
+      ("-a 500K --stretch 31", "32"),
+      ("-a 500K -s {each("0", "-64", "64.5", "1K", "+64", "Line")}", "32"),
+      ("-a 500K --stretch=", "32"),
+      ("-e 5 --stretch 64", "--allowance"),
+      ("-s line", "--allowance"),
+    )
+
+    result = run_command("pack -o day {options} a.HD")
+    expect result.exit_code == 2 and result.stdout == "" and result.stderr.contains(named)
+    expect read_file_bytes("day") is none
+  })
+}
+
+test "stretches add nothing to a file that's carried exactly" with scenarios {
+  with_survey(() => {
+    write_file("notes.txt", "Wadi floor, dry. Line 3 was walked twice.\n")
+    expect succeed("pack -o day -a 500K --stretch {each("line", "32")} notes.txt")
+      == "packed 42 bytes into 105\neverything is exact\n"
+    expect succeed("list --by-stretch day") == "notes.txt: 42 bytes, exact\n"
+  })
+}
+
 test "no recording is overwritten" with scenarios {
   with_survey(() => {
     expect run_command("pack -o a.DT1 a.HD")
@@ -348,6 +497,7 @@ test "an option that's given twice is refused, in either spelling" with scenario
         "pack -o day -a 500K --allowance 500K a.DT1",
         "pack -o day -e 0:200,384:2 -e 50 a.DT1",
         "pack -o day --error=1 a.DT1 -e1",
+        "pack -o day -a 500K -s 64 --stretch line a.HD",
         "pack -o day --out other a.DT1",
         "unpack sent --out day -o other",
       )
