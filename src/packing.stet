@@ -19,6 +19,11 @@ import ./verbatim { ByteCoder }
 const block_size = 32 * 1024
 const bytes_per_read = 4096
 
+// To measure strength, traces up to this size are read many at a time. A read for each would take
+// up to a quarter as long as coding them.
+const max_shallow_trace_size = 512
+const shallow_traces_per_read = 64
+
 // A file to pack. Only a radar line with a good first header has `samples`.
 pub data Source { path: Path, name: FileName, size: Size, samples: SampleCount? }
 
@@ -73,10 +78,18 @@ pub fn Source.strengths(self, stretch: Stretch) -> List<Strength> {
   samples = @samples else return []
   trace_size = dt1.trace_size(samples)
   file = io.open(@path)
+  read_size = trace_size
+    * if trace_size <= max_shallow_trace_size { shallow_traces_per_read } else { 2 }
+  var held = List<u8>(), held_from = 0
   strength.of_line(samples, stretch.end - stretch.start, (number, edit trace) => {
     start = (stretch.start + number) * trace_size
-    bytes =
-      file.read_exact(start, min(2 * trace_size, @size - start)) else fail file.error(:changed)
+    end = min(start + 2 * trace_size, @size)
+    if start < held_from or end > held_from + held.size {
+      held = file.read_exact(start, min(read_size, @size - start)) else fail file.error(:changed)
+      held_from = start
+    }
+
+    bytes = held[start - held_from..end - held_from]
     if dt1.is_spoiled(bytes, samples) {
       trace.fill(0)
     } else {

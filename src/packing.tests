@@ -291,10 +291,13 @@ test "any other file comes back exactly" {
 }
 
 test "a line's strength is that of its sound traces' samples" {
-  traces = made_up.layers(70, 40, 1.5, halving: 12.0)
-  source = source_of("a.DT1", made_up.line(traces) + made_up.header(70, 40))
+  // Shallow traces are read many at a time, and deep ones aren't.
+  samples = each(40, 200)
+  var traces = made_up.layers(70, samples, 1.5, halving: 12.0)
+  if each(false, true) { traces[3].fill(0) }
+  source = source_of("a.DT1", made_up.line(traces) + made_up.header(70, samples))
   expect strengths_of(source)
-    == strength.of_line(40, 69, (number, edit trace) => trace.copy_from(traces[number]))
+    == strength.of_line(samples, 69, (number, edit trace) => trace.copy_from(traces[number]))
 
   io.save("input", made_up.line(traces[..69]))
   expect strengths_of(source) fails io.Error { reason: :changed, .. }
