@@ -1,8 +1,9 @@
 // Chooses the errors for a day's files, and writes their archive.
 import cores
 import io
-import ./bands { band_count }
-import ./fitting { Rank, RankSample, Setting }
+import ./bands { band_count, band_size }
+import ./census { Cell, Census }
+import ./fitting { Rank, Setting }
 import ./frames { FrameWriter }
 import ./levels
 import ./limits { Limits }
@@ -43,16 +44,24 @@ pub fn plan_by_allowance(
 
   files = with_limits(sources, limits, MaxError.max_value())
   coarsest = if limits is none { levels.half_level } else { levels.top_level }
-  samples = sources.filter(source => source.samples is not none).sum(source => source.size / 2)
-  found = search.finest_fit(allowance, coarsest, samples, level => {
-    archive_size(files, Setting { length, level })
-  })
+  census = take_census(files, length)
+  found = search.finest_fit(
+    allowance,
+    coarsest,
+    level => census.saving(Setting { length, level }),
+    level => archive_size(files, Setting { length, level }),
+  )
 
   setting = Setting { length, level: found.level }
-  choices = if found.level == 0 { List<Rank>() } else { refinements(files, setting) }
-  (count, size) = search.spend_leftover(allowance, found.size, choices.size, count => {
-    archive_size(files, refined(setting, choices[..count]))
-  })
+  choices = census.refinements(setting)
+  (count, size) = search.spend_leftover(
+    allowance,
+    found.size,
+    found.size_below,
+    choices.size,
+    count => census.saving(refined(setting, choices[..count])),
+    count => archive_size(files, refined(setting, choices[..count])),
+  )
 
   Plan { files, fit: Fit { setting: refined(setting, choices[..count]), size } }
 }
@@ -72,27 +81,27 @@ spec fn keeps_half(plan: Plan) -> Bool {
   plan.fit is some(fit) and fit.setting.level <= levels.half_level
 }
 
-// Returns the bands that would have a smaller error at the level below, in order of rank.
-fn refinements(files: [Planned], setting: Setting) -> List<Rank> {
-  require setting.level > 0
-
-  var found = RankSample.new()
-  for file in files {
+fn take_census(files: [Planned], length: Length) -> Census {
+  lines = files.filter(file => file.source.samples is not none)
+  var census = Census.new(lines.sum(line => line.source.size / 2))
+  for file in lines {
     var start = 0
     while start < file.source.trace_count() {
-      stretch = file.source.stretch_at(start, setting.length)
+      stretch = file.source.stretch_at(start, length)
       for band, strength in file.source.strengths(stretch) {
-        finer = levels.error_at(setting.level - 1, strength, file.limits[band])
-        if finer < levels.error_at(setting.level, strength, file.limits[band]) {
-          found.add(Rank.of(file.number, stretch, band, strength))
-        }
+        depth = min((file.source.samples else 0) - band * band_size, band_size)
+        census.add(Cell {
+          rank: Rank.of(file.number, stretch, band, strength),
+          limit: file.limits[band],
+          samples: depth * (stretch.end - stretch.start),
+        })
       }
 
       start = stretch.end
     }
   }
 
-  found.sorted()
+  census
 }
 
 fn refined(setting: Setting, chosen: [Rank]) -> Setting {

@@ -43,3 +43,52 @@ test "a recording that's saved under the archive's name during the search is kep
   expect write_archive(plan, "day") fails Taken {}
   expect io.read_text("day") == "a new recording"
 }
+
+// The errors that the archive states for each trace of each line.
+fn stated_errors() -> List<List<MaxError>> {
+  var reader = FrameReader.open("day"), stated = List<List<MaxError>>()
+  while unpacking.next_entry(edit reader) is some(entry) {
+    unpacking.skip_file(entry, edit reader, (run, errors) => {
+      stated.grow_by(run.end - run.start, copy errors)
+    })
+  }
+
+  stated
+}
+
+// The fainter ground is at the end of one line and the start of the next.
+test "what's left goes to the faintest bands, in whichever stretch and line they are" {
+  (strong, faint) = (made_up.noise(64, 96, 3000), made_up.noise(64, 96, 1000))
+  io.save("a", made_up.line(strong + faint))
+  io.save("b", made_up.line(faint + strong))
+  sources = [Source.open("a", "a.DT1"), Source.open("b", "b.DT1")]
+  plan = plan_by_allowance(sources, none, 14_000, 32)
+  level = plan.fit?.setting.level else panic("there's an allowance")
+
+  // The search would stop this near to an allowance, so it's told how many bands to refine.
+  setting = Setting { length: 32, level }
+  choices = take_census(plan.files, 32).refinements(setting)
+  count = each(1, 5, 12, 13, 23)
+  fitted = refined(setting, choices[..count])
+  _ = write_archive(
+    Plan { ..plan, fit: Fit { setting: fitted, size: archive_size(plan.files, fitted) } },
+    "day",
+  )
+
+  stated = stated_errors()
+  var finer = List<Int>(), coarser = List<Int>()
+  for start in 0..256 by 32 {
+    strengths = sources[start / 128].strengths(sources[0].stretch_at(start % 128, 32))
+    for band, strength in strengths {
+      error = stated[start][band]
+      if error == levels.error_at(level, strength, 65535) {
+        coarser.push(strength)
+      } else {
+        expect error == levels.error_at(level - 1, strength, 65535)
+        finer.push(strength)
+      }
+    }
+  }
+
+  expect finer.size == count and finer.all(a => coarser.all(b => a <= b))
+}

@@ -1,7 +1,6 @@
 // The rule that gives each band of each stretch its error, when a day has to fit an allowance.
 //
 // It takes a few numbers for the whole day. A table of the errors would grow with the lines.
-import random
 import ./levels { Level }
 import ./rounding { MaxError }
 import ./strength { Strength, strength_per_unit }
@@ -33,24 +32,3 @@ pub spec fn Setting.allows(self, error: Int, strength: Int) -> Bool {
   levels.is_within_share(error, @level, strength)
     and if @level <= levels.half_level { 2 * error * strength_per_unit <= strength }
 }
-
-// The search tries only a few places to stop refining, so it needs no more than this to pick from.
-const max_sampled = 1024
-
-// The ranks that it's shown, or a fair sample if there are many. It's the same on every run.
-pub type RankSample { ranks: List<Rank> = [], shown: Size = 0, rng: random.Rng = random.new(0) }
-  claim @ranks.size <= max_sampled
-
-pub fn RankSample.new() -> RankSample { RankSample {} }
-
-pub fn RankSample.add(edit self, rank: Rank) {
-  @shown += 1
-  if @ranks.size < max_sampled {
-    @ranks.push(rank)
-  } else {
-    at = @rng.below(@shown)
-    if at < max_sampled { @ranks[at] = rank }
-  }
-}
-
-pub fn RankSample.sorted(self) -> List<Rank> { @ranks.sorted() }
