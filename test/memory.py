@@ -32,12 +32,13 @@ def run(*arguments):
     return "\n".join(printed), int(peak)
 
 
-def send(name, contents, allowance, is_exact):
+def send(name, contents, allowance, is_exact, options):
     """Returns the peak memory of each command."""
     with open(name, "wb") as file:
         file.write(contents)
-    summary, packing = run("pack", "-o", "archive", "-a", str(allowance), name)
+    summary, packing = run("pack", "-o", "archive", "-a", str(allowance), *options, name)
     _, listing = run("list", "archive")
+    _, by_stretch = run("list", "--by-stretch", "archive")
     _, unpacking = run("unpack", "archive", "-o", "home")
     assert ("everything is exact" in summary) == is_exact, summary
     assert os.path.getsize("archive") <= allowance
@@ -45,13 +46,13 @@ def send(name, contents, allowance, is_exact):
     assert filecmp.cmp(name, f"home/{name}", shallow=False) == is_exact
     os.remove(name)
     os.remove(f"home/{name}")
-    return {"pack": packing, "list": listing, "unpack": unpacking}
+    return {"pack": packing, "list": listing, "list --by-stretch": by_stretch, "unpack": unpacking}
 
 
-def check(name, piece, repeats, allowance, is_exact):
+def check(name, piece, repeats, allowance, is_exact, options=()):
     """Compares a file of one piece with a file of many. The allowance is for each piece."""
-    short = send(f"short-{name}", piece, allowance, is_exact)
-    long = send(f"long-{name}", piece * repeats, allowance * repeats, is_exact)
+    short = send(f"short-{name}", piece, allowance, is_exact, options)
+    long = send(f"long-{name}", piece * repeats, allowance * repeats, is_exact, options)
     for command in short:
         assert long[command] < short[command] + MAX_GROWTH, (name, command, short, long)
 
@@ -73,9 +74,14 @@ check("searched.DT1", line, 60, 100_000, is_exact=False)
 shallow = b"".join(header(2) + rng.randbytes(4) for _ in range(4000))
 check("shallow.DT1", shallow, 75, 16_000, is_exact=False)
 
+# The errors change at nearly every one of the long line's 16,000 stretches.
+heights = [rng.randrange(100, 30_000) for _ in range(125)]
+patchy = b"".join(header(1) + struct.pack("<h", rng.randrange(heights[n // 32])) for n in range(4000))
+check("patchy.DT1", patchy, 128, 7_000, is_exact=False, options=["--stretch", "32"])
+
 # Half of these have a bad header, or are just before one, and they're kept exactly.
 spoiled = b"".join((bytes(128) if n % 4 == 3 else header(2)) + rng.randbytes(4) for n in range(4000))
-check("spoiled.DT1", spoiled, 75, 21_200, is_exact=False)
+check("spoiled.DT1", spoiled, 75, 21_600, is_exact=False)
 
 # Other files are carried as they are, and these bytes don't shrink.
 check("photo.JPG", rng.randbytes(400_000), 40, 500_000, is_exact=True)

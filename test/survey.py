@@ -25,52 +25,68 @@ def read(path):
 
 
 def stated_errors(archive):
-    """Returns the error that `list` states for each sample of each file."""
+    """Returns the error that `list --by-stretch` states for each sample of each trace of each file."""
     files = {}
-    for line in strata("list", archive).splitlines():
-        if row := re.fullmatch(r"  samples (\d+)-(\d+): (?:exact|within (\d+))", line):
+    for line in strata("list", "--by-stretch", archive).splitlines():
+        if row := re.fullmatch(r"    samples (\d+)-(\d+): (?:exact|within (\d+))", line):
             assert int(row[1]) == len(errors), line
             errors += [int(row[3] or 0)] * (int(row[2]) + 1 - int(row[1]))
+        elif row := re.fullmatch(r"  traces (\d+)-(\d+)", line):
+            assert int(row[1]) == len(traces) + 1, line
+            errors = []
+            traces += [errors] * (int(row[2]) + 1 - int(row[1]))
         else:
-            errors = files[line.split(":")[0]] = []
+            traces = files[line.split(":")[0]] = []
     return files
 
 
-def send(name, *options):
-    """Checks the round trip, and returns the archive's size and the first line's errors."""
-    names = sorted(os.listdir("day"))
-    strata("pack", "-o", name, *options, *(f"day/{each}" for each in names))
+def send(name, *options, names=None):
+    """Checks the round trip, and returns the archive's size, the share and the first line's errors."""
+    names = names or sorted(os.listdir("day"))
+    summary = strata("pack", "-o", name, *options, *(f"day/{each}" for each in names))
     strata("unpack", name, "-o", f"{name}.home")
     stated = stated_errors(name)
     assert sorted(os.listdir(f"{name}.home")) == names
     for each in names:
         recorded, restored = read(f"day/{each}"), read(f"{name}.home/{each}")
-        if not any(stated[each]):
+        if not any(map(any, stated[each])):
             assert restored == recorded, each
             continue
-        assert len(restored) == len(recorded) and len(stated[each]) == SAMPLES, each
-        for at in range(0, len(recorded), TRACE_SIZE):
-            assert restored[at : at + 128] == recorded[at : at + 128], (each, at)
+        assert len(restored) == len(recorded) and len(stated[each]) == len(recorded) // TRACE_SIZE, each
+        for number, errors in enumerate(stated[each]):
+            at = number * TRACE_SIZE
+            assert restored[at : at + 128] == recorded[at : at + 128] and len(errors) == SAMPLES, (each, at)
             traces = (array.array("h", data[at + 128 : at + TRACE_SIZE]) for data in (recorded, restored))
-            assert all(abs(a - b) <= error for a, b, error in zip(*traces, stated[each])), (each, at)
-    return os.path.getsize(name), stated["LINE00.DT1"]
+            assert all(abs(a - b) <= error for a, b, error in zip(*traces, errors)), (each, at)
+        assert restored[at + TRACE_SIZE :] == recorded[at + TRACE_SIZE :], each
+    share = re.search(r"at most ([\d.]+)%", summary)
+    return os.path.getsize(name), share and float(share[1]), stated[names[0]]
 
 
 make_survey.main("day", lines=2, count=600)
 
-exact_size, errors = send("exact")
-assert errors == [0] * SAMPLES
+exact_size, _, errors = send("exact")
+assert errors == [[0] * SAMPLES] * 600
 
-size, errors = send("limited", "--error", "0:200,128:20,384:2")
-assert errors == [200] * 128 + [20] * 256 + [2] * 128
+size, _, errors = send("limited", "--error", "0:200,128:20,384:2")
+assert errors == [[200] * 128 + [20] * 256 + [2] * 128] * 600
 assert size < exact_size
 
-size, errors = send("fitted", "--allowance", "200K")
+size, _, errors = send("fitted", "--allowance", "200K")
 assert 195_000 <= size <= 200_000, size
-assert errors[64] > 50 * errors[-1], errors
+assert all(trace[64] > 50 * trace[-1] for trace in errors), errors
 
-# The rest spoils one line of the demo's whole day.
+# A pipe can be listed, but not by stretch, which has to read it twice.
+for options, code in ([], 0), (["--by-stretch"], 2):
+    command = [os.environ["PROGRAM"], "list", *options, "/dev/stdin"]
+    piped = subprocess.run(command, input=read("fitted"), capture_output=True)
+    assert (piped.returncode, piped.stdout.decode()) == (code, "" if code else strata("list", "fitted"))
+
 make_survey.main("day")
+size, share, _ = send("demo", "--allowance", "500K")
+assert 495_000 <= size <= 500_000 and share <= 22, (size, share)
+
+# The rest alters one line of that day.
 LINE = read("day/LINE01.DT1")
 
 
@@ -82,7 +98,7 @@ def send_spoiled(name, line):
     """Fits the day into 500K with this as its second line, and returns what comes home of that."""
     with open("day/LINE01.DT1", "wb") as file:
         file.write(line)
-    size, _ = send(name, "--allowance", "500K")
+    size, _, _ = send(name, "--allowance", "500K")
     assert size <= 500_000, size
     return read(f"{name}.home/LINE01.DT1")
 
@@ -110,3 +126,22 @@ for height in (2000, 20_000):
     send_spoiled(f"bursts-{height}", with_bursts(height))
     strata("pack", "-o", "line", "--error", "0:216,128:20,256:3,384:1", "day/LINE01.DT1")
     assert os.path.getsize("line") <= 210_000, (height, os.path.getsize("line"))
+
+
+def send_faint(first, allowance):
+    """Makes the line's echoes 30 times as faint from this trace on, and returns its stated errors."""
+    rng = random.Random(1)
+    traces = [array.array("h", LINE[at + 128 : at + TRACE_SIZE]) for at in range(0, len(LINE), TRACE_SIZE)]
+    means = [sum(depth) / len(traces) for depth in zip(*traces)]
+    with open("day/LINE01.DT1", "wb") as file:
+        file.write(LINE[: start_of(first)])
+        for number in range(first, len(traces) + 1):
+            faint = [mean + (x - mean) / 30 + rng.gauss(0, 2) for x, mean in zip(traces[number - 1], means)]
+            file.write(LINE[start_of(number) :][:128] + array.array("h", map(round, faint)).tobytes())
+    size, _, errors = send(f"faint-{first}", "--allowance", str(allowance), names=["LINE01.DT1"])
+    assert size <= allowance, size
+    return errors
+
+
+assert all(max(trace[96:128]) <= 13 for trace in send_faint(1201, 150_000)[1280:])
+send_faint(801, 200_000)
