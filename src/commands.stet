@@ -45,8 +45,9 @@ pub fn pack(files: [cli.File], out: Path, limits: Limits?, allowance: Size?, len
   // So the search's claims, on half the strength and on the share, are about what's written.
   claim before day.write_archive(plan, _) {
     if allowance is not none {
-      last day.plan_by_allowance(_, given, _, _) returned chosen
+      last day.plan_by_allowance(_, given, _, cut) returned chosen
         and given == limits
+        and cut == length
         and chosen == plan
     }
   }

@@ -98,32 +98,32 @@ pub fn Source.strengths(self, stretch: Stretch) -> List<Strength> {
   })
 }
 
-// Calls `visit` with the number, the kind, the header and the samples of each whole piece, and
-// returns the rest of the file.
-fn Source.each_piece<E>(self, visit: fn(Size, Kind, [u8], edit [i16]) fails E) -> io.Reader {
-  var input = io.reader(@path)
-  if input.size() != @size { fail io.error(@path, :changed) }
-  samples = @samples else return input
+// Reads a file's whole pieces in order, which leaves the rest of it in `input`.
+type PieceReader { source: Source, input: io.Reader, finder: BurstFinder, after: List<i16> }
 
-  var trace = List.filled(samples, i16(0)), next = List.filled(samples, i16(0))
-  var finder = BurstFinder.new()
+fn PieceReader.open(source: Source) -> PieceReader {
+  input = io.reader(source.path)
+  if input.size() != source.size { fail io.error(source.path, :changed) }
+  after = List.filled(source.samples else 0, i16(0))
+  PieceReader { source, input, finder: BurstFinder.new(), after }
+}
+
+fn PieceReader.read(edit self, edit header: [u8], edit trace: [i16]) -> Kind {
+  samples = @source.samples else panic("only a line has pieces")
   trace_size = dt1.trace_size(samples)
-  for number in 0..@trace_count() {
-    wanted = min(2 * trace_size, @size - input.position())
-    if input.fill(wanted) < wanted { fail io.error(@path, :changed) }
-    bytes = input.buffered()[..wanted]
-    dt1.read_samples(bytes[header_size..trace_size], edit trace)
-    var kind: Kind = if dt1.is_spoiled(bytes, samples) { :spoiled } else { :sound }
-    if kind is :sound and wanted > trace_size {
-      dt1.read_samples(bytes[trace_size + header_size..], edit next)
-      if finder.is_burst(trace, next) { kind = :burst }
-    }
-
-    visit(number, kind, bytes[..header_size], edit trace)
-    input.skip(trace_size)
+  wanted = min(2 * trace_size, @source.size - @input.position())
+  if @input.fill(wanted) < wanted { fail io.error(@source.path, :changed) }
+  bytes = @input.buffered()[..wanted]
+  header.copy_from(bytes[..header_size])
+  dt1.read_samples(bytes[header_size..trace_size], edit trace)
+  var kind: Kind = if dt1.is_spoiled(bytes, samples) { :spoiled } else { :sound }
+  if kind is :sound and wanted > trace_size {
+    dt1.read_samples(bytes[trace_size + header_size..], edit @after)
+    if @finder.is_burst(trace, @after) { kind = :burst }
   }
 
-  input
+  @input.skip(trace_size)
+  kind
 }
 
 // A file, its place in the day, and the largest error that each of its bands may have.
@@ -189,17 +189,23 @@ pub fn write_file(
   edit writer: FrameWriter,
   add: fn([u8]) fails io.Error,
 ) -> Tally {
-  // The errors that the entry states are those that the samples are rounded to.
-  claim before PieceCoder.new(_, used) {
-    last Entry.encode(entry) returned _ and entry.errors == used
-  }
-
-  // They're those that were chosen for this file, by this setting.
-  claim before Entry.encode(entry) {
-    last Planned.errors_in(planned, _, given) returned chosen
+  // A piece is rounded to the errors that were chosen for its own stretch, by this setting.
+  claim before PieceCoder.encode(coder) {
+    last Planned.errors_in(planned, stretch, given) returned chosen
       and planned == file
       and given == setting
-      and entry.errors == chosen
+      and stretch.start <= PieceCoder.encode.calls.size < stretch.end
+      and stretch.is_cut_by(setting?.length else stretches.whole_line, file.source.trace_count())
+      and coder.errors() == chosen
+  }
+
+  // Those are the errors that were stated last, by a change or else by the entry.
+  claim before PieceCoder.encode(coder) {
+    if records.encode_change never called {
+      last Entry.encode(entry) returned _ and entry.errors == coder.errors()
+    } else {
+      last records.encode_change(stated) returned _ and stated == coder.errors()
+    }
   }
 
   source = file.source
@@ -207,11 +213,21 @@ pub fn write_file(
   var stretch = source.stretch_at(0, length), errors = file.errors_in(stretch, setting)
   writer.write(source.entry(errors).encode(), add)
 
-  var coder = PieceCoder.new(source.samples else 0, errors)
-  var block = OpenBlock {}, restored = List.filled(2 * (source.samples else 0), u8(0))
+  samples = source.samples else 0
+  var reader = PieceReader.open(source), coder = PieceCoder.new(samples, errors)
+  var header = [u8(0); header_size], trace = List.filled(samples, i16(0))
+  var block = OpenBlock {}, restored = List.filled(2 * samples, u8(0))
   var tally = Tally {}
   tally.add_errors(errors)
-  var rest = source.each_piece((number, kind, header, edit trace) => {
+  for number in 0..source.trace_count() {
+    invariant PieceCoder.encode.calls.size == number and stretch.start <= number <= stretch.end
+    invariant stretch.is_cut_by(length, source.trace_count()) and coder.errors() == errors
+    invariant last Planned.errors_in(planned, measured, given) returned chosen
+      and planned == file
+      and given == setting
+      and measured == stretch
+      and chosen == errors
+
     if number == stretch.end {
       stretch = source.stretch_at(number, length)
       before = replace(edit errors, file.errors_in(stretch, setting))
@@ -223,14 +239,16 @@ pub fn write_file(
       }
     }
 
+    kind = reader.read(edit header, edit trace)
     tally.slopes.add(coder.encode(kind, header, edit trace, edit block.encoder))
     dt1.write_samples(trace, edit restored)
     block.restores(header)
     block.restores(restored)
     if block.encoder.size() >= block_size { block.flush(edit writer, add) }
-  })
+  }
 
   block.flush(edit writer, add)
+  edit rest = reader.input
   if rest.fill(1) > 0 { write_verbatim(edit rest, edit writer, add) }
   if rest.position() != source.size { fail io.error(source.path, :changed) }
   tally

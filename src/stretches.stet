@@ -16,12 +16,16 @@ pub data Stretch { start: Size, end: Size } where start <= end
 // the line if too little would be left for another.
 pub fn starting_at(start: Size, count: Size, length: Length) -> Stretch {
   require start <= count
-  claim result.start == start
-  claim if result.end == count {
-    count - start < length + 32
-  } else {
-    result.end == start + length and count - result.end >= 32
-  }
+  claim result.start == start and result.is_cut_by(length, count)
 
   Stretch { start, end: if count - start - length < min_length { count } else { start + length } }
+}
+
+// Whether a stretch has this length and leaves room for another, or is the last and couldn't.
+pub spec fn Stretch.is_cut_by(self, length: Int, count: Int) -> Bool {
+  if @end == count {
+    count - @start < length + 32
+  } else {
+    @end == @start + length and count - @end >= 32
+  }
 }
