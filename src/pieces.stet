@@ -67,6 +67,7 @@ pub fn PieceCoder.encode(
 }
 
 pub fn PieceCoder.decode(edit self, edit decoder: Decoder, edit header: [u8], edit samples: [i16]) {
+  claim @errors() == (old self).errors()
   claim every sent: CodedPiece, next: PieceCoder {
     if (old self).codes(sent, next) and sent.symbols.is_prefix_of(old decoder.coming) {
       succeeds
@@ -103,6 +104,7 @@ pub fn PieceCoder.decode_as(
   edit header: [u8],
   edit samples: [i16],
 ) {
+  claim @errors() == (old self).errors()
   claim every sent: CodedPiece, next: PieceCoder {
     if sent.kind == kind
         and identical((old self).kinds, next.kinds)

@@ -74,9 +74,13 @@ pub fn encode_change(errors: [MaxError]) -> List<u8> {
   bytes
 }
 
-// Returns the new errors for traces of this many samples, or none if these bytes aren't a change.
-pub fn decode_change(bytes: [u8], samples: Size) -> List<MaxError>? fails Damaged {
-  decode_errors(try bytes.strip_prefix([0]), samples)
+pub fn is_change(bytes: [u8]) -> Bool { bytes.first() == 0 }
+
+// Returns the new errors, for traces of this many samples.
+pub fn decode_change(bytes: [u8], samples: Size) -> List<MaxError> fails Damaged {
+  require is_change(bytes)
+
+  decode_errors(bytes[1..], samples)
 }
 
 pub fn Block.encode(self) -> List<u8> {

@@ -46,5 +46,5 @@ test "a change is read as it was written" (errors: List<MaxError>) {
 }
 
 test "a block that restores anything isn't taken for a change" (size: Size, coded: List<u8>) {
-  expect decode_change(Block { size: max(size, 1), checksum: 0, coded }.encode(), 32) is none
+  expect not is_change(Block { size: max(size, 1), checksum: 0, coded }.encode())
 }

@@ -35,25 +35,21 @@ pub fn skip_file(entry: Entry, edit reader: FrameReader, visit: fn(Stretch, [Max
 
 // Passes a file's bytes to `add`. If it fails, some of those may have been wrong.
 pub fn restore_file(entry: Entry, edit reader: FrameReader, add: fn([u8]) fails io.Error) {
-  // The samples are restored with the errors that the entry states, until the archive changes them.
-  claim before PieceCoder.new(samples, errors) {
-    samples == entry.samples and errors == entry.errors
+  claim before PieceCoder.new(samples, _) { samples == entry.samples }
+
+  // A block is restored with the errors that were stated last, by a change or else by the entry.
+  claim before restore_traces(_, errors) {
+    if records.decode_change never called {
+      errors == entry.errors
+    } else {
+      last records.decode_change returned stated and errors == stated
+    }
   }
 
   is_first_format = reader.is_first_format
   var coder = PieceCoder.new(entry.samples, entry.errors)
-  var trace = List.filled(entry.samples, i16(0))
   each_block_of_traces(entry, edit reader, (block, errors) => {
-    coder.set_errors(errors)
-    decode_block(block, entry.trace_size(), add, (edit decoder, edit bytes) => {
-      if is_first_format {
-        coder.decode_as(:sound, edit decoder, edit bytes[..header_size], edit trace)
-      } else {
-        coder.decode(edit decoder, edit bytes[..header_size], edit trace)
-      }
-
-      dt1.write_samples(trace, edit bytes[header_size..])
-    })
+    restore_traces(block, errors, entry, is_first_format, edit coder, add)
   })
 
   if entry.size_of_rest() == 0 { return }
@@ -62,6 +58,31 @@ pub fn restore_file(entry: Entry, edit reader: FrameReader, add: fn([u8]) fails 
     decode_block(block, bytes_per_write, add, (edit decoder, edit bytes) => {
       byte_coder.decode(edit decoder, edit bytes)
     })
+  })
+}
+
+fn restore_traces(
+  block: Block,
+  errors: [MaxError],
+  entry: Entry,
+  is_first_format: Bool,
+  edit coder: PieceCoder,
+  add: fn([u8]) fails io.Error,
+) {
+  claim before PieceCoder.decode_as(used) { used.errors() == errors }
+
+  coder.set_errors(errors)
+  var trace = List.filled(entry.samples, i16(0))
+  decode_block(block, entry.trace_size(), add, (edit decoder, edit bytes) => {
+    invariant coder.errors() == errors
+
+    if is_first_format {
+      coder.decode_as(:sound, edit decoder, edit bytes[..header_size], edit trace)
+    } else {
+      coder.decode(edit decoder, edit bytes[..header_size], edit trace)
+    }
+
+    dt1.write_samples(trace, edit bytes[header_size..])
   })
 }
 
@@ -74,9 +95,15 @@ fn each_block_of_traces<E>(
 ) {
   var errors = copy entry.errors, left = entry.size - entry.size_of_rest()
   while left > 0 {
+    invariant if records.decode_change never called {
+      errors == entry.errors
+    } else {
+      last records.decode_change returned stated and errors == stated
+    }
+
     frame = reader.next() else fail Damaged.malformed
-    if records.decode_change(frame, entry.samples) is some(changed) {
-      errors = changed
+    if records.is_change(frame) {
+      errors = records.decode_change(frame, entry.samples)
       continue
     }
 
