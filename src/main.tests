@@ -613,3 +613,15 @@ test "a line in an earlier format is listed as one stretch" with scenarios {
       """
   })
 }
+
+const golden_stretches_archive: [u8] = embed "golden/stretches.strata"
+
+test "an archive whose errors change, which an optimized build made, is still read" with scenarios {
+  scenarios.run(main, autostart: false, files: [("sent", golden_stretches_archive)], () => {
+    stated = stated_by_trace("sent")
+    expect stated
+      == List.filled(32, [u16(7), 97, 97].list()) + List.filled(32, [u16(6), 126, 87].list())
+    _ = succeed("unpack sent -o home")
+    expect made_up.is_faithful_by_trace(bytes_of("home/line.DT1"), golden_line, 80, stated)
+  })
+}

@@ -20,6 +20,7 @@ with open("deep.DT1", "wb") as file:
 
 strata("pack", "-o", "deep.strata", "-a", "8M", "deep.DT1")
 strata("list", "deep.strata")
+strata("list", "--by-stretch", "deep.strata")
 strata("unpack", "deep.strata", "-o", "home")
 assert os.path.getsize("deep.strata") <= 8_000_000
 assert filecmp.cmp("deep.DT1", "home/deep.DT1", shallow=False)
