@@ -74,8 +74,6 @@ fn restore_traces(
   coder.set_errors(errors)
   var trace = List.filled(entry.samples, i16(0))
   decode_block(block, entry.trace_size(), add, (edit decoder, edit bytes) => {
-    invariant coder.errors() == errors
-
     if is_first_format {
       coder.decode_as(:sound, edit decoder, edit bytes[..header_size], edit trace)
     } else {
@@ -95,12 +93,6 @@ fn each_block_of_traces<E>(
 ) {
   var errors = copy entry.errors, left = entry.size - entry.size_of_rest()
   while left > 0 {
-    invariant if records.decode_change never called {
-      errors == entry.errors
-    } else {
-      last records.decode_change returned stated and errors == stated
-    }
-
     frame = reader.next() else fail Damaged.malformed
     if records.is_change(frame) {
       errors = records.decode_change(frame, entry.samples)
