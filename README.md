@@ -11,13 +11,24 @@ Build it with `stet build -o strata`. Then, on a made-up survey:
     ./strata list day.strata                              # checks it, and states the errors
     ./strata unpack day.strata -o home                    # at home
 
-`list` prints, for each line:
+`list` prints each depth's largest error along each line:
 
     LINE00.DT1: 2,000 traces of 512 samples
-      samples 0-31: within 21
-      samples 32-63: within 216
+      samples 0-31: within 24
+      samples 32-63: within 286
       …
       samples 448-511: exact
+
+`list --by-stretch` prints them all. Traces count from 1, and neighboring stretches with the same
+errors share a heading. It reads the archive twice, so that can't be a pipe.
+
+    LINE00.DT1: 2,000 traces of 512 samples
+      traces 1-256
+        samples 0-31: within 21
+        …
+      traces 257-512
+        samples 0-31: within 24
+        …
 
 A radar line is a pulseEKKO `.DT1` file of 16-bit samples. Any other file, such as a line's `.HD` or
 `.GPS`, is carried exactly. Depth is counted in samples, and an error in a sample's own units.
@@ -26,20 +37,26 @@ A radar line is a pulseEKKO `.DT1` file of 16-bit samples. Any other file, such 
 |-|-|
 | neither option | 0 |
 | `--error 0:200,128:20,384:2` | 200 from the surface, 20 from sample 128, and 2 from sample 384. `--error 5` is 5 everywhere |
-| `--allowance 500K` | the same share of the returns' strength at every depth, as small as the search can fit, and never over half |
+| `--allowance 500K` | the same share of the returns' strength at every depth of every stretch, as small as the search can fit, and never over half |
 | both | chosen in the same way, but held to your limits in place of that half |
 
-**A faint stretch can be rounded away.** A depth has one error along a whole line, and an allowance
-sets it by the line's median strength there. So where a depth is strong along most of a line, a stretch
-where it's faint can be lost. `--error` protects it.
+With an allowance, the errors follow the ground along the line. Each line is cut into stretches of 256
+traces, and each stretch has its own strength and error at each depth. A last one of under 32 joins
+the one before. `--stretch N`, or `-s N`, sets the length, to any whole number from 32 up, or to `line`
+for one stretch in each line. Each change of errors takes about 30 bytes of the allowance, and one or
+two more for each 32 samples of depth.
+
+**Ground can change inside a stretch,** and the median strength still decides there. `pack` doesn't
+look for the boundary, so where a depth is strong along most of a stretch, its faint part can be
+rounded away. A shorter stretch narrows that, and `--error` protects against it.
 
 It exits with 1 if the allowance is too small or an archive is damaged, and with 2 for a wrong
 argument or a file that can't be read or written.
 
-Archives now begin with `strata2`, so the program at home has to be as new as the camp's. It still
-opens those that begin with `strata1`.
+**Update the program at home before the camp's.** Archives now begin with `strata3`, and an older
+program says that they aren't strata archives. This one still opens `strata1` and `strata2`.
 
-On four cores, a made-up day of 387 MB in eight lines was fitted into 25 MB in 32 s, and unpacked in
+On four cores, a made-up day of 387 MB in eight lines was fitted into 25 MB in 19 s, and unpacked in
 11 s. Packing took under 10 MB of memory. It hasn't been tried on a real recording.
 
 ## Spoiled traces
@@ -75,22 +92,29 @@ The proofs are about runs that finish. That none panics is, for most of the code
 
 **What comes home.** Encode any line, of any length, and give the bytes to the decoder. It reads
 them without failing, every header comes back exactly, with its position and mark, and every sample
-is within its depth's error (src/round_trip.stet). That holds whichever pieces are taken for bursts or
-as spoiled, and one that's taken as spoiled comes back exactly. Samples are read from a file's bytes
-and written back correctly, and both sides use the errors in the file's entry.
+is within the error for its trace and depth (src/round_trip.stet). That holds however the errors
+change from one trace to the next, and whichever pieces are taken for bursts or as spoiled, and one
+that's taken as spoiled comes back exactly. Samples are read from a file's bytes and written back
+correctly. `pack` rounds each trace to the errors that it stated last, and `unpack` restores each block
+with those that it read last.
 - A header there is the start of a piece. Finding the spoiled pieces, and so that a header after a
   short trace comes back too, is only tested. So are the warning, finding bursts, and what they cost.
-- The proof sends a line as one block. Splitting a file into pieces and blocks, a block's ending, the
-  layout of entries and frames, files that are carried as they are, and opening `strata1` archives are
-  only tested. A CRC of the restored bytes checks every block on every unpacking.
+- The proof sends a line as one block, and tells both sides each trace's errors. That a change of
+  errors lands in the archive just before its first trace is only tested. So are splitting a file into
+  pieces and blocks, a block's ending, the layout of entries, changes and frames, files that are
+  carried as they are, and opening older archives. A CRC of the restored bytes checks every block on
+  every unpacking.
 
-**The errors that are chosen.** With `--error`, every error in the plan that `pack` writes is within
-the limit for each sample that it covers, in every line. With only `--allowance`, it's within half of
-the strength that was measured for its band. With any allowance, it's within the share of that
-strength that the search settled on. All of that holds after the leftover is spent. With neither
-option, it's 0. At one setting and limit, the formula never gives a fainter band a larger error.
-- Reading the options, measuring the strength, printing the share as a percentage and printing the
-  errors in `list` are only tested. So is that glitches in up to a quarter of the live traces, or any
+**The errors that are chosen.** Every trace is coded with the errors that were chosen for a stretch
+that it's in, and that stretch has the length that was asked for, unless it's a line's last. With
+`--error`, each is within the limit for each sample that it covers. With only `--allowance`, it's
+within half of the strength that was measured for its band in that stretch. With any allowance, it's
+within the share of that strength that the search settled on, which is one for the whole day. All of
+that holds after the leftover is spent. With neither option, it's 0. At one level and limit, the
+formula never gives a fainter band a larger error.
+- Reading the options, measuring the strength, giving the leftover to the faintest bands, printing the
+  share as a percentage and printing the errors in both forms of `list` are only tested. So is that a
+  stretch is measured from its own traces, that glitches in up to a quarter of the live traces, or any
   number of dead ones, don't make a faint depth seem strong, and that spoiled pieces don't count.
 
 **Every file.** The plan has as many files as were named, and `pack` succeeds only if it has written
@@ -114,13 +138,14 @@ range that it's really given, to a 4,096th of a bit.
   (see NOTES.md).
 
 Also only tested: that damaged archives are refused, that a crash leaves no partial archive, and that
-a longer file takes no more memory, whether it's exact, searched, spoiled or carried as it is.
+a longer file takes no more memory, whether it's exact, searched, spoiled, cut into thousands of
+stretches or carried as it is.
 
 ## The code
 | In src/ | |
 |-|-|
 | main, commands | The command line |
-| day, strength, levels, limits, search | Choosing the errors |
+| day, stretches, strength, levels, limits, fitting, census, search | Choosing the errors |
 | packing, unpacking, dt1, records, frames, saving | Files, and the archive's layout |
 | pieces, bursts | Keeping spoiled traces and bursts apart from the rest |
 | traces, ground, slopes, descent, fit, rounding, bands | Predicting and rounding the samples |
