@@ -1,9 +1,12 @@
 # Notes
 
 ## Open questions about the spec
-- **Should `list --by-stretch` read a pipe?** It may print nothing for a damaged file, and may not
-  hold a line's stretches in memory, so it reads each file twice. A pipe can't be read twice, so we
-  refuse one with 2. Plain `list` and `unpack` still take one.
+- **Should `unpack --resume` replace a shorter file that holds something else?** The ticket has it
+  replace any shorter file, but every day has a LINE00.DT1, and rule 6 says that no recording is ever
+  overwritten. We keep the rule. A shorter file is finished only if it's byte for byte the start of
+  the restored one, as an empty one is. Any other is refused with 2, like a longer one.
+- **Should it look inside a file that has the full size?** The ticket goes by size, and so do we. So
+  another day's file of the same name and size is called `already here`, and this day's isn't restored.
 
 ## Rules that must always hold
 1. Every sample comes back within the error that `list --by-stretch` states for its trace and depth,
@@ -21,6 +24,8 @@
 7. A longer line takes no more memory, and nor do more spoiled traces or more stretches.
 8. No file is refused for a bad header.
 9. Archives that were already sent still open.
+10. When `unpack --resume` exits with 0, every file of the archive is in the folder, at its full size.
+    Running it again then changes nothing, and says that every file is already here.
 
 ## Other rules that a user would notice
 - Errors and slopes go by bands of 32 samples. A band takes the strictest `--error` of its samples.
@@ -52,9 +57,18 @@
 - Files are stored by name, without their folders. Two names that differ only in capitals are refused.
 - Inputs have to be files, and not pipes, since the search reads them several times. One whose size
   changes meanwhile is refused.
-- `pack` replaces only an empty file, or an archive whose first entry is undamaged. `unpack` replaces
-  nothing, even a file that arrives while it runs, and stops at the first name that's taken.
-- `list` checks an archive's checksums and layout. Only `unpack` decodes it.
+- `pack` replaces only an empty file, or an archive whose first entry is undamaged. Plain `unpack`
+  replaces nothing, even a file that arrives while it runs, and stops at the first name that's taken.
+- `unpack --resume` leaves a shorter file as it is until the whole one has been restored and checked.
+  That takes its permissions. It refuses one that changes into something else meanwhile or, where the
+  system can tell, that another program has open for writing.
+- It also refuses a link, even to the right file, and a name that comes twice in an archive.
+- `list` checks an archive's checksums and layout, and so does `--resume` for a file that's already
+  here. Only restoring a file decodes it.
+- `list --by-stretch` refuses a pipe with 2. Plain `list` and `unpack`, with or without `--resume`,
+  take one.
 - A range of traces is printed without commas, like a range of samples: `traces 1025-1280`.
-- A run that's killed may leave a hidden file whose name ends in `.saving~`.
+- A run that's killed may leave a hidden file whose name ends in `.saving~`. `--resume` moves a
+  shorter file to one that ends in `.aside~` just before the whole one takes its name. It stays there
+  if the run is killed or the disk fails just then, or if another program takes the name.
 - From a damaged archive, `unpack` keeps the whole files before the damage, and nothing after it.
