@@ -178,7 +178,7 @@ fn print_errors(indent: Str, samples: Size, errors: [MaxError]) {
 }
 
 // Each file appears only once it's whole and checked. Those before any damage are kept.
-pub fn unpack(archive: Path, path: Path) {
+pub fn unpack(archive: Path, path: Path, resume: Bool) {
   claim before file_changes.SaveBatch.stage(_, _, _, options, _) { options.overwrite is :nothing }
   claim never uses files except [
     files.read,
@@ -195,10 +195,36 @@ pub fn unpack(archive: Path, path: Path) {
 
   // Two runs take turns, so that the folder doesn't get some files from each.
   _lock = folder.lock()
+  var names = Set<Text>()
   while unpacking.next_entry(edit reader) is some(entry) {
-    save_new(folder, entry, edit reader) catch io.Error { reason: :exists, .. } {
+    // `pack` never repeats a name, but if an archive did, one file might pass for the other.
+    if not names.add(entry.name) { fail Refused.exists(entry.name) }
+    step = if resume { step_for(folder.stat(entry.name), entry.size) } else { Step.restore }
+    take_step(step, folder, entry, edit reader) catch io.Error { reason: :exists, .. } {
       fail Refused.exists(entry.name)
     }
+
+    if resume {
+      Console.print("{printf.replace_control_chars(entry.name)}: {step.outcome}")
+    }
+  }
+}
+
+table Step  | outcome: Str {
+  restore   | "restored"
+  pass_over | "already here"
+}
+
+// Whatever else has the name is left for `save_new` to refuse.
+fn step_for(found: io.Stat?, full_size: Size) -> Step {
+  if found is some(stat) and stat.kind is :file and stat.size == full_size { return :pass_over }
+  :restore
+}
+
+fn take_step(step: Step, folder: io.Folder, entry: Entry, edit reader: FrameReader) {
+  match step {
+    :restore => save_new(folder, entry, edit reader)
+    :pass_over => unpacking.skip_file(entry, edit reader, (_, _) => {})
   }
 }
 

@@ -32,6 +32,7 @@ data ListOptions {
 
 data UnpackOptions {
   out: cli.File,  // the folder to put the files in
+  resume: Bool,   // pass over the files that are already there
 }
 
 data Allowance { bytes: Size }
@@ -88,7 +89,7 @@ fn run(command: Command) {
       commands.pack(files, options.out.path(), options.error, options.allowance?.bytes, length)
     }
     :list(archive, options) => commands.list(archive.path(), options.by_stretch)
-    :unpack(archive, options) => commands.unpack(archive.path(), options.out.path())
+    :unpack(archive, options) => commands.unpack(archive.path(), options.out.path(), options.resume)
   }
 }
 
@@ -96,10 +97,20 @@ fn report(exit_code: u8, message: Str) -> u8 {
   io.report(exit_code, "strata: {system.unquoted_line(message)}")
 }
 
+// `reject_repeats` only covers options that take a value.
+fn is_repeated(flag: Str) -> Bool {
+  arguments = Env.args().map(argument => "{argument}")
+  arguments[..arguments.find("--") else arguments.size].count(argument => argument == flag) > 1
+}
+
 fn main() -> u8 {
   command = cli.read<Command>("strata", reject_repeats: true) catch e { return cli.report(e) }
   if command is :pack(_, options) and options.stretch is not none and options.allowance is none {
     return cli.report(cli.invalid("strata", "--stretch needs --allowance"))
+  }
+
+  if is_repeated("--resume") {
+    return cli.report(cli.invalid("strata", "--resume was given twice"))
   }
 
   run(command) catch failure {

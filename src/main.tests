@@ -1,10 +1,14 @@
 // These tests run the real main on a simulated machine.
 import server/scenarios {
-  CommandResult, check_all_or_nothing, check_concurrent, read_file, read_file_bytes, run_command,
-  write_file,
+  CommandResult, check_all_or_nothing, check_concurrent, main_host, read_file, read_file_bytes,
+  run_command, write_file,
 }
+import file_details
+import io
 import sim
+import ./frames { FrameWriter }
 import ./made_up
+import ./records { Entry }
 
 const notes = "ANTENNA SEPARATION = 0.25\r\n"
 
@@ -500,6 +504,7 @@ test "an option that's given twice is refused, in either spelling" with scenario
         "pack -o day -a 500K -s 64 --stretch line a.HD",
         "pack -o day --out other a.DT1",
         "unpack sent --out day -o other",
+        "unpack sent --resume --resume -o day",
       )
     )
 
@@ -566,6 +571,91 @@ test "a recording that arrives during an unpacking isn't overwritten" with scena
 
     if operation == 40 { expect arrival is none }  // So no operation was left out.
     expect read_file("home/a.HD") == if arrival is none { notes } else { "a new recording" }
+  })
+}
+
+fn taken(name: Str) -> CommandResult {
+  refusal(2, "{name} is already in that folder, so it wasn't replaced")
+}
+
+// Each name in home/, with the size, time and identity of what has it.
+fn home_listing() -> List<io.Entry> { main_host().run_function(() => io.list("home")) }
+
+test "a day that arrived damaged is picked up where it stopped" with scenarios {
+  with_survey(() => {
+    _ = succeed("pack -o day a.HD a.DT1")
+    write_file("short", bytes_of("day")[..1000])
+    expect run_command("unpack --resume short -o home")
+      == CommandResult { ..refusal(1, "the archive is cut short"), stdout: "a.HD: restored\n" }
+    expect run_command("unpack day -o home") == taken("a.HD")
+    expect succeed("unpack --resume day -o home") == "a.HD: already here\na.DT1: restored\n"
+    expect bytes_of("home/a.DT1") == line() and read_file("home/a.HD") == notes
+
+    before = home_listing()
+    expect succeed("unpack --resume day -o home") == "a.HD: already here\na.DT1: already here\n"
+    expect home_listing() == before
+  })
+}
+
+test "damage is refused even in a file that's already here" with scenarios {
+  with_survey(() => {
+    _ = succeed("pack -o day a.HD a.DT1")
+    var archive = bytes_of("day")
+    archive[archive.size / 2] ^= 1
+    write_file("day", archive)
+    expect run_command("unpack --resume day -o .")
+      == CommandResult { ..refusal(1, "the archive is damaged"), stdout: "a.HD: already here\n" }
+  })
+}
+
+test "resuming leaves the recording that a rounded line was made from" with scenarios {
+  with_survey(() => {
+    _ = succeed("pack -o day -e 99 a.DT1")
+    expect succeed("unpack --resume day -o .") == "a.DT1: already here\n"
+    expect bytes_of("a.DT1") == line()
+  })
+}
+
+test "resuming stops at a longer file, a folder or a link" with scenarios {
+  with_survey(() => {
+    write_file("b.HD", notes)
+    _ = succeed("pack -o day a.HD a.DT1 b.HD")
+    write_file("home/right", line())
+    main_host().run_function(() => match each("longer", "folder", "link", "broken link") {
+      "longer" => io.save("home/a.DT1", line() + [0])
+      "folder" => io.make_folders("home/a.DT1")
+      "link" => file_details.make_symlink("right", "home/a.DT1")
+      else => file_details.make_symlink("nothing", "home/a.DT1")
+    })
+
+    before = read_file_bytes("home/a.DT1")
+    expect run_command("unpack --resume day -o home")
+      == CommandResult { ..taken("a.DT1"), stdout: "a.HD: restored\n" }
+    expect read_file("home/a.HD") == notes and read_file_bytes("home/a.DT1") == before
+    expect read_file("home/b.HD") is none
+  })
+}
+
+test "resuming prints a name as list does, and has no short form" with scenarios {
+  with_survey(() => {
+    write_file("a\u{1b}b", "")
+    _ = succeed("pack -o day a\u{1b}b")
+    name = succeed("list day").trim_suffix(": 0 bytes, exact\n")
+    expect not name.has(0x1b) and succeed("unpack --resume day -o home") == "{name}: restored\n"
+    expect run_command("unpack -r day -o home").exit_code == 2
+  })
+}
+
+test "a name that comes twice in an archive doesn't pass for itself" with scenarios {
+  with_survey(() => {
+    var archive = List<u8>()
+    var writer = FrameWriter.start(bytes => archive.extend(bytes))
+    entry = Entry { name: "twice", size: 0, samples: 0, errors: [] }
+    for _ in 0..2 { writer.write(entry.encode(), bytes => archive.extend(bytes)) }
+    writer.finish(bytes => archive.extend(bytes))
+    write_file("day", archive)
+    expect run_command("unpack --resume day -o home")
+      == CommandResult { ..taken("twice"), stdout: "twice: restored\n" }
   })
 }
 
