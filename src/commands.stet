@@ -7,6 +7,7 @@ import system
 import unicode
 import ./bands { band_size }
 import ./day
+import ./finishing
 import ./frames { FrameReader }
 import ./levels
 import ./limits { Limits }
@@ -180,6 +181,7 @@ fn print_errors(indent: Str, samples: Size, errors: [MaxError]) {
 // Each file appears only once it's whole and checked. Those before any damage are kept.
 pub fn unpack(archive: Path, path: Path, resume: Bool) {
   claim before file_changes.SaveBatch.stage(_, _, _, options, _) { options.overwrite is :nothing }
+  claim if not resume { finishing.finish never called }
   claim never uses files except [
     files.read,
     io.make_folders,
@@ -187,6 +189,7 @@ pub fn unpack(archive: Path, path: Path, resume: Bool) {
     io.Folder.lock,
     file_changes.save_many,
     file_changes.SaveBatch.stage,
+    finishing.finish,
   ]
 
   var reader = FrameReader.open(archive)
@@ -213,18 +216,22 @@ pub fn unpack(archive: Path, path: Path, resume: Bool) {
 table Step  | outcome: Str {
   restore   | "restored"
   pass_over | "already here"
+  finish    | "finished"
 }
 
 // Whatever else has the name is left for `save_new` to refuse.
 fn step_for(found: io.Stat?, full_size: Size) -> Step {
-  if found is some(stat) and stat.kind is :file and stat.size == full_size { return :pass_over }
-  :restore
+  stat = found else return :restore
+  if stat.kind is not :file or stat.size > full_size { return :restore }
+  if stat.size == full_size { :pass_over } else { :finish }
 }
 
 fn take_step(step: Step, folder: io.Folder, entry: Entry, edit reader: FrameReader) {
   match step {
     :restore => save_new(folder, entry, edit reader)
     :pass_over => unpacking.skip_file(entry, edit reader, (_, _) => {})
+    :finish =>
+      finishing.finish(folder, entry.name, add => unpacking.restore_file(entry, edit reader, add))
   }
 }
 

@@ -32,7 +32,7 @@ data ListOptions {
 
 data UnpackOptions {
   out: cli.File,  // the folder to put the files in
-  resume: Bool,   // pass over the files that are already there
+  resume: Bool,   // pass over the files that are already there, and finish any that were cut short
 }
 
 data Allowance { bytes: Size }

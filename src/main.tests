@@ -597,6 +597,74 @@ test "a day that arrived damaged is picked up where it stopped" with scenarios {
   })
 }
 
+test "each file is restored, finished or passed over, and others are left alone" with scenarios {
+  day: List<(Text, Text)> = [
+    ("LINE00.HD", "NUMBER OF TRACES   = 2000\nNUMBER OF PTS/TRC  = 512\n"),
+    ("notes.txt", "Wadi floor, dry. Line 3 was walked twice.\n"),
+    ("LINE00.GPS", "57.3000,22.9000\n57.3008,22.9004\n"),
+    ("blank.txt", ""),
+  ]
+
+  with_survey(() => {
+    for (name, text) in day { write_file(name, text) }
+    expect succeed("pack -o day LINE00.HD notes.txt LINE00.GPS blank.txt")
+      == "packed 125 bytes into 280\neverything is exact\n"
+
+    write_file("home/LINE00.HD", day[0].1)
+    write_file("home/notes.txt", "Wadi floor, dry.")
+    write_file("home/blank.txt", "")
+    write_file("home/other.txt", "Not from this day.\n")
+    expect run_command("unpack day -o home") == taken("LINE00.HD")
+    expect succeed("unpack --resume day -o home") == """
+      LINE00.HD: already here
+      notes.txt: finished
+      LINE00.GPS: restored
+      blank.txt: already here
+
+      """
+
+    expect succeed("unpack --resume day -o home")
+      == day.map(((name, _)) => "{name}: already here\n").join("")
+    for (name, text) in day { expect read_file("home/{name}") == text }
+    expect read_file("home/other.txt") == "Not from this day.\n" and home_listing().size == 5
+    expect succeed("unpack --resume day -o fresh")
+      == day.map(((name, _)) => "{name}: restored\n").join("")
+
+    write_file("stick/LINE00.HD", "")
+    write_file("stick/notes.txt", "{day[1].1}Line 4 too.\n")
+    expect run_command("unpack day -o stick") == taken("LINE00.HD")
+    expect run_command("unpack --resume day -o stick")
+      == CommandResult { ..taken("notes.txt"), stdout: "LINE00.HD: finished\n" }
+    expect run_command("unpack --resume notes.txt -o home")
+      == refusal(1, "it isn't a strata archive")
+  })
+}
+
+test "a shorter recording of the same name isn't overwritten" with scenarios {
+  with_survey(() => {
+    _ = succeed("pack -o day -e 99 a.DT1")
+
+    // Another day's line, and this one's exact start, which the archive only has rounded.
+    recorded = each(made_up.line(made_up.noise(9, 96, 500)), copy line()[..5000])
+    write_file("home/a.DT1", recorded)
+    expect run_command("unpack --resume day -o home") == taken("a.DT1")
+    expect bytes_of("home/a.DT1") == recorded and home_listing().size == 1
+  })
+}
+
+test "a damaged archive leaves a shorter file as it was" with scenarios {
+  with_survey(() => {
+    _ = succeed("pack -o day a.DT1")
+    var archive = bytes_of("day")
+    archive[archive.size - 20] ^= 1
+    write_file("day", archive)
+    write_file("home/a.DT1", line()[..5000])
+    before = home_listing()
+    expect run_command("unpack --resume day -o home") == refusal(1, "the archive is damaged")
+    expect home_listing() == before
+  })
+}
+
 test "damage is refused even in a file that's already here" with scenarios {
   with_survey(() => {
     _ = succeed("pack -o day a.HD a.DT1")
@@ -713,5 +781,17 @@ test "an archive whose errors change, which an optimized build made, is still re
       == List.filled(32, [u16(7), 97, 97].list()) + List.filled(32, [u16(6), 126, 87].list())
     _ = succeed("unpack sent -o home")
     expect made_up.is_faithful_by_trace(bytes_of("home/line.DT1"), golden_line, 80, stated)
+  })
+}
+
+test "an archive of any format can be resumed" with scenarios {
+  archive = each(golden_archive, golden_spoiled_archive, golden_stretches_archive)
+  scenarios.run(main, autostart: false, files: [("sent", archive)], () => {
+    _ = succeed("unpack sent -o plain")
+    whole = bytes_of("plain/line.DT1")
+    write_file("home/line.DT1", whole[..each(0, 5000, whole.size - 1)])
+    expect succeed("unpack --resume sent -o home") == "line.DT1: finished\n"
+    expect succeed("unpack --resume sent -o home") == "line.DT1: already here\n"
+    expect bytes_of("home/line.DT1") == whole
   })
 }
