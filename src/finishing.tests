@@ -47,3 +47,37 @@ test "a disk with no links, such as a stick's, will do" {
   finish_with("wh", "whole")
   expect_only("whole")
 }
+
+// The short file may have been moved aside, but it's never lost before the whole one has its name.
+fn expect_nothing_lost() {
+  if io.exists("home/line") {
+    expect io.read_text("home/line") is "wh" | "whole"
+  } else {
+    expect io.list_names("home")
+      .any(name => name.ends_with(".aside~") and io.read_text("home/{name}") == "wh")
+  }
+}
+
+test "a power cut at any point leaves the short file or the whole one" {
+  io.make_folders("home")
+  io.save("home/line", "wh")
+  changes = each(0..=20)
+  Disk.power_loss_after = changes
+  var is_done = true
+  finish(io.Folder.open_to_edit("home"), "line", add => add("whole")) catch _ { is_done = false }
+  Disk.restart(each(0..6))
+  expect_nothing_lost()
+  if changes == 20 { expect is_done }  // So no change was left out.
+  if is_done { expect_only("whole") }
+}
+
+test "so does a failure of any call" {
+  calls = each(0..=80)
+  Fs.failing_calls = [calls]
+  var is_done = true
+  finish_with("wh", "whole") catch _ { is_done = false }
+  if calls == 80 { expect not Fs.failing_calls.is_empty() }  // So no call was left out.
+  Fs.failing_calls = []
+  expect_nothing_lost()
+  if is_done { expect_only("whole") }
+}

@@ -727,6 +727,53 @@ test "a name that comes twice in an archive doesn't pass for itself" with scenar
   })
 }
 
+test "two runs that resume take turns" with scenarios {
+  with_survey(() => {
+    write_file("b.HD", "Another day's notes, which are longer.\n")
+    _ = succeed("pack -o day a.HD b.HD")
+    write_file("home/a.HD", notes[..9])
+    check_concurrent("unpack --resume day -o home", "unpack --resume day -o home")
+  })
+}
+
+test "a recording that arrives over a short file isn't overwritten" with scenarios {
+  with_survey(() => {
+    _ = succeed("pack -o day a.HD")
+    write_file("home/a.HD", notes[..9])
+    operation = each(1..=80)
+
+    // It has the short file's size, so that can't give it away.
+    (_, arrival) = sim.pause_at_file_operation(
+      operation,
+      1m,
+      () => run_command("unpack --resume day -o home"),
+      _ => write_file("home/a.HD", "recording"),
+    )
+
+    if operation == 80 { expect arrival is none }  // So no operation was left out.
+    expect read_file("home/a.HD") == if arrival is none { notes } else { "recording" }
+  })
+}
+
+test "a resuming that's killed at any point can be resumed" with scenarios {
+  with_survey(() => {
+    write_file("b.HD", notes)
+    _ = succeed("pack -o day a.HD b.HD")
+    write_file("home/a.HD", notes[..9])
+    operation = each(1..=100)
+    (_, killed) = sim.pause_at_file_operation(
+      operation,
+      1m,
+      () => run_command("unpack --resume day -o home"),
+      process => sim.kill(process),
+    )
+
+    if operation == 100 { expect killed is none }  // So no operation was left out.
+    _ = succeed("unpack --resume day -o home")
+    expect read_file("home/a.HD") == notes and read_file("home/b.HD") == notes
+  })
+}
+
 const golden_line: [u8] = embed "golden/line.DT1"
 const golden_archive: [u8] = embed "golden/line.strata"
 
