@@ -182,6 +182,21 @@ fn print_errors(indent: Str, samples: Size, errors: [MaxError]) {
 pub fn unpack(archive: Path, path: Path, resume: Bool) {
   claim before file_changes.SaveBatch.stage(_, _, _, options, _) { options.overwrite is :nothing }
   claim if not resume { finishing.finish never called }
+
+  // A file is passed over only if one of its name and full size was just seen in the folder.
+  claim before unpacking.skip_file(entry) {
+    last io.Folder.stat(_, name) returned some(found)
+      and name == entry.name
+      and found.kind is :file
+      and found.size == entry.size
+  }
+
+  // It succeeds only at the archive's end, with a step taken for every file before that.
+  claim if succeeds {
+    last unpacking.next_entry returned none
+      and take_step.calls.size == unpacking.next_entry.calls.size - 1
+  }
+
   claim never uses files except [
     files.read,
     io.make_folders,
