@@ -1,6 +1,7 @@
 #!/usr/bin/env python3
 """Checks that no command of the built program takes more memory for a longer file."""
 import filecmp
+import hashlib
 import os
 import random
 import struct
@@ -32,6 +33,11 @@ def run(*arguments):
     return "\n".join(printed), int(peak)
 
 
+def digest(path):
+    with open(path, "rb") as file:
+        return hashlib.sha256(file.read()).digest()
+
+
 def send(name, contents, allowance, is_exact, options):
     """Returns the peak memory of each command."""
     with open(name, "wb") as file:
@@ -40,13 +46,26 @@ def send(name, contents, allowance, is_exact, options):
     _, listing = run("list", "archive")
     _, by_stretch = run("list", "--by-stretch", "archive")
     _, unpacking = run("unpack", "archive", "-o", "home")
+    passed, passing = run("unpack", "--resume", "archive", "-o", "home")
+    restored = digest(f"home/{name}")
+    os.truncate(f"home/{name}", len(contents) - 1)
+    finished, finishing = run("unpack", "--resume", "archive", "-o", "home")
+    assert (passed, finished) == (f"{name}: already here", f"{name}: finished")
+    assert digest(f"home/{name}") == restored
     assert ("everything is exact" in summary) == is_exact, summary
     assert os.path.getsize("archive") <= allowance
     assert os.path.getsize(f"home/{name}") == len(contents)
     assert filecmp.cmp(name, f"home/{name}", shallow=False) == is_exact
     os.remove(name)
     os.remove(f"home/{name}")
-    return {"pack": packing, "list": listing, "list --by-stretch": by_stretch, "unpack": unpacking}
+    return {
+        "pack": packing,
+        "list": listing,
+        "list --by-stretch": by_stretch,
+        "unpack": unpacking,
+        "passing over": passing,
+        "finishing": finishing,
+    }
 
 
 def check(name, piece, repeats, allowance, is_exact, options=()):

@@ -25,6 +25,11 @@ strata("unpack", "deep.strata", "-o", "home")
 assert os.path.getsize("deep.strata") <= 8_000_000
 assert filecmp.cmp("deep.DT1", "home/deep.DT1", shallow=False)
 
+os.truncate("home/deep.DT1", 5_000_000)
+for _ in range(2):
+    strata("unpack", "--resume", "deep.strata", "-o", "home")
+    assert filecmp.cmp("deep.DT1", "home/deep.DT1", shallow=False)
+
 # The same length, with a burst in the second trace, a bad header in the fifth, and a short sixth.
 with open("spoiled.DT1", "wb") as file:
     for number in range(6):
