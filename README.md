@@ -59,6 +59,28 @@ program says that they aren't strata archives. This one still opens `strata1` an
 On four cores, a made-up day of 387 MB in eight lines was fitted into 25 MB in 19 s, and unpacked in
 11 s. Packing took under 10 MB of memory. It hasn't been tried on a real recording.
 
+## Picking up an unpacking
+`unpack` stops at a name that's taken. After a damaged archive has been sent again, or a copy of the
+folder was interrupted, use `--resume`. It prints a line for each file once it's done:
+
+    ./strata unpack --resume day.strata -o home
+    LINE00.DT1: already here
+    LINE01.DT1: finished
+    LINE02.DT1: restored
+
+| In the folder | What happens |
+|-|-|
+| Nothing has that name | The file is `restored` |
+| A file of the full size | It's `already here`, and isn't written again |
+| An empty file, or the start of the restored one | It's `finished`: the whole file takes its place |
+| A shorter file that holds something else, a longer one, or anything but an ordinary file | It exits with 2. The files before it stay done |
+
+A shorter file that holds something else may be another day's recording, so it's never replaced. Move
+it away if you don't need it. That goes for one from a packing of this day with other errors, too.
+
+**A file of the full size isn't read.** Another day's file of the same name and size passes for this
+one, and so does a copy that was given its full size before it was interrupted.
+
 ## Spoiled traces
 A line is taken as pieces the size of its first trace. A piece is bad if it's unfinished, or if its
 header doesn't give the first's number of samples and 16 bits. A bad piece comes back exactly, and so
@@ -102,8 +124,8 @@ with those that it read last.
 - The proof sends a line as one block, and tells both sides each trace's errors. That a change of
   errors lands in the archive just before its first trace is only tested. So are splitting a file into
   pieces and blocks, a block's ending, the layout of entries, changes and frames, files that are
-  carried as they are, and opening older archives. A CRC of the restored bytes checks every block on
-  every unpacking.
+  carried as they are, and opening older archives. A CRC of the restored bytes checks every block that's
+  restored.
 
 **The errors that are chosen.** Every trace is coded with the errors that were chosen for a stretch
 that it's in, and that stretch has the length that was asked for, unless it's a line's last. With
@@ -132,7 +154,17 @@ range that it's really given, to a 4,096th of a bit.
   range coder really saves, are only tested. So is finding a good slope. Nothing is claimed of a
   slope's effect on later bands.
 
-**Recordings.** `unpack` saves a file only in a way that refuses a name that's taken.
+**Resuming.** `unpack` succeeds only at the archive's end, having taken a step for every file. It
+passes over one only if it has just seen an ordinary file of that name and size in the folder.
+- That a restored or finished file has its full size, that a second run changes nothing, which files
+  are accepted, and what's printed are only tested.
+
+**Recordings.** `unpack` saves a file only in a way that refuses a name that's taken. Without
+`--resume`, it removes nothing. With it, all that it removes is its own draft, or a file that it has
+just found to be the start of that draft, byte for byte if neither changed as it was read.
+- That a recording which arrives during `--resume` keeps its name, and that a kill, a power cut or a
+  failing disk leaves the short file or the whole one, are only tested. The short one may then have a
+  hidden name (see NOTES.md).
 - `pack` checks what it would replace on every run, at the start and again just before it saves. That's
   only tested, and a file that appears under the archive's name after the second look is replaced
   (see NOTES.md).
@@ -146,7 +178,7 @@ stretches or carried as it is.
 |-|-|
 | main, commands | The command line |
 | day, stretches, strength, levels, limits, fitting, census, search | Choosing the errors |
-| packing, unpacking, dt1, records, frames, saving | Files, and the archive's layout |
+| packing, unpacking, finishing, dt1, records, frames, saving | Files, and the archive's layout |
 | pieces, bursts | Keeping spoiled traces and bursts apart from the rest |
 | traces, ground, slopes, descent, fit, rounding, bands | Predicting and rounding the samples |
 | headers, verbatim | What comes back exactly |
