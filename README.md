@@ -110,61 +110,64 @@ another, one that's weaker or shorter than that, and any in traces of under 32 s
 come back within the errors, but a loud one can cost fifty times its trace's size.
 
 ## What's proved
-The proofs are about runs that finish. That none panics is, for most of the code, only tested.
+The proofs are about runs that finish. For most of the code, it's only tested that it doesn't crash.
+Under each rule are the parts of it that aren't proved.
 
-**What comes home.** Encode any line, of any length, and give the bytes to the decoder. It reads
-them without failing, every header comes back exactly, with its position and mark, and every sample
-is within the error for its trace and depth (src/round_trip.stet). That holds however the errors
-change from one trace to the next, and whichever pieces are taken for bursts or as spoiled, and one
-that's taken as spoiled comes back exactly. Samples are read from a file's bytes and written back
-correctly. `pack` rounds each trace to the errors that it stated last, and `unpack` restores each block
-with those that it read last.
-- A header there is the start of a piece. Finding the spoiled pieces, and so that a header after a
-  short trace comes back too, is only tested. So are the warning, finding bursts, and what they cost.
-- The proof sends a line as one block, and tells both sides each trace's errors. That a change of
-  errors lands in the archive just before its first trace is only tested. So are splitting a file into
-  pieces and blocks, a block's ending, the layout of entries, changes and frames, files that are
-  carried as they are, and opening older archives. A CRC of the restored bytes checks every block that's
-  restored.
+**What comes home.** A line of any length, once compressed, can always be decompressed. Each trace's
+header comes back exactly, with its position and mark, and each sample is within the error for its
+trace and depth (src/round_trip.stet). That holds for bursts too, and however the errors change along
+the line. A piece that's taken as spoiled comes back exactly. Samples are converted to and from bytes
+correctly. `pack` rounds each trace to the errors that it last stated, and `unpack` restores it with
+those that it last read.
+- The proof takes each piece to begin with a header. Finding the spoiled pieces is only tested, and so
+  is keeping a header that follows a short trace. So are the warning, finding bursts, and their cost.
+- The proof hands the compressed bytes straight back, with each trace's errors. Their way through a
+  real archive is only tested: cutting a file into pieces and blocks, writing and reading those, and
+  stating new errors just before their first trace. So are files that aren't radar lines, and older
+  archives. On every run, a checksum checks each block that's restored.
 
-**The errors that are chosen.** Every trace is coded with the errors that were chosen for a stretch
-that it's in, and that stretch has the length that was asked for, unless it's a line's last. With
-`--error`, each is within the limit for each sample that it covers. With only `--allowance`, it's
-within half of the strength that was measured for its band in that stretch. With any allowance, it's
-within the share of that strength that the search settled on, which is one for the whole day. All of
-that holds after the leftover is spent. With neither option, it's 0. At one level and limit, the
-formula never gives a fainter band a larger error.
-- Reading the options, measuring the strength, giving the leftover to the faintest bands, printing the
-  share as a percentage and printing the errors in both forms of `list` are only tested. So is that a
-  stretch is measured from its own traces, that glitches in up to a quarter of the live traces, or any
-  number of dead ones, don't make a faint depth seem strong, and that spoiled pieces don't count.
+**The errors that are chosen.** Every trace gets the errors that were chosen for its stretch. With an
+allowance, each stretch but a line's last has the length that you asked for.
 
-**Every file.** The plan has as many files as were named, and `pack` succeeds only if it has written
-each of those once, in order.
+| With | Every error is |
+|-|-|
+| neither option | 0 |
+| `--error` | within your limit for its depth |
+| `--allowance` | within one share, the same for the whole day, of the strength that was measured at its depth in its stretch |
+| `--allowance` alone | also within half of that strength |
 
-**The allowance.** The size that the search settles on is within the allowance. The bytes are counted
-as they're handed to the file, and checked against that size on every run, before it's saved. It's
-proved that `pack` can't succeed without that check.
+At the same share and limit, a fainter depth never gets a larger error than a stronger one.
+- Measuring the strength is only tested. That includes using the stretch's own traces, leaving out
+  spoiled and dead ones, and not being misled by glitches in up to a quarter of the rest.
+- So are reading the options, giving what's left of the allowance to the faintest depths, and printing
+  the share and the errors.
+
+**Every file.** `pack` succeeds only if it has written as many files as you named.
+- That each has the right name and all of its contents is only tested. **A file that grows during
+  `pack` can be sent without its new part, with no warning** (see REVIEWS.md).
+
+**The allowance.** `pack` succeeds only if the archive is within the allowance. That's checked on every
+run, by counting the bytes before the archive is saved. It's proved that the check can't be skipped,
+and that the search never settles on a size that's too large.
 - That an allowance which can be met is accepted, and how nearly it's filled, are only tested.
 
-**Slopes.** A band is written with a new slope only if its symbols, with the slope's among them, cost
-less than they would with the inherited one. A symbol's cost is worked out from the share of the
-range that it's really given, to a 4,096th of a bit.
-- The logarithm in that cost, and that a band's saving is within a fiftieth of a bit of what the
-  range coder really saves, are only tested. So is finding a good slope. Nothing is claimed of a
-  slope's effect on later bands.
+**Slopes.** A slope is stored for a band, which is 32 samples of one trace, only if the band then costs
+fewer bits, with the slope counted. That goes by the program's own count, to a 4,096th of a bit.
+- The logarithm in that count is only tested, and so is that the counted saving is within a fiftieth
+  of a bit of the real one. So is finding a good slope. Nothing is claimed of a slope's effect on later
+  bands.
 
-**Resuming.** `unpack` succeeds only at the archive's end, having taken a step for every file. It
-passes over one only if it has just seen an ordinary file of that name and size in the folder.
-- That a restored or finished file has its full size, that a second run changes nothing, which files
-  are accepted, and what's printed are only tested.
+**Resuming.** `unpack` succeeds only if it has gone through every file, to the archive's end. It passes
+over one only if it has just seen an ordinary file of that name and size in the folder.
+- That a restored or finished file is in the folder at its full size, that a second run changes
+  nothing, which files are accepted, and what's printed are only tested.
 
-**Recordings.** `unpack` saves a file only in a way that refuses a name that's taken. Without
-`--resume`, it removes nothing. With it, all that it removes is its own draft, or a file that it has
-just found to be the start of that draft, byte for byte if neither changed as it was read.
-- That a recording which arrives during `--resume` keeps its name, and that a kill, a power cut or a
-  failing disk leaves the short file or the whole one, are only tested. The short one may then have a
-  hidden name (see NOTES.md).
+**Recordings.** `unpack` never writes over a file. Without `--resume`, it removes none. With it, all
+that it removes is its own draft of a restored file, or a file that it has just found to be the start
+of that draft, byte for byte if neither changed as it was read.
+- It's only tested that a file which `--resume` refuses, or which arrives during the run, keeps its
+  name. So is that a kill, a power cut or a failing disk leaves the short file or the whole one. The
+  short one may then have a hidden name (see NOTES.md).
 - `pack` checks what it would replace on every run, at the start and again just before it saves. That's
   only tested, and a file that appears under the archive's name after the second look is replaced
   (see NOTES.md).
