@@ -1,4 +1,5 @@
 import system { FakeDisk }
+import tasks
 import ./frames { FrameReader }
 import ./made_up
 import ./unpacking
@@ -34,6 +35,14 @@ test "a line that's rewritten after the search can't take the archive over the a
   plan = plan_by_allowance([noisy_line(5)], none, 6000, stretches.default_length)
   _ = noisy_line(500)
   expect write_archive(plan, "day") fails Changed {}
+  expect not io.exists("day")
+}
+
+test "a line that's rewritten at the same size isn't sent" {
+  plan = plan_by_limits([noisy_line(5)], none)
+  _ = tasks.sleep(1s)
+  Fs.write_file("line", made_up.line(made_up.noise(30, 512, 500)))
+  expect write_archive(plan, "day") fails io.Error { path: "line", reason: :changed, .. }
   expect not io.exists("day")
 }
 
