@@ -53,8 +53,13 @@ pub fn pack(files: [cli.File], out: Path, limits: Limits?, allowance: Size?, len
     }
   }
 
-  // No file is left out of the plan.
+  // No file is left out of the plan, which has each as it was at the first look.
   claim before day.write_archive(plan, _) { plan.files.size == files.size }
+  claim before day.write_archive(plan, _) {
+    open_sources.calls.size == 1
+      and last open_sources returned sources
+      and plan.files.map(file => file.source) == sources
+  }
 
   claim if succeeds and allowance is some(bytes) {
     last day.write_archive returned (saved, _) and saved.contents.size <= bytes

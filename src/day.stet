@@ -144,6 +144,13 @@ pub fn write_archive(plan: Plan, path: Path) -> (Saved, Tally) {
 
   claim if succeeds { packing.write_file.calls.size == plan.files.size }
 
+  // Once they've all been read, each is found to be as it was at the first look.
+  claim if succeeds {
+    after packing.write_file returned _ {
+      every file in plan.files { file.source.was_seen_unchanged() }
+    }
+  }
+
   var tally = Tally {}
   saved = saving.save_with(path, plan.fit?.size, add => {
     var writer = FrameWriter.start(add)

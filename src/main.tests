@@ -549,6 +549,84 @@ test "whatever fails, the archive is the old one or the new one" with scenarios 
   })
 }
 
+// What another program may do to an input.
+type Change = grown | cut | rewritten | backdated | replaced | removed | made_a_folder
+
+// Each change gives itself away by just one of the file's size, time and identity.
+fn make_change(change: Change, name: Str) {
+  main_host().run_function(() => {
+    path: Path = "./{name}"
+    var modified = io.stat(path)?.modified else panic("{name} is missing")
+
+    // A line keeps its headers, so there's nothing to warn of.
+    var other = io.read(path)
+    other.last_items(16).reverse()
+    match change {
+      :grown => io.open_to_write(path).add("more")
+      :cut => io.open_to_write(path).resize(9)
+      :rewritten | :backdated => {
+        io.open_to_write(path).write_at(0, other)
+        modified.seconds += if change is :rewritten { 1 } else { -1 }
+      }
+      :replaced => io.save(path, other)
+      :removed | :made_a_folder => io.remove(path)
+    }
+
+    if change is :made_a_folder { io.make_folders(path) }
+    if change is not :removed { file_details.set_times(path, modified, modified) }
+  })
+}
+
+data Packed { result: CommandResult, archive: List<u8> }
+
+// Packs a small day over an earlier archive. `disturb` runs just before one of the command's file
+// operations, which count from 1. Returns none if there weren't that many.
+fn pack_disturbed(options: Str, operation: Int, disturb: concurrent fn()) -> Packed? {
+  main_host().run_function(() => for name in ["a.DT1", "a.HD"] { io.remove("./{name}") })
+  write_file("a.DT1", made_up.line(made_up.noise(4, 8, 900)))
+  write_file("a.HD", notes)
+  write_file("day", golden_archive)
+  (result, disturbed) = sim.pause_at_file_operation(
+    operation,
+    1m,
+    () => run_command("pack -o day{options} a.DT1 a.HD"),
+    _ => disturb(),
+  )
+
+  disturbed.map(_ => Packed { result, archive: bytes_of("day") })
+}
+
+test "whenever an input changes, and however, pack names it and saves nothing" with scenarios {
+  with_survey(() => {
+    change = each(Change.all)
+    name = each("a.DT1", "a.HD")
+
+    // The first allowance takes a search, and the second is too small.
+    (options, exit_code) = each(("", 0), (" -e 5", 0), (" -a 279 -s 32", 0), (" -a 10", 1))
+    var runs = List<Packed>()
+    while pack_disturbed(options, runs.size + 1, () => make_change(change, name)) is some(packed) {
+      runs.push(packed)
+    }
+
+    // Only a change before the first look, or after the last, gets by.
+    refused = Packed {
+      result: refusal(2, "{name}: it has changed since it was read"),
+      archive: golden_archive,
+    }
+
+    expect runs.has(refused)
+    first = runs.find(refused) else panic("it has one")
+    end = first + runs.count(packed => packed == refused)
+    undisturbed = pack_disturbed(options, 1, () => {})
+    expect undisturbed?.result.exit_code == exit_code
+    expect runs[..first].all(packed => packed == runs[0])
+    expect runs[end..].all(packed => packed == undisturbed)
+
+    // Those are the operations that it takes to open the line, and to save the archive.
+    expect first <= 6 and runs.size - end <= 11
+  })
+}
+
 test "two runs that unpack the same name don't replace each other's file" with scenarios {
   with_survey(() => {
     _ = succeed("pack -o fine -e 1 a.DT1")

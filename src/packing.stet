@@ -24,10 +24,20 @@ const bytes_per_read = 4096
 const max_shallow_trace_size = 512
 const shallow_traces_per_read = 64
 
-// A file to pack. Only a radar line with a good first header has `samples`.
-pub data Source { path: Path, name: FileName, size: Size, samples: SampleCount? }
+// A file to pack, as it was at our first look. Only a radar line with a good first header has
+// `samples`.
+pub data Source { path: Path, name: FileName, stat: io.Stat, size: Size, samples: SampleCount? }
+
+// Whether a look at the file has found the size, time and identity that it had at first.
+pub spec fn Source.was_seen_unchanged(self) -> Bool {
+  any io.stat(path) returned found { path == @path and found == @stat }
+}
 
 pub fn Source.open(path: Path, name: FileName) -> Source {
+  claim if succeeds {
+    result.path == path and io.stat(path) returned some(result.stat)
+  }
+
   // A pipe wouldn't do, since a file may be read more than once.
   stat = io.stat(path) else fail io.error(path, :missing)
   if stat.kind is :folder { fail io.error(path, :is_folder) }
@@ -39,7 +49,7 @@ pub fn Source.open(path: Path, name: FileName) -> Source {
     samples = dt1.sample_count(header)
   }
 
-  Source { path, name, size: file.size(), samples }
+  Source { path, name, stat, size: file.size(), samples }
 }
 
 pub fn Source.entry(self, errors: [MaxError]) -> Entry {
