@@ -26,6 +26,8 @@
 9. Archives that were already sent still open.
 10. When `unpack --resume` exits with 0, every file of the archive is in the folder, at its full size.
     Running it again then changes nothing, and says that every file is already here.
+11. When `pack` exits with 0, every input was unchanged at a last look, taken after all of them were
+    read. That means the same file as at its first look, with the same size and modification time.
 
 ## Other rules that a user would notice
 - Errors and slopes go by bands of 32 samples. A band takes the strictest `--error` of its samples.
@@ -56,8 +58,8 @@
   bits and from 1 to 1,048,576 samples. There's no warning for a file that's shorter than a header,
   or for an unfinished last piece. Both are carried exactly.
 - Files are stored by name, without their folders. Two names that differ only in capitals are refused.
-- Inputs have to be files, and not pipes, since the search reads them several times. One whose size
-  changes meanwhile is refused.
+- Inputs have to be files, and not pipes, since the search reads them several times.
+- An input that has changed is named, with 2, even if the allowance was too small as well.
 - `pack` replaces only an empty file, or an archive whose first entry is undamaged. Plain `unpack`
   replaces nothing, even a file that arrives while it runs, and stops at the first name that's taken.
 - `unpack --resume` leaves a shorter file as it is until the whole one has been restored and checked.

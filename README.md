@@ -50,6 +50,12 @@ two more for each 32 samples of depth.
 look for the boundary, so where a depth is strong along most of a stretch, its faint part can be
 rounded away. A shorter stretch narrows that, and `--error` protects against it.
 
+**An input mustn't change during `pack`.** It looks at each one first, and again once it has read them
+all, just before it saves. If one has another size or modification time, or was replaced or removed, it
+names it and exits with 2. No archive is saved, and an earlier one is left as it was. It can't see a
+change that keeps both size and time, or one that comes after its last look. A card's clock may only
+tick every 2 seconds.
+
 It exits with 1 if the allowance is too small or an archive is damaged, and with 2 for a wrong
 argument or a file that can't be read or written.
 
@@ -142,9 +148,11 @@ At the same share and limit, a fainter depth never gets a larger error than a st
 - So are reading the options, giving what's left of the allowance to the faintest depths, and printing
   the share and the errors.
 
-**Every file.** `pack` succeeds only if it has written as many files as you named.
-- That each has the right name and all of its contents is only tested. **A file that grows during
-  `pack` can be sent without its new part, with no warning** (see REVIEWS.md).
+**Every file.** `pack` succeeds only if it has written as many files as you named, and has then found
+each to be the same file as at its first look, with the same size and time. That's checked on every
+run, and it's proved that the check can't be skipped.
+- That each has the right name and all of its contents is only tested. So is that one which changed is
+  named, and that no archive is saved then.
 
 **The allowance.** `pack` succeeds only if the archive is within the allowance. That's checked on every
 run, by counting the bytes before the archive is saved. It's proved that the check can't be skipped,

@@ -68,6 +68,14 @@ pub fn pack(files: [cli.File], out: Path, limits: Limits?, allowance: Size?, len
   claim never uses files except [files.read, day.write_archive]
 
   sources = open_sources(files)
+  pack_sources(sources, out, limits, allowance, length) catch failure {
+    // A change can pass for something else, such as a failed read or too small an allowance.
+    for source in sources { source.check_unchanged() }
+    fail failure
+  }
+}
+
+fn pack_sources(sources: [Source], out: Path, limits: Limits?, allowance: Size?, length: Length) {
   check_output(out, sources)
   warn_of_bad_headers(sources)
   plan = match allowance {

@@ -161,6 +161,7 @@ pub fn write_archive(plan: Plan, path: Path) -> (Saved, Tally) {
     writer.finish(add)
 
     // Packing may take minutes, so we look again at the last moment.
+    check_unchanged(plan.files)
     if not frames.may_replace(path) { fail Taken {} }
   }) catch saving.WrongSize(_) {
     fail Changed {}
@@ -169,7 +170,15 @@ pub fn write_archive(plan: Plan, path: Path) -> (Saved, Tally) {
   (saved, tally)
 }
 
-// A file was rewritten between the search and the writing.
+fn check_unchanged(files: [Planned]) {
+  claim if succeeds {
+    every file in files { file.source.was_seen_unchanged() }
+  }
+
+  for file in files { file.source.check_unchanged() }
+}
+
+// A file was rewritten between the search and the writing, though it kept its size and time.
 pub data Changed {}
 
 // Something that isn't an archive was saved under the archive's name meanwhile.

@@ -1,3 +1,4 @@
+import file_details
 import system { FakeDisk }
 import tasks
 import ./frames { FrameReader }
@@ -33,7 +34,11 @@ test "an allowance between two levels is spent on the deepest of the faintest ba
 
 test "a line that's rewritten after the search can't take the archive over the allowance" {
   plan = plan_by_allowance([noisy_line(5)], none, 6000, stretches.default_length)
-  _ = noisy_line(500)
+
+  // Its time is put back, so a look at the file can't tell.
+  Fs.write_file("line", made_up.line(made_up.noise(30, 512, 500)))
+  modified = plan.files[0].source.stat.modified
+  file_details.set_times("line", modified, modified)
   expect write_archive(plan, "day") fails Changed {}
   expect not io.exists("day")
 }

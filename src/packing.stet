@@ -43,13 +43,29 @@ pub fn Source.open(path: Path, name: FileName) -> Source {
   if stat.kind is :folder { fail io.error(path, :is_folder) }
   if stat.kind is not :file { fail io.error(path, :not_file) }
 
-  file = io.open(path)
+  file = open_unchanged(path, stat)
   var samples: SampleCount? = none
-  if dt1.is_line(name) and file.read_exact(0, header_size) is some(header) {
+  if dt1.is_line(name) and stat.size >= header_size {
+    header = file.read_exact(0, header_size) else fail file.error(:changed)
     samples = dt1.sample_count(header)
   }
 
-  Source { path, name, stat, size: file.size(), samples }
+  Source { path, name, stat, size: stat.size, samples }
+}
+
+// Fails if the file has another size or modification time by now, or was replaced or removed.
+pub fn Source.check_unchanged(self) {
+  if io.stat(@path) != @stat { fail io.error(@path, :changed) }
+}
+
+// The last look wouldn't notice a file that had taken this one's place only while we read.
+fn open_unchanged(path: Path, first_look: io.Stat) -> io.File {
+  file = io.open(path) catch failure {
+    fail if io.stat(path) == first_look { failure } else { io.error(path, :changed) }
+  }
+
+  if file.stat() != first_look { fail io.error(path, :changed) }
+  file
 }
 
 pub fn Source.entry(self, errors: [MaxError]) -> Entry {
@@ -62,7 +78,8 @@ pub fn Source.first_bad_header(self) -> Int? {
   if not dt1.is_line(@name) or @size < header_size { return none }
   samples = @samples else return 1
 
-  var input = io.reader(@path)
+  file = open_unchanged(@path, @stat)
+  var input = file.reader()
   trace_size = dt1.trace_size(samples)
   for number in 1..=@size / trace_size {
     if input.fill(trace_size) < trace_size { fail io.error(@path, :changed) }
@@ -87,7 +104,7 @@ pub fn Source.stretch_at(self, start: Size, length: Length) -> Stretch {
 pub fn Source.strengths(self, stretch: Stretch) -> List<Strength> {
   samples = @samples else return []
   trace_size = dt1.trace_size(samples)
-  file = io.open(@path)
+  file = open_unchanged(@path, @stat)
   read_size = trace_size
     * if trace_size <= max_shallow_trace_size { shallow_traces_per_read } else { 2 }
   var held = List<u8>(), held_from = 0
@@ -109,13 +126,19 @@ pub fn Source.strengths(self, stretch: Stretch) -> List<Strength> {
 }
 
 // Reads a file's whole pieces in order, which leaves the rest of it in `input`.
-type PieceReader { source: Source, input: io.Reader, finder: BurstFinder, after: List<i16> }
+type PieceReader {
+  source: Source,
+  file: io.File,
+  input: io.Reader,
+  finder: BurstFinder,
+  after: List<i16>,
+}
 
 fn PieceReader.open(source: Source) -> PieceReader {
-  input = io.reader(source.path)
-  if input.size() != source.size { fail io.error(source.path, :changed) }
+  file = open_unchanged(source.path, source.stat)
+  input = file.reader()
   after = List.filled(source.samples else 0, i16(0))
-  PieceReader { source, input, finder: BurstFinder.new(), after }
+  PieceReader { source, file, input, finder: BurstFinder.new(), after }
 }
 
 fn PieceReader.read(edit self, edit header: [u8], edit trace: [i16]) -> Kind {

@@ -334,6 +334,13 @@ test "a file that's still being recorded is refused" {
   expect pack(source, [9]) fails io.Error { reason: :changed, .. }
 }
 
+test "a file that stands in for the real one isn't read, though that may be put back" {
+  source = source_of("a.HD", "Line 3")
+  io.rename("input", "aside")
+  io.save("input", "Line 4")
+  expect pack(source, []) fails io.Error { reason: :changed, .. }
+}
+
 // The frames' checksums keep ordinary damage from the decoder, so this makes them match again.
 fn forge(alter: fn(edit List<List<u8>>)) {
   var reader = FrameReader.open("archive"), contents = List<List<u8>>()
