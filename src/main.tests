@@ -656,6 +656,10 @@ fn taken(name: Str) -> CommandResult {
   refusal(2, "{name} is already in that folder, so it wasn't replaced")
 }
 
+fn differs(name: Str) -> CommandResult {
+  refusal(2, "{name} is already in that folder with other contents, so it wasn't replaced")
+}
+
 // Each name in home/, with the size, time and identity of what has it.
 fn home_listing() -> List<io.Entry> { main_host().run_function(() => io.list("home")) }
 
@@ -675,7 +679,8 @@ test "a day that arrived damaged is picked up where it stopped" with scenarios {
   })
 }
 
-test "each file is restored, finished or passed over, and others are left alone" with scenarios {
+// Returns each file's name and text.
+fn pack_day_of_notes() -> List<(Text, Text)> {
   day: List<(Text, Text)> = [
     ("LINE00.HD", "NUMBER OF TRACES   = 2000\nNUMBER OF PTS/TRC  = 512\n"),
     ("notes.txt", "Wadi floor, dry. Line 3 was walked twice.\n"),
@@ -683,11 +688,15 @@ test "each file is restored, finished or passed over, and others are left alone"
     ("blank.txt", ""),
   ]
 
-  with_survey(() => {
-    for (name, text) in day { write_file(name, text) }
-    expect succeed("pack -o day LINE00.HD notes.txt LINE00.GPS blank.txt")
-      == "packed 125 bytes into 280\neverything is exact\n"
+  for (name, text) in day { write_file(name, text) }
+  expect succeed("pack -o day LINE00.HD notes.txt LINE00.GPS blank.txt")
+    == "packed 125 bytes into 280\neverything is exact\n"
+  day
+}
 
+test "each file is restored, finished or passed over, and others are left alone" with scenarios {
+  with_survey(() => {
+    day = pack_day_of_notes()
     write_file("home/LINE00.HD", day[0].1)
     write_file("home/notes.txt", "Wadi floor, dry.")
     write_file("home/blank.txt", "")
@@ -715,6 +724,41 @@ test "each file is restored, finished or passed over, and others are left alone"
       == CommandResult { ..taken("notes.txt"), stdout: "LINE00.HD: finished\n" }
     expect run_command("unpack --resume notes.txt -o home")
       == refusal(1, "it isn't a strata archive")
+  })
+}
+
+test "a file of the full size that holds something else isn't already here" with scenarios {
+  with_survey(() => {
+    day = pack_day_of_notes()
+    write_file("home/LINE00.HD", day[0].1)
+    write_file("home/LINE00.GPS", "57.3000,22.9000\n57.3008,22.90041")
+    for outcome in ["restored", "already here"] {
+      stdout = "LINE00.HD: already here\nnotes.txt: {outcome}\n"
+      expect run_command("unpack --resume day -o home")
+        == CommandResult { ..differs("LINE00.GPS"), stdout }
+    }
+
+    write_file("zeros/LINE00.HD", [u8(0); 51])
+    expect run_command("unpack --resume day -o zeros") == differs("LINE00.HD")
+
+    for (name, text) in day { write_file("good/{name}", text) }
+    write_file("good/notes.txt", day[1].1.trim_end())
+    expect succeed("unpack --resume day -o good") == """
+      LINE00.HD: already here
+      notes.txt: finished
+      LINE00.GPS: already here
+      blank.txt: already here
+
+      """
+  })
+}
+
+test "a coarser packing of the same day isn't already here" with scenarios {
+  with_survey(() => {
+    _ = succeed("pack -o coarse -a 2500 a.DT1")
+    _ = succeed("pack -o exact a.DT1")
+    _ = succeed("unpack coarse -o home")
+    expect run_command("unpack --resume exact -o home") == differs("a.DT1")
   })
 }
 
