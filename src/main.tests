@@ -762,6 +762,66 @@ test "a coarser packing of the same day isn't already here" with scenarios {
   })
 }
 
+// What may have become of a restored file.
+type Mishap = untouched | bit_flipped(u16) | zeroed_from(u16) | cut_to(u16) | longer
+
+fn after_mishap(take bytes: List<u8>, mishap: Mishap) -> List<u8> {
+  size = bytes.size
+  match mishap {
+    :untouched => {}
+    :bit_flipped(back) => bytes[size - 1 - back % size] ^= 1
+    :zeroed_from(at) => bytes[at % size..].fill(0)
+    :cut_to(kept) => bytes.truncate(kept % size)
+    :longer => bytes.push(0)
+  }
+
+  bytes
+}
+
+// This is about the harm, and doesn't know how a file is judged.
+test "resuming succeeds just when it can leave what a plain unpacking would" (
+  mishaps: [Mishap; 2],
+  error: u8,
+) with scenarios {
+  with_survey(() => {
+    names = ["a.HD", "a.DT1"]
+    write_file("a.DT1", made_up.line(made_up.noise(5, 40, 900)) + [1, 2, 3])
+    _ = succeed("pack -o day -e {error} a.HD a.DT1")
+    _ = succeed("unpack day -o plain")
+    found = List.filled_by(2, at => after_mishap(bytes_of("plain/{names[at]}"), mishaps[at]))
+    for at, name in names { write_file("home/{name}", found[at]) }
+
+    result = run_command("unpack --resume day -o home")
+    var is_refused = false
+    for at, name in names {
+      restored = bytes_of("plain/{name}")
+      if not is_refused and not restored.starts_with(found[at]) {
+        expect result.stderr.starts_with("strata: {name} ")
+        is_refused = true
+      }
+
+      expect bytes_of("home/{name}") == if is_refused { found[at] } else { restored }
+    }
+
+    expect result.exit_code == if is_refused { 2 } else { 0 }
+    expect home_listing().size == 2
+  })
+}
+
+test "finding out whether a file is already here writes nothing" with scenarios {
+  with_survey(() => {
+    _ = succeed("pack -o day a.DT1")
+    (mishap, exit_code) = each((Mishap.untouched, 0), (Mishap.bit_flipped(0), 2))
+    write_file("home/a.DT1", after_mishap(line(), mishap))
+    before = home_listing()
+    main_host().edit_disk(disk => { disk.free_bytes = 0 })
+    main_host().run_function(() => file_details.chmod("home", 0o500))
+    result = run_command("unpack --resume day -o home")
+    expect result.exit_code == exit_code and home_listing() == before
+    if exit_code == 2 { expect result == differs("a.DT1") }
+  })
+}
+
 test "a shorter recording of the same name isn't overwritten" with scenarios {
   with_survey(() => {
     _ = succeed("pack -o day -e 99 a.DT1")
