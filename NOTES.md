@@ -1,12 +1,7 @@
 # Notes
 
 ## Open questions about the spec
-- **Should `unpack --resume` replace a shorter file that holds something else?** The ticket has it
-  replace any shorter file, but every day has a LINE00.DT1, and rule 6 says that no recording is ever
-  overwritten. We keep the rule. A shorter file is finished only if it's byte for byte the start of
-  the restored one, as an empty one is. Any other is refused with 2, like a longer one.
-- **Should it look inside a file that has the full size?** The ticket goes by size, and so do we. So
-  another day's file of the same name and size is called `already here`, and this day's isn't restored.
+None.
 
 ## Rules that must always hold
 1. Every sample comes back within the error that `list --by-stretch` states for its trace and depth,
@@ -24,8 +19,9 @@
 7. A longer line takes no more memory, and nor do more spoiled traces or more stretches.
 8. No file is refused for a bad header.
 9. Archives that were already sent still open.
-10. When `unpack --resume` exits with 0, every file of the archive is in the folder, at its full size.
-    Running it again then changes nothing, and says that every file is already here.
+10. When `unpack --resume` exits with 0, each of the archive's files is in the folder, byte for byte
+    what `unpack` would restore into an empty one. Running it again then writes nothing, and says that
+    every file is already here.
 11. When `pack` exits with 0, every input was unchanged at a last look, taken after all of them were
     read. That means the same file as at its first look, with the same size and modification time.
 
@@ -65,9 +61,10 @@
 - `unpack --resume` leaves a shorter file as it is until the whole one has been restored and checked.
   That takes its permissions. It refuses one that changes into something else meanwhile or, where the
   system can tell, that another program has open for writing.
-- It also refuses a link, even to the right file, and a name that comes twice in an archive.
-- `list` checks an archive's checksums and layout, and so does `--resume` for a file that's already
-  here. Only restoring a file decodes it.
+- It also refuses a link, even to the right file, a name that comes twice in an archive, and a file of
+  the full size that can't be read, or that changes while it's compared. If that file differs and its
+  part of the archive is damaged too, it reports the damage, with 1.
+- `list` checks an archive's checksums and layout. Only `unpack` decodes it.
 - `list --by-stretch` refuses a pipe with 2. Plain `list` and `unpack`, with or without `--resume`,
   take one.
 - A range of traces is printed without commas, like a range of samples: `traces 1025-1280`.

@@ -77,15 +77,14 @@ folder was interrupted, use `--resume`. It prints a line for each file once it's
 | In the folder | What happens |
 |-|-|
 | Nothing has that name | The file is `restored` |
-| A file of the full size | It's `already here`, and isn't written again |
+| The restored file, byte for byte | It's `already here`, and nothing is written |
 | An empty file, or the start of the restored one | It's `finished`: the whole file takes its place |
-| A shorter file that holds something else, a longer one, or anything but an ordinary file | It exits with 2. The files before it stay done |
+| Any other file, or anything but an ordinary file | It's named and left alone, and `unpack` exits with 2. The files before it stay done |
 
-A shorter file that holds something else may be another day's recording, so it's never replaced. Move
-it away if you don't need it. That goes for one from a packing of this day with other errors, too.
+A file that holds something else may be another day's recording, so it's never replaced. Move it away
+if you don't need it. That goes for one from a packing of this day with other errors, too.
 
-**A file of the full size isn't read.** Another day's file of the same name and size passes for this
-one, and so does a copy that was given its full size before it was interrupted.
+To compare a file, `--resume` has to decode it, which takes about as long as restoring it.
 
 ## Spoiled traces
 A line is taken as pieces the size of its first trace. A piece is bad if it's unfinished, or if its
@@ -166,9 +165,10 @@ fewer bits, with the slope counted. That goes by the program's own count, to a 4
   bands.
 
 **Resuming.** `unpack` succeeds only if it has gone through every file, to the archive's end. It passes
-over one only if it has just seen an ordinary file of that name and size in the folder.
-- That a restored or finished file is in the folder at its full size, that a second run changes
-  nothing, which files are accepted, and what's printed are only tested.
+over one only if an ordinary file of that name and size in the folder has just been compared with the
+restored one, and found to be the same. The comparison writes nothing.
+- The comparison itself is only tested, and so is that a restored or finished file is in the folder,
+  byte for byte. So are that a second run changes nothing, which files are accepted, and what's printed.
 
 **Recordings.** `unpack` never writes over a file. Without `--resume`, it removes none. With it, all
 that it removes is its own draft of a restored file, or a file that it has just found to be the start

@@ -20,7 +20,12 @@ import ./traces { SlopeTally }
 import ./unpacking
 
 // Going on would have lost a file.
-pub type Refused = same_name(Text) | output_is_input(Text) | not_archive(Text) | exists(Text)
+pub type Refused =
+  | same_name(Text)
+  | output_is_input(Text)
+  | not_archive(Text)
+  | exists(Text)
+  | differs(Text)
 
 pub Refused is Shown {
   fn text(self) -> Text {
@@ -29,6 +34,8 @@ pub Refused is Shown {
       :output_is_input(name) => "{name} is both the archive and a file to put in it"
       :not_archive(name) => "{name} exists and isn't an archive, so it wasn't replaced"
       :exists(name) => "{name} is already in that folder, so it wasn't replaced"
+      :differs(name) =>
+        "{name} is already in that folder with other contents, so it wasn't replaced"
     }
   }
 }
@@ -197,7 +204,7 @@ pub fn unpack(archive: Path, path: Path, resume: Bool) {
   claim if not resume { finishing.finish never called }
 
   // A file is passed over only if one of its name and full size was just seen in the folder.
-  claim before unpacking.skip_file(entry) {
+  claim before check_same(_, entry) {
     last io.Folder.stat(_, name) returned some(found)
       and name == entry.name
       and found.kind is :file
@@ -255,12 +262,30 @@ fn step_for(found: io.Stat?, full_size: Size) -> Step {
 }
 
 fn take_step(step: Step, folder: io.Folder, entry: Entry, edit reader: FrameReader) {
+  claim if succeeds and step is :pass_over {
+    last unpacking.is_restored_in(file, compared) returned true
+      and file.name == folder.name_of(entry.name)
+      and compared == entry
+  }
+
   match step {
     :restore => save_new(folder, entry, edit reader)
-    :pass_over => unpacking.skip_file(entry, edit reader, (_, _) => {})
+    :pass_over => check_same(folder, entry, edit reader)
     :finish =>
       finishing.finish(folder, entry.name, add => unpacking.restore_file(entry, edit reader, add))
   }
+}
+
+// Fails unless the file in the folder is byte for byte the restored one.
+fn check_same(folder: io.Folder, entry: Entry, edit reader: FrameReader) {
+  claim never uses files except [files.read]
+
+  file = folder.open(entry.name)
+  first_look = file.stat()
+  if not unpacking.is_restored_in(file, entry, edit reader) { fail Refused.differs(entry.name) }
+
+  // Decoding takes a while, and another program may have changed what we'd already compared.
+  if folder.stat(entry.name) != first_look { fail file.error(:changed) }
 }
 
 // It's the rename that refuses a name that's taken. An earlier look would miss a recording that

@@ -853,6 +853,7 @@ test "damage is refused even in a file that's already here" with scenarios {
     var archive = bytes_of("day")
     archive[archive.size / 2] ^= 1
     write_file("day", archive)
+    if each(false, true) { write_file("a.DT1", line().reversed()) }
     expect run_command("unpack --resume day -o .")
       == CommandResult { ..refusal(1, "the archive is damaged"), stdout: "a.HD: already here\n" }
   })
@@ -861,7 +862,7 @@ test "damage is refused even in a file that's already here" with scenarios {
 test "resuming leaves the recording that a rounded line was made from" with scenarios {
   with_survey(() => {
     _ = succeed("pack -o day -e 99 a.DT1")
-    expect succeed("unpack --resume day -o .") == "a.DT1: already here\n"
+    expect run_command("unpack --resume day -o .") == differs("a.DT1")
     expect bytes_of("a.DT1") == line()
   })
 }
@@ -934,6 +935,30 @@ test "a recording that arrives over a short file isn't overwritten" with scenari
 
     if operation == 80 { expect arrival is none }  // So no operation was left out.
     expect read_file("home/a.HD") == if arrival is none { notes } else { "recording" }
+  })
+}
+
+test "a file that changes while it's compared isn't already here" with scenarios {
+  with_survey(() => {
+    _ = succeed("pack -o day a.HD")
+    change = each(Change.all)
+    var passed = List<Bool>()
+    for operation in 1..=40 {
+      main_host().run_function(() => io.remove("a.HD"))
+      write_file("a.HD", notes)
+      (result, changed) = sim.pause_at_file_operation(
+        operation,
+        1m,
+        () => run_command("unpack --resume day -o ."),
+        _ => make_change(change, "a.HD"),
+      )
+
+      if operation == 40 { expect changed is none }  // So no operation was left out.
+      if changed is not none { passed.push(result.stdout.contains("already here")) }
+    }
+
+    // The last operation looks for the archive's end, once the file is done.
+    expect passed.find(true) == passed.size - 1
   })
 }
 

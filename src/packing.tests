@@ -290,6 +290,23 @@ test "any other file comes back exactly" {
   expect unpack() == contents
 }
 
+test "one byte that differs from the restored file's is found, wherever it is" {
+  pack(source_of("a.DT1", made_up.line(made_up.noise(300, 70, 20_000)) + [1, 2, 3]), [50, 3, 0])
+  restored = unpack()
+  var found: List<List<u8>> = [restored, restored + [0], restored[..restored.size - 1]]
+  for at in [0, header_size, 70_000, restored.size - 4, restored.size - 1] {
+    found.push(restored)
+    found[found.size - 1][at] ^= 1
+  }
+
+  for contents in found {
+    io.save("found", contents)
+    var reader = FrameReader.open("archive")
+    entry = unpacking.next_entry(edit reader) else panic("there's one file")
+    expect unpacking.is_restored_in(io.open("found"), entry, edit reader) == (contents == restored)
+  }
+}
+
 test "a line's strength is that of its sound traces' samples" {
   // Shallow traces are read many at a time, and deep ones aren't.
   samples = each(40, 200)
