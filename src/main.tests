@@ -356,6 +356,16 @@ test "an allowance that only a faint stretch's loss would meet is refused" with 
   })
 }
 
+// Two faint traces, a burst and a dead trace.
+const burst_line: [u8] = embed "golden/burst.DT1"
+
+test "an allowance that only a burst's strength would meet is refused" with scenarios {
+  scenarios.run(main, autostart: false, files: [("BURST.DT1", burst_line)], () => {
+    result = run_command("pack -o day -a 500 BURST.DT1")
+    expect result.exit_code == 1 and result.stdout == "" and result.stderr.contains("too small")
+  })
+}
+
 test "a stretch has to be 32 or more, and needs an allowance" with scenarios {
   with_survey(() => {
     (options, named) = each(

@@ -113,9 +113,9 @@ line = LINE + bytes(4096)
 assert send_spoiled("power-cut", line)[start_of(2000) :] == line[start_of(2000) :]
 
 
-def with_bursts(height):
-    rng, samples = random.Random(height), array.array("h", LINE)
-    for trace in range(51, 2000, 100):
+def with_bursts(line, traces, height, seed):
+    rng, samples = random.Random(seed), array.array("h", line)
+    for trace in traces:
         for at in range((start_of(trace) + 128) // 2, start_of(trace + 1) // 2):
             samples[at] = max(-32768, min(32767, samples[at] + rng.randint(-height, height)))
     return samples.tobytes()
@@ -123,25 +123,53 @@ def with_bursts(height):
 
 # The clean line takes about 162,000 bytes with these errors.
 for height in (2000, 20_000):
-    send_spoiled(f"bursts-{height}", with_bursts(height))
+    send_spoiled(f"bursts-{height}", with_bursts(LINE, range(51, 2000, 100), height, seed=height))
     strata("pack", "-o", "line", "--error", "0:216,128:20,256:3,384:1", "day/LINE01.DT1")
     assert os.path.getsize("line") <= 210_000, (height, os.path.getsize("line"))
 
 
-def send_faint(first, allowance):
-    """Makes the line's echoes 30 times as faint from this trace on, and returns its stated errors."""
-    rng = random.Random(1)
+def faint_from(first):
+    """Makes the line's echoes 30 times as faint from this trace on."""
+    rng, line = random.Random(1), bytearray(LINE[: start_of(first)])
     traces = [array.array("h", LINE[at + 128 : at + TRACE_SIZE]) for at in range(0, len(LINE), TRACE_SIZE)]
     means = [sum(depth) / len(traces) for depth in zip(*traces)]
+    for number in range(first, len(traces) + 1):
+        faint = [mean + (x - mean) / 30 + rng.gauss(0, 2) for x, mean in zip(traces[number - 1], means)]
+        line += LINE[start_of(number) : start_of(number) + 128] + array.array("h", map(round, faint)).tobytes()
+    return bytes(line)
+
+
+def send_alone(name, line, allowance):
+    """Returns the line's stated errors."""
     with open("day/LINE01.DT1", "wb") as file:
-        file.write(LINE[: start_of(first)])
-        for number in range(first, len(traces) + 1):
-            faint = [mean + (x - mean) / 30 + rng.gauss(0, 2) for x, mean in zip(traces[number - 1], means)]
-            file.write(LINE[start_of(number) :][:128] + array.array("h", map(round, faint)).tobytes())
-    size, _, errors = send(f"faint-{first}", "--allowance", str(allowance), names=["LINE01.DT1"])
+        file.write(line)
+    size, _, errors = send(name, "--allowance", str(allowance), names=["LINE01.DT1"])
     assert size <= allowance, size
     return errors
 
 
-assert all(max(trace[96:128]) <= 13 for trace in send_faint(1201, 150_000)[1280:])
-send_faint(801, 200_000)
+def send_after_refusal(name, line, allowance):
+    """Expects the allowance to be too small, and sends the line in the size that's named instead."""
+    with open("day/LINE01.DT1", "wb") as file:
+        file.write(line)
+    command = [os.environ["PROGRAM"], "pack", "-o", name, "-a", str(allowance), "day/LINE01.DT1"]
+    refused = subprocess.run(command, capture_output=True, text=True)
+    assert refused.returncode == 1 and not os.path.exists(name), refused
+    return send_alone(name, line, int(re.search(r"takes ([\d,]+)", refused.stderr)[1].replace(",", "")))
+
+
+def largest(errors, traces, samples):
+    """Each range is its first and last, as `list` prints them."""
+    return max(max(trace[samples[0] : samples[1] + 1]) for trace in errors[traces[0] - 1 : traces[1]])
+
+
+assert largest(send_alone("faint-1201", faint_from(1201), 150_000), (1281, 2000), (96, 127)) <= 13
+FAINT = faint_from(801)
+send_alone("faint-801", FAINT, 200_000)
+
+# These allowances could only be met by giving up the clean traces' faint returns.
+EVERY_FOURTH = range(1, 2001, 4)
+errors = send_after_refusal("faint-noisy", with_bursts(FAINT, EVERY_FOURTH, 2000, seed=1), 400_000)
+assert largest(errors, (769, 1024), (96, 127)) <= 7
+errors = send_after_refusal("noisy", with_bursts(LINE, EVERY_FOURTH, 2000, seed=1), 330_000)
+assert largest(errors, (513, 768), (256, 287)) <= 14
