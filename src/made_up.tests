@@ -73,6 +73,43 @@ pub fn spoiled_pieces(recorded: [u8], samples: Size) -> List<Bool> {
   spoiled
 }
 
+// A line's traces as strength takes them, in which a spoiled piece or a lone burst is a dead trace.
+pub fn counted_traces(recorded: [u8], samples: Size) -> List<List<i16>> {
+  size = 128 + 2 * samples
+  traces = List.filled_by(recorded.size / size, number => List.filled_by(samples, depth => {
+    i16.wrap(recorded.load_le16(number * size + 128 + 2 * depth))
+  }))
+
+  spoiled = spoiled_pieces(recorded, samples)
+  sound = List.filled_by(traces.size, number => number).filter(number => not spoiled[number])
+  standing_out = List.filled_by(sound.size, k => {
+    k > 0
+      and traces.get(sound[k] + 1) is some(after)
+      and stands_out(traces[sound[k - 1]], traces[sound[k]], after)
+  })
+
+  var counted = noise(traces.size, samples, 0)
+  for k, number in sound {
+    if not standing_out[k] or standing_out[..k].last_items(2).has(true) {
+      counted[number] = traces[number]
+    }
+  }
+
+  counted
+}
+
+fn stands_out(before: [i16], trace: [i16], after: [i16]) -> Bool {
+  hits = List.filled_by(trace.size / 32, band => {
+    min(gap(trace, before, band), gap(trace, after, band)) > 4 * (gap(before, after, band) + 32)
+  })
+
+  hits.has(true) and 8 * hits.count(hit => hit) >= hits.size
+}
+
+fn gap(a: [i16], b: [i16], band: Size) -> Int {
+  List.filled_by(32, k => (Int(a[32 * band + k]) - b[32 * band + k]).abs()).sum()
+}
+
 // Whether each sample of a sound trace is within its band's error, and every other byte is the
 // same.
 pub fn is_faithful(restored: [u8], recorded: [u8], samples: Size, errors: [u16]) -> Bool {

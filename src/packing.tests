@@ -241,13 +241,7 @@ test "each stretch has the errors of its own strength, and comes back within the
   stated = stated_errors()
   expect made_up.is_faithful_by_trace(unpack(), recorded, 35, stated)
 
-  // A spoiled piece counts for as little as a dead trace.
-  spoiled = made_up.spoiled_pieces(recorded, 35)
-  traces = List.filled_by(spoiled.size, number => List.filled_by(35, depth => {
-    sample = recorded.load_le16(number * dt1.trace_size(35) + header_size + 2 * depth)
-    if spoiled[number] { i16(0) } else { i16.wrap(sample) }
-  }))
-
+  traces = made_up.counted_traces(recorded, 35)
   for (start, end) in made_up.plain_stretches(traces.size, length) {
     expect stated[start..end].all(errors => errors == stated[start])
     for band, limit in [MaxError(65535), 300] {
@@ -258,6 +252,60 @@ test "each stretch has the errors of its own strength, and comes back within the
       expect 2 * 32 * Int(stated[start][band]) <= plain
     }
   }
+}
+
+type Fate = quiet(u8) | loud | dead | bad_header
+
+// Only the traces around a stretch's end are live, so that it shows if even one is miscounted.
+test "strength leaves out just the real line's bursts, whatever lies around a stretch's end" (
+  fates: [Fate; 12],
+) {
+  var traces = made_up.noise(64, 32, 0)
+  for k, fate in fates {
+    height: i16 = match fate {
+      :quiet(step) => 20 + i16(step) / 8
+      :loud => 30_000
+      :dead | :bad_header => 0
+    }
+
+    traces[26 + k] = made_up.noise(fates.size, 32, height)[k]
+  }
+
+  var recorded = made_up.line(traces)
+  for k, fate in fates {
+    if fate is :bad_header { recorded.chunk(26 + k, dt1.trace_size(32)).fill(0) }
+  }
+
+  pack(source_of("a.DT1", recorded), [65535], Setting { length: 32, level: levels.half_level })
+  counted = made_up.counted_traces(recorded, 32)
+  for start in [0, 32] {
+    measured = strength.of_line(32, 32, (k, edit trace) => trace.copy_from(counted[start + k]))
+    expect stated_errors()[start] == [levels.error_at(levels.half_level, measured[0], 65535)]
+  }
+}
+
+type Period = Int where 3 <= it <= 9
+type LoudHeight = i16 where it >= 1000
+
+// This is about the harm, and doesn't know how bursts are found or traces are paired.
+test "lone bursts, however many and loud, give the clean traces no larger errors" (
+  period: Period,
+  height: LoudHeight,
+) {
+  var traces = made_up.layers(80, 128, 1.5, halving: 12.0), clean = List<List<i16>>()
+  for number, edit trace in traces {
+    if number % period == 1 and number < 79 {
+      trace = made_up.with_burst(trace, height)
+    } else {
+      clean.push(trace)
+    }
+  }
+
+  setting = Setting { length: stretches.whole_line, level: levels.half_level }
+  pack(source_of("a.DT1", made_up.line(clean)), [65535; 4], setting)
+  alone = stated_errors()[0]
+  pack(source_of("a.DT1", made_up.line(traces)), [65535; 4], setting)
+  expect stated_errors()[0] == alone
 }
 
 test "the errors may fall at a burst or a spoiled piece, or just after one" {
