@@ -24,16 +24,17 @@ None.
     every file is already here.
 11. When `pack` exits with 0, every input was unchanged at a last look, taken after all of them were
     read. That means the same file as at its first look, with the same size and modification time.
+12. Strength is measured without lone bursts.
 
 ## Other rules that a user would notice
 - Errors and slopes go by bands of 32 samples. A band takes the strictest `--error` of its samples.
 - With an allowance, a line is cut into stretches of 256 whole pieces, or `--stretch`'s number. A last
   one of under 32 joins the one before. A length that's too large to count is the same as `line`.
-- A stretch is measured as if it were a whole line, but its spoiled pieces are those of the real line.
-  So one with no two live, sound traces stays exact, unless `--error` allows otherwise.
+- A stretch is measured as if it were a whole line, but its spoiled pieces and bursts are those of the
+  real line. So one with no two other live traces stays exact, unless `--error` allows otherwise.
 - A band's strength is the median, along its stretch, of the mean difference between two traces. Each
-  32 traces are paired from the ends inward, so flat layers and ringing don't add to it, and nor do
-  glitches in up to a quarter of the live traces. Dead ones, whose samples are all 0, are passed over.
+  32 traces are paired from the ends inward, so flat layers and ringing don't add to it. Spoiled
+  pieces, bursts and dead traces, whose samples are all 0, are passed over before the pairing.
   A band that's the same in half of the pairs, or has none, as in a line of one trace, counts as a
   32nd of a unit, and so stays exact unless `--error` allows otherwise.
 - If everything fits exactly, nothing is rounded, and stretches take no room. What's left of an

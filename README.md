@@ -106,13 +106,16 @@ several times the room, and the day may need a larger allowance.
 
 ## Bursts of interference
 A lone burst is rounded within the stated errors, like any trace, but later traces aren't predicted
-from it, so it costs about its own size or less. A trace is taken for one if, in an eighth of its bands
-of 32 samples, it's over four times as far from each neighbor as they are from each other, and neither
-of the two traces before it was so.
+from it, so it costs about its own size or less. It doesn't count when strength is measured, so a line
+with many may need a larger allowance. A trace is taken for one if, in an eighth of its bands of 32
+samples, it's over four times as far from each neighbor as they are from each other, and neither of the
+two traces before it was so.
 
-**The limit.** That misses a burst in a line's first trace, in two traces running or just after
+**The limit.** That misses a burst in a line's first or last trace, in two traces running or just after
 another, one that's weaker or shorter than that, and any in traces of under 32 samples. Those still
-come back within the errors, but a loud one can cost fifty times its trace's size.
+come back within the errors, but a loud one can cost fifty times its trace's size. **Glitches that
+aren't taken for bursts can still raise the strength,** and so the errors of the clean traces in their
+stretch. `--error` protects against that.
 
 ## What's proved
 The proofs are about runs that finish. For most of the code, it's only tested that it doesn't crash.
@@ -142,8 +145,8 @@ allowance, each stretch but a line's last has the length that you asked for.
 | `--allowance` alone | also within half of that strength |
 
 At the same share and limit, a fainter depth never gets a larger error than a stronger one.
-- Measuring the strength is only tested. That includes using the stretch's own traces, leaving out
-  spoiled and dead ones, and not being misled by glitches in up to a quarter of the rest.
+- Measuring the strength is only tested. That includes using the stretch's own traces, and leaving out
+  bursts, spoiled pieces and dead traces.
 - So are reading the options, giving what's left of the allowance to the faintest depths, and printing
   the share and the errors.
 

@@ -1,6 +1,7 @@
 // Tells a lone burst of radio interference from the ground, which changes little between traces.
 //
-// A wrong answer can only cost bytes, since a burst is rounded within the same errors as any trace.
+// A burst is rounded within the same errors as any trace. But it's left out when strength is
+// measured, so one that's missed can raise those errors, as well as cost bytes.
 import ./bands { band_size }
 import ./slopes
 

@@ -7,7 +7,7 @@ import ./fitting { Rank, Setting }
 import ./frames { FrameWriter }
 import ./levels
 import ./limits { Limits }
-import ./packing { Planned, Source, Tally }
+import ./packing { PieceReader, Planned, Source, Tally }
 import ./rounding { MaxError }
 import ./saving { Saved }
 import ./search
@@ -85,10 +85,10 @@ fn take_census(files: [Planned], length: Length) -> Census {
   lines = files.filter(file => file.source.samples is not none)
   var census = Census.new(lines.sum(line => line.source.size / 2))
   for file in lines {
-    var start = 0
+    var reader = PieceReader.open(file.source), start = 0
     while start < file.source.trace_count() {
       stretch = file.source.stretch_at(start, length)
-      for band, strength in file.source.strengths(stretch) {
+      for band, strength in reader.strengths(stretch) {
         depth = min((file.source.samples else 0) - band * band_size, band_size)
         census.add(Cell {
           rank: Rank.of(file.number, stretch, band, strength),

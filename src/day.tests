@@ -21,7 +21,8 @@ test "an allowance between two levels is spent on the deepest of the faintest ba
   size = write_archive(plan, "day").0.size
   expect size == io.read("day").size and 96 * allowance <= 100 * size <= 100 * allowance
 
-  bands = sources[0].strengths(sources[0].stretch_at(0, stretches.whole_line))
+  var line = PieceReader.open(sources[0])
+  bands = line.strengths(sources[0].stretch_at(0, stretches.whole_line))
   var reader = FrameReader.open("day")
   errors = unpacking.next_entry(edit reader)?.errors else panic("the line has an entry")
   expect errors.has(0) and errors.has(1)
@@ -91,8 +92,9 @@ test "what's left goes to the faintest bands, in whichever stretch and line they
 
   stated = stated_errors()
   var finer = List<Int>(), coarser = List<Int>()
+  var lines = sources.map(source => PieceReader.open(source))
   for start in 0..256 by 32 {
-    strengths = sources[start / 128].strengths(sources[0].stretch_at(start % 128, 32))
+    strengths = lines[start / 128].strengths(sources[0].stretch_at(start % 128, 32))
     for band, strength in strengths {
       error = stated[start][band]
       if error == levels.error_at(level, strength, 65535) {

@@ -99,34 +99,8 @@ pub fn Source.stretch_at(self, start: Size, length: Length) -> Stretch {
   stretches.starting_at(start, @trace_count(), length)
 }
 
-// Returns the strength of each band in a stretch. A spoiled piece is passed over, as a dead trace
-// is, even if the bad piece that spoils it is in the next stretch.
-pub fn Source.strengths(self, stretch: Stretch) -> List<Strength> {
-  samples = @samples else return []
-  trace_size = dt1.trace_size(samples)
-  file = open_unchanged(@path, @stat)
-  read_size = trace_size
-    * if trace_size <= max_shallow_trace_size { shallow_traces_per_read } else { 2 }
-  var held = List<u8>(), held_from = 0
-  strength.of_line(samples, stretch.end - stretch.start, (number, edit trace) => {
-    start = (stretch.start + number) * trace_size
-    end = min(start + 2 * trace_size, @size)
-    if start < held_from or end > held_from + held.size {
-      held = file.read_exact(start, min(read_size, @size - start)) else fail file.error(:changed)
-      held_from = start
-    }
-
-    bytes = held[start - held_from..end - held_from]
-    if dt1.is_spoiled(bytes, samples) {
-      trace.fill(0)
-    } else {
-      dt1.read_samples(bytes[header_size..trace_size], edit trace)
-    }
-  })
-}
-
 // Reads a file's whole pieces in order, which leaves the rest of it in `input`.
-type PieceReader {
+pub type PieceReader {
   source: Source,
   file: io.File,
   input: io.Reader,
@@ -134,7 +108,7 @@ type PieceReader {
   after: List<i16>,
 }
 
-fn PieceReader.open(source: Source) -> PieceReader {
+pub fn PieceReader.open(source: Source) -> PieceReader {
   file = open_unchanged(source.path, source.stat)
   input = file.reader()
   after = List.filled(source.samples else 0, i16(0))
@@ -159,6 +133,34 @@ fn PieceReader.read(edit self, edit header: [u8], edit trace: [i16]) -> Kind {
   kind
 }
 
+// Reads the next stretch, and returns the strength of each band in it. A spoiled piece or a burst
+// is passed over, as a dead trace is, even if it takes another stretch's pieces to tell.
+pub fn PieceReader.strengths(edit self, stretch: Stretch) -> List<Strength> {
+  samples = @source.samples else return []
+  trace_size = dt1.trace_size(samples)
+  if @input.position() != stretch.start * trace_size { panic("stretches are measured in order") }
+
+  read_size = trace_size
+    * if trace_size <= max_shallow_trace_size { shallow_traces_per_read } else { 1 }
+  var header = [u8(0); header_size], held = List<u8>(), held_from = 0
+  strength.of_line(samples, stretch.end - stretch.start, (number, edit trace) => {
+    start = (stretch.start + number) * trace_size
+    if start == @input.position() {
+      if @read(edit header, edit trace) is not :sound { trace.fill(0) }
+      return
+    }
+
+    // It's a sound trace that's wanted again, to be compared.
+    if start < held_from or start + trace_size > held_from + held.size {
+      size = min(read_size, @source.size - start)
+      held = @file.read_exact(start, size) else fail @file.error(:changed)
+      held_from = start
+    }
+
+    dt1.read_samples(held[start - held_from..][header_size..trace_size], edit trace)
+  })
+}
+
 // A file, its place in the day, and the largest error that each of its bands may have.
 pub data Planned { number: Size, source: Source, limits: List<MaxError> }
   where limits.size == band_count(source.samples else 0)
@@ -166,18 +168,25 @@ pub data Planned { number: Size, source: Source, limits: List<MaxError> }
 // Returns the error of each band in a stretch. With no setting, they're the limits.
 //
 // The stretch is measured again each time that it's packed, so that nothing is kept for it.
-fn Planned.errors_in(self, stretch: Stretch, setting: Setting?) -> List<MaxError> {
+fn Planned.errors_in(
+  self,
+  stretch: Stretch,
+  setting: Setting?,
+  edit ahead: PieceReader,
+) -> List<MaxError> {
+  proved require ahead.source == @source
+  claim ahead.source == @source
   claim if succeeds { @allows(result) }
   claim if succeeds and setting is some(chosen) {
-    last Source.strengths(source, measured) returned strengths
-      and source == @source
+    last PieceReader.strengths(reader, measured) returned strengths
+      and reader.source == @source
       and measured == stretch
       and strengths.size == result.size
       and every band, error in result { chosen.allows(error, strengths[band]) }
   }
 
   chosen = setting else return @limits
-  strengths = @source.strengths(stretch)
+  strengths = ahead.strengths(stretch)
   List.filled_by(@limits.size, band => {
     chosen.error(Rank.of(@number, stretch, band, strengths[band]), @limits[band])
   })
@@ -243,7 +252,10 @@ pub fn write_file(
 
   source = file.source
   length = setting?.length else stretches.whole_line
-  var stretch = source.stretch_at(0, length), errors = file.errors_in(stretch, setting)
+
+  // Each stretch is measured before it's coded, by a reader of its own.
+  var ahead = PieceReader.open(source), stretch = source.stretch_at(0, length)
+  var errors = file.errors_in(stretch, setting, edit ahead)
   writer.write(source.entry(errors).encode(), add)
 
   samples = source.samples else 0
@@ -263,7 +275,7 @@ pub fn write_file(
 
     if number == stretch.end {
       stretch = source.stretch_at(number, length)
-      before = replace(edit errors, file.errors_in(stretch, setting))
+      before = replace(edit errors, file.errors_in(stretch, setting, edit ahead))
       if errors != before {
         block.flush(edit writer, add)
         writer.write(records.encode_change(errors), add)

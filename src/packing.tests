@@ -21,7 +21,8 @@ fn pack(source: Source, limits: [MaxError], setting: Setting? = none) {
 }
 
 fn strengths_of(source: Source) -> List<Strength> {
-  source.strengths(source.stretch_at(0, stretches.whole_line))
+  var reader = PieceReader.open(source)
+  reader.strengths(source.stretch_at(0, stretches.whole_line))
 }
 
 fn unpack() -> List<u8> {
@@ -380,7 +381,9 @@ test "a stretch is measured as a line of its own, but the next one may spoil its
     (67, 100, copy traces[68..]),
   )
 
-  measured = source_of("a.DT1", recorded).strengths(Stretch { start, end })
+  var reader = PieceReader.open(source_of("a.DT1", recorded))
+  _ = reader.strengths(Stretch { start: 0, end: start })
+  measured = reader.strengths(Stretch { start, end })
   expect measured == strengths_of(source_of("b.DT1", made_up.line(sound)))
 }
 

@@ -2,8 +2,8 @@
 //
 // Traces that are near each other are compared in pairs, so that what's the same in all of them,
 // such as the receiver's offset and the antennas' ringing, doesn't count. A band's strength is the
-// median of those comparisons. No trace is in two pairs, so a buried pipe or a glitch would have to
-// be in over a quarter of the traces to make a faint depth seem strong.
+// median of those comparisons. No trace is in two pairs, so a buried pipe or a glitch spoils only
+// one for each trace that it's in. Each still moves the median toward the strongest of the rest.
 import ./bands { band_count, band_size }
 
 // A group is paired from its ends inward, so that its pairs are at all distances.
@@ -23,7 +23,8 @@ type Gauge { counts: List<[Size; class_count]> }
 // Returns each band's strength, rounded down. A band that nothing is known of counts as the
 // faintest.
 //
-// `read_trace` fetches one of the `count` traces by its number, so only two are held at once.
+// `read_trace` fetches one of the `count` traces by its number, so only two are held at once. It's
+// asked for each in order, and for a live one once more.
 pub fn of_line<E>(
   samples: Size,
   count: Size,
