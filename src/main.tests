@@ -359,9 +359,13 @@ test "an allowance that only a faint stretch's loss would meet is refused" with 
 // Two faint traces, a burst and a dead trace.
 const burst_line: [u8] = embed "golden/burst.DT1"
 
-test "an allowance that only a burst's strength would meet is refused" with scenarios {
-  scenarios.run(main, autostart: false, files: [("BURST.DT1", burst_line)], () => {
-    result = run_command("pack -o day -a 500 BURST.DT1")
+// Twelve faint traces, each 1,024 above the one before.
+const drift_line: [u8] = embed "golden/drift.DT1"
+
+test "an allowance that only a burst's or a drift's strength would meet is refused" with scenarios {
+  (recorded, allowance) = each((burst_line, 500), (drift_line, 800))
+  scenarios.run(main, autostart: false, files: [("a.DT1", recorded)], () => {
+    result = run_command("pack -o day -a {allowance} a.DT1")
     expect result.exit_code == 1 and result.stdout == "" and result.stderr.contains("too small")
   })
 }

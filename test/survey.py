@@ -1,6 +1,7 @@
 #!/usr/bin/env python3
 """Sends a made-up survey through the built program, and checks what comes home."""
 import array
+import math
 import os
 import random
 import re
@@ -173,3 +174,19 @@ errors = send_after_refusal("faint-noisy", with_bursts(FAINT, EVERY_FOURTH, 2000
 assert largest(errors, (769, 1024), (96, 127)) <= 7
 errors = send_after_refusal("noisy", with_bursts(LINE, EVERY_FOURTH, 2000, seed=1), 330_000)
 assert largest(errors, (513, 768), (256, 287)) <= 14
+
+
+def with_offsets(offset_of):
+    samples = array.array("h", LINE)
+    for trace in range(1, 2001):
+        offset = round(offset_of(trace))
+        for at in range((start_of(trace) + 128) // 2, start_of(trace + 1) // 2):
+            samples[at] += offset
+    return samples.tobytes()
+
+
+errors = send_alone("drift", with_offsets(lambda trace: 500 * math.sin(trace / 50)), 150_000)
+assert largest(errors, (769, 1024), (448, 479)) <= 2
+jitter = random.Random(1)
+errors = send_after_refusal("jitter", with_offsets(lambda _: jitter.gauss(0, 100)), 150_000)
+assert largest(errors, (769, 1024), (448, 479)) <= 2
