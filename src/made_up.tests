@@ -164,8 +164,8 @@ pub fn plain_strength(traces: [List<i16>], band: Size) -> Int {
   for group in traces.filter(trace => trace.any(sample => sample != 0)).chunks(32) {
     for k in 0..group.size / 2 {
       (a, b) = (group[k], group.reversed()[k])
-      var total = 0
-      for depth in start..end { total += (Int(a[depth]) - b[depth]).abs() }
+      differences = List.filled_by(end - start, at => Int(a[start + at]) - b[start + at]).sorted()
+      total = differences.sum(difference => (difference - differences[(end - start - 1) / 2]).abs())
       means.push(max(32 * total / (end - start), 1))
     }
   }

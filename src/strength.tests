@@ -18,6 +18,7 @@ test "it's within an eighth below the plain version" (first: [i16; 35], rest: Li
 test "so it is for a long line, and for the largest differences" {
   expect_near_plain(made_up.layers(100, 100, 1.5, halving: 10.0))
   expect_near_plain([[-32768], [32767]])
+  expect_near_plain([[-32768, 32767], [32767, -32768]])
 }
 
 test "ringing, glitches and dead traces barely change the strength of a faint band" {
@@ -92,4 +93,29 @@ test "dead traces change nothing, however many there are" (count: TraceCount, pl
   var traces = copy live
   for place in places { traces.insert(place % (traces.size + 1), List.filled(35, 0)) }
   expect measure(traces) == measure(live)
+}
+
+// So is this, which doesn't know how an offset is found.
+type HalfSample = i16 where -16384 <= it < 16384
+
+test "offsets change nothing, whatever each trace has in each band" (
+  first: [HalfSample; 35],
+  rest: List<([HalfSample; 35], [HalfSample; 2])>,
+) {
+  var level = [List.filled_by(35, depth => i16(first[depth]))].list(), shifted = copy level
+  for (trace, offsets) in rest {
+    recorded = List.filled_by(35, depth => i16(trace[depth]))
+    moved = List.filled_by(35, depth => trace[depth] + offsets[depth / band_size])
+    level.push(recorded)
+
+    // A dead trace isn't compared at all, so an offset mustn't make one or end one.
+    is_live = recorded.any(sample => sample != 0) and moved.any(sample => sample != 0)
+    shifted.push(if is_live { moved } else { recorded })
+  }
+
+  expect measure(shifted) == measure(level)
+}
+
+test "a band of one sample has no strength" {
+  expect measure(made_up.noise(40, each(1, 33), 30_000)).last() == 1
 }
