@@ -24,7 +24,7 @@ None.
     every file is already here.
 11. When `pack` exits with 0, every input was unchanged at a last look, taken after all of them were
     read. That means the same file as at its first look, with the same size and modification time.
-12. Strength is measured without lone bursts.
+12. Strength is measured without lone bursts, and without any offset between two traces.
 
 ## Other rules that a user would notice
 - Errors and slopes go by bands of 32 samples. A band takes the strictest `--error` of its samples.
@@ -32,11 +32,12 @@ None.
   one of under 32 joins the one before. A length that's too large to count is the same as `line`.
 - A stretch is measured as if it were a whole line, but its spoiled pieces and bursts are those of the
   real line. So one with no two other live traces stays exact, unless `--error` allows otherwise.
-- A band's strength is the median, along its stretch, of the mean difference between two traces. Each
-  32 traces are paired from the ends inward, so flat layers and ringing don't add to it. Spoiled
-  pieces, bursts and dead traces, whose samples are all 0, are passed over before the pairing.
-  A band that's the same in half of the pairs, or has none, as in a line of one trace, counts as a
-  32nd of a unit, and so stays exact unless `--error` allows otherwise.
+- A band's strength is the median, along its stretch, of the mean difference between two traces, once
+  the median of their signed differences in that band is taken out of each. Each 32 traces are paired
+  from the ends inward. So flat layers, ringing and offsets don't add to it. Spoiled pieces, bursts and
+  dead traces, whose samples are all 0, are passed over before the pairing.
+- A band that differs only by an offset in half of the pairs, as a band of one sample does, or that has
+  no pairs, counts as a 32nd of a unit. So it stays exact unless `--error` allows otherwise.
 - If everything fits exactly, nothing is rounded, and stretches take no room. What's left of an
   allowance goes to the faintest bands of any stretch. Among equals it goes to the deepest, and then
   to the earliest in the day.

@@ -46,6 +46,9 @@ the one before. `--stretch N`, or `-s N`, sets the length, to any whole number f
 for one stretch in each line. Each change of errors takes about 30 bytes of the allowance, and one or
 two more for each 32 samples of depth.
 
+Strength is how much nearby traces differ at a depth, apart from any offset between them. So a receiver
+whose offset drifts doesn't add to it.
+
 **Ground can change inside a stretch,** and the median strength still decides there. `pack` doesn't
 look for the boundary, so where a depth is strong along most of a stretch, its faint part can be
 rounded away. A shorter stretch narrows that, and `--error` protects against it.

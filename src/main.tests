@@ -344,15 +344,20 @@ test "damage in a line's last stretch keeps its first from being listed" with sc
   })
 }
 
-// One stretch for the line would fit, by rounding away the noise in its last third.
+// One stretch for the line would fit, by rounding away the noise in its last third, unless the rest
+// differ only by offsets.
 test "an allowance that only a faint stretch's loss would meet is refused" with scenarios {
   with_survey(() => {
-    var traces = List.filled_by(64, number => List.filled(128, i16(0x3061 + 256 * number)))
+    (every_nth, allowance, exit_code_as_one) = each((2, 2000, 0), (1, 800, 1))
+    var traces = List.filled_by(64, number => List.filled_by(128, depth => {
+      i16(0x3061 + if depth % every_nth == 0 { 256 * number } else { 0 })
+    }))
+
     for trace in made_up.noise(32, 128, 32) { traces.push(trace.map(sample => sample + 0x6f50)) }
     write_file("F.DT1", made_up.line(traces))
-    result = run_command("pack -o day -a 800 -s 32 F.DT1")
+    result = run_command("pack -o day -a {allowance} -s 32 F.DT1")
     expect result.exit_code == 1 and result.stdout == "" and result.stderr.contains("too small")
-    _ = succeed("pack -o day -a 800 -s line F.DT1")
+    expect run_command("pack -o day -a {allowance} -s line F.DT1").exit_code == exit_code_as_one
   })
 }
 

@@ -1,9 +1,10 @@
 // Measures how strong a line's returns are in each band.
 //
 // Traces that are near each other are compared in pairs, so that what's the same in all of them,
-// such as the receiver's offset and the antennas' ringing, doesn't count. A band's strength is the
-// median of those comparisons. No trace is in two pairs, so a buried pipe or a glitch spoils only
-// one for each trace that it's in. Each still moves the median toward the strongest of the rest.
+// such as the antennas' ringing, doesn't count. Nor does an offset between the two, since the
+// receiver's may drift. A band's strength is the median of those comparisons. No trace is in two
+// pairs, so a buried pipe or a glitch spoils only one for each trace that it's in. Each still moves
+// the median toward the strongest of the rest.
 import ./bands { band_count, band_size }
 
 // A group is paired from its ends inward, so that its pairs are at all distances.
@@ -57,13 +58,41 @@ simd fn Gauge.compare(edit self, trace: [i16], partner: [i16]) {
 
   for band, edit counts in @counts {
     samples = trace.chunk_up_to(band, band_size)
-    others = partner.chunk_up_to(band, band_size)
-    var total = u32(0)
-    for i in 0..samples.size { total += (i32(samples[i]) - others[i]).abs() }
+    total = total_difference(samples, partner.chunk_up_to(band, band_size))
 
     // A difference of 0 counts too, or a quiet band would be judged by its one glitch.
-    counts[class_of(max(Int(total) * strength_per_unit / samples.size, 1))] += 1
+    counts[class_of(max(total * strength_per_unit / samples.size, 1))] += 1
   }
+}
+
+// Adds up the differences in a band, once their median is taken out of each.
+inline fn total_difference(samples: [i16], others: [i16]) -> Int {
+  require 0 < samples.size <= band_size, others.size == samples.size
+
+  var differences = [i32.max_value(); band_size]
+  for i in 0..samples.size { differences[i] = i32(samples[i]) - others[i] }
+  offset = nth_smallest(differences, samples.size / 2)
+
+  var total = u32(0)
+  for i in 0..samples.size { total += (differences[i] - offset).abs() }
+  total
+}
+
+// `n` counts from 0. With vectors, comparing every two values is quicker than selecting or sorting.
+inline fn nth_smallest(values: [i32; band_size], n: Size) -> i32 {
+  var smaller = [i32(0); band_size]
+  for other in values {
+    for i in 0..band_size {
+      smaller[i] += if other < values[i] { 1 } else { 0 }
+    }
+  }
+
+  var found = i32.min_value()
+  for i in 0..band_size {
+    found = max(found, if smaller[i] <= n { values[i] } else { i32.min_value() })
+  }
+
+  found
 }
 
 fn median(counts: [Size; class_count]) -> Class {

@@ -95,12 +95,12 @@ check("shallow.DT1", shallow, 75, 16_000, is_exact=False)
 
 # The errors change at nearly every one of the long line's 16,000 stretches.
 heights = [rng.randrange(100, 30_000) for _ in range(125)]
-patchy = b"".join(header(1) + struct.pack("<h", rng.randrange(heights[n // 32])) for n in range(4000))
+patchy = b"".join(header(2) + struct.pack("<2h", 0, rng.randrange(heights[n // 32])) for n in range(4000))
 check("patchy.DT1", patchy, 128, 7_000, is_exact=False, options=["--stretch", "32"])
 
 # Half of these have a bad header, or are just before one, and they're kept exactly.
 spoiled = b"".join((bytes(128) if n % 4 == 3 else header(2)) + rng.randbytes(4) for n in range(4000))
-check("spoiled.DT1", spoiled, 75, 21_600, is_exact=False)
+check("spoiled.DT1", spoiled, 75, 22_000, is_exact=False)
 
 # Other files are carried as they are, and these bytes don't shrink.
 check("photo.JPG", rng.randbytes(400_000), 40, 500_000, is_exact=True)
