@@ -524,6 +524,7 @@ test "an option that's given twice is refused, in either spelling" with scenario
         "pack -o day --out other a.DT1",
         "unpack sent --out day -o other",
         "unpack sent --resume --resume -o day",
+        "list --by-stretch --by-stretch sent",
       )
     )
 
