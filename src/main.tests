@@ -533,6 +533,37 @@ test "an option that's given twice is refused, in either spelling" with scenario
   })
 }
 
+// The options come from the help, so one that's added later is tried too.
+test "every option of every command is taken once, and refused twice" with scenarios {
+  with_survey(() => {
+    _ = succeed("pack -o sent a.HD")
+    command = each("pack a.HD", "list sent", "unpack sent")
+    options = succeed("{command} --help").lines().filter_map(row => {
+      option = (try row.cut_text("--").1).cut_text("  ").0
+      (name, value) = option.cut(' ')
+      if name == "help" { return none }
+
+      // This will do for a file, a folder, a size, an error or a length.
+      ("--{name}", if value is none { "--{name}" } else { "--{name} 999" })
+    })
+
+    once = "{command} {options.map(option => option.1).join(" ")}"
+    expect not options.is_empty()
+    for (name, again) in options {
+      expect run_command("{once} {again}") == refusal(2, "{name} was given twice (see --help)")
+    }
+
+    _ = succeed(once)
+  })
+}
+
+test "a file that's named like an option isn't a repeat of it" with scenarios {
+  with_survey(() => {
+    _ = succeed("pack -o ./--by-stretch a.HD")
+    expect succeed("list --by-stretch -- --by-stretch") == "a.HD: 27 bytes, exact\n"
+  })
+}
+
 test "names that differ only in capitals are refused, in any alphabet" with scenarios {
   with_survey(() => {
     (first, second) = each(("Écran.HD", "écran.HD"), ("ВАДИ.HD", "вади.HD"), ("ΟΔΟΣ", "οδος"))
