@@ -48,7 +48,6 @@ None.
 - In an allowance, K and M are powers of 1,000, and KiB and MiB of 1,024. One that ends in a small
   `b`, which on a link's bill means bits, is refused.
 - An option that's given twice is refused, in either spelling, and even with the same value.
-  `--by-stretch` is the exception.
 - A slope is in quarters of a sample, up to 8 samples a trace. A band inherits the slope measured in
   the trace before, and one is stored only to override that. It has to pay for itself in that band,
   whatever it does to later ones.

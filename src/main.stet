@@ -98,9 +98,14 @@ fn report(exit_code: u8, message: Str) -> u8 {
 }
 
 // `reject_repeats` only covers options that take a value.
-fn is_repeated(flag: Str) -> Bool {
-  arguments = Env.args().map(argument => "{argument}")
-  arguments[..arguments.find("--") else arguments.size].count(argument => argument == flag) > 1
+fn repeated_flag() -> Text? {
+  var seen = Set<Text>()
+  for argument in Env.args().map(argument => "{argument}") {
+    if argument == "--" { break }
+    if argument.starts_with("--") and not seen.add(argument) { return argument }
+  }
+
+  none
 }
 
 fn main() -> u8 {
@@ -109,8 +114,8 @@ fn main() -> u8 {
     return cli.report(cli.invalid("strata", "--stretch needs --allowance"))
   }
 
-  if is_repeated("--resume") {
-    return cli.report(cli.invalid("strata", "--resume was given twice"))
+  if repeated_flag() is some(flag) {
+    return cli.report(cli.invalid("strata", "{system.unquoted_line(flag)} was given twice"))
   }
 
   run(command) catch failure {
