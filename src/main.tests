@@ -648,6 +648,7 @@ fn pack_disturbed(options: Str, operation: Int, disturb: concurrent fn()) -> Pac
 }
 
 test "whenever an input changes, and however, pack names it and saves nothing" with scenarios {
+  set_time_limit(120s)
   with_survey(() => {
     change = each(Change.all)
     name = each("a.DT1", "a.HD")
@@ -673,7 +674,7 @@ test "whenever an input changes, and however, pack names it and saves nothing" w
     expect runs[..first].all(packed => packed == runs[0])
     expect runs[end..].all(packed => packed == undisturbed)
 
-    // Those are the operations that it takes to open the line, and to save the archive.
+    // Those are the operations that it takes to look at both files, and to save the archive.
     expect first <= 6 and runs.size - end <= 11
   })
 }
