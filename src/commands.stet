@@ -204,6 +204,7 @@ pub fn unpack(archive: Path, path: Path, resume: Bool) {
   claim if not resume { finishing.finish never called }
 
   // A file is passed over only if one of its name and full size was just seen in the folder.
+  claim never uses unpacking.skip_file
   claim before check_same(_, entry) {
     last io.Folder.stat(_, name) returned some(found)
       and name == entry.name
