@@ -31,7 +31,7 @@ None.
 - With an allowance, a line is cut into stretches of 256 whole pieces, or `--stretch`'s number. A last
   one of under 32 joins the one before. A length that's too large to count is the same as `line`.
 - A stretch is measured as if it were a whole line, but its spoiled pieces and bursts are those of the
-  real line. So one with no two other live traces stays exact, unless `--error` allows otherwise.
+  real line. So one with no two traces that count stays exact, unless `--error` allows otherwise.
 - A band's strength is the median, along its stretch, of the mean difference between two traces, once
   the median of their signed differences in that band is taken out of each. Each 32 traces are paired
   from the ends inward. So flat layers, ringing and offsets don't add to it. Spoiled pieces, bursts and

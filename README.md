@@ -56,8 +56,8 @@ rounded away. A shorter stretch narrows that, and `--error` protects against it.
 **An input mustn't change during `pack`.** It looks at each one first, and again once it has read them
 all, just before it saves. If one has another size or modification time, or was replaced or removed, it
 names it and exits with 2. No archive is saved, and an earlier one is left as it was. It can't see a
-change that keeps both size and time, or one that comes after its last look. A card's clock may only
-tick every 2 seconds.
+change that keeps both size and time, or one that comes after its last look. A memory card may keep
+times only to 2 seconds.
 
 It exits with 1 if the allowance is too small or an archive is damaged, and with 2 for a wrong
 argument or a file that can't be read or written.
@@ -149,7 +149,7 @@ allowance, each stretch but a line's last has the length that you asked for.
 
 At the same share and limit, a fainter depth never gets a larger error than a stronger one.
 - Measuring the strength is only tested. That includes using the stretch's own traces, and leaving out
-  bursts, spoiled pieces and dead traces.
+  offsets, bursts, spoiled pieces and dead traces.
 - So are reading the options, giving what's left of the allowance to the faintest depths, and printing
   the share and the errors.
 

@@ -99,7 +99,8 @@ pub fn Source.stretch_at(self, start: Size, length: Length) -> Stretch {
   stretches.starting_at(start, @trace_count(), length)
 }
 
-// Reads a file's whole pieces in order, which leaves the rest of it in `input`.
+// Reads a file's whole pieces in order, which leaves the rest of it in `input`. That works only
+// while `file` is open.
 pub type PieceReader {
   source: Source,
   file: io.File,
