@@ -427,6 +427,10 @@ test "files that can't be packed" with scenarios {
   with_survey(() => {
     write_file("b/A.hd", "")
     expect run_command("pack -o day a.HD b/A.hd") == refusal(2, "two of the files are named A.hd")
+    write_file("notes.txt", "Wadi floor, dry. Line 3 was walked twice.\n")
+    write_file("grid2/NOTES.TXT", "Second grid.\n")
+    expect run_command("pack -o day notes.txt grid2/NOTES.TXT")
+      == refusal(2, "two of the files are named NOTES.TXT")
     expect run_command("pack -o day c.DT1") == refusal(2, "c.DT1: no such file or folder")
     expect run_command("pack -o day b") == refusal(2, "b: it's a folder")
     expect run_command("pack -o day -e 5:1 a.DT1").exit_code == 2
@@ -1099,5 +1103,69 @@ test "an archive of any format can be resumed" with scenarios {
     expect succeed("unpack --resume sent -o home") == "line.DT1: finished\n"
     expect succeed("unpack --resume sent -o home") == "line.DT1: already here\n"
     expect bytes_of("home/line.DT1") == whole
+  })
+}
+
+// Three noisy traces of 128 samples.
+const three_traces: [u8] = embed "golden/three_traces.DT1"
+
+// Seventy traces of 32 samples, which are strong at first and then faint.
+const two_stretches: [u8] = embed "golden/two_stretches.DT1"
+
+test "a rounded line is listed by band, and replaces no recording at either end" with scenarios {
+  scenarios.run(main, autostart: false, files: [("Z.DT1", three_traces)], () => {
+    expect succeed("pack -o day -e 0:20,40:3,96:0 Z.DT1") == "packed 1,152 bytes into 800\n"
+    expect succeed("list day") == """
+      Z.DT1: 3 traces of 128 samples
+        samples 0-31: within 20
+        samples 32-95: within 3
+        samples 96-127: exact
+
+      """
+
+    write_file("home/Z.DT1", "Another day's line.\n")
+    expect run_command("unpack --resume day -o home") == taken("Z.DT1")
+    expect run_command("pack -o Z.DT1 day")
+      == refusal(2, "Z.DT1 exists and isn't an archive, so it wasn't replaced")
+  })
+}
+
+test "the search ends at a known size and share for a line of one stretch" with scenarios {
+  scenarios.run(main, autostart: false, files: [("Z.DT1", three_traces)], () => {
+    expect succeed("pack -o day -a 580 Z.DT1") == """
+      packed 1,152 bytes into 576
+      errors are at most 3.33% of the strength at each depth
+
+      """
+  })
+}
+
+test "the search ends at a known size and errors for a line of two stretches" with scenarios {
+  scenarios.run(main, autostart: false, files: [("L.DT1", two_stretches)], () => {
+    expect succeed("pack -o day -a 1.5K -s 32 L.DT1") == """
+      packed 13,440 bytes into 1,485
+      errors are at most 28.91% of the strength at each depth
+      slopes stored: 10, which cost 75 bits and saved 154
+
+      """
+
+    expect succeed("list --by-stretch day") == """
+      L.DT1: 70 traces of 32 samples
+        traces 1-32
+          samples 0-31: within 370
+        traces 33-70
+          samples 0-31: within 4
+
+      """
+  })
+}
+
+test "damage is reported even in a file whose name is taken" with scenarios {
+  with_survey(() => {
+    _ = succeed("pack -o day a.DT1")
+    write_file("short", bytes_of("day")[..1000])
+    write_file("home/a.DT1", line() + [0])
+    expect run_command("{each("unpack", "unpack --resume")} short -o home")
+      == refusal(1, "the archive is cut short")
   })
 }
