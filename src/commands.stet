@@ -12,9 +12,9 @@ import ./frames { FrameReader }
 import ./levels
 import ./limits { Limits }
 import ./model { cost_per_bit }
-import ./packing { Source }
 import ./records { Entry, FileName }
 import ./rounding { MaxError }
+import ./sources { Source }
 import ./stretches { Length }
 import ./traces { SlopeTally }
 import ./unpacking

@@ -7,10 +7,11 @@ import ./fitting { Rank, Setting }
 import ./frames { FrameWriter }
 import ./levels
 import ./limits { Limits }
-import ./packing { PieceReader, Planned, Source, Tally }
+import ./packing { PieceReader, Planned, Tally }
 import ./rounding { MaxError }
 import ./saving { Saved }
 import ./search
+import ./sources { Source }
 import ./stretches { Length }
 
 // `fit` is what the search found, if there was an allowance.

@@ -3,6 +3,7 @@ import system { FakeDisk }
 import tasks
 import ./frames { FrameReader }
 import ./made_up
+import ./sources { Source }
 import ./unpacking
 
 with Fs, Disk, FileInfo, FileControl = FakeDisk.new()
