@@ -163,7 +163,7 @@ fn list_largest(entry: Entry, edit reader: FrameReader) {
   })
 
   print_heading(entry)
-  if entry.trace_count() > 0 { print_errors("  ", entry.samples, largest) }
+  if entry.line is some(line) and line.trace_count > 0 { print_errors("  ", line.samples, largest) }
 }
 
 // It reads the file twice, since holding the stretches until it's checked would take memory for
@@ -172,20 +172,20 @@ fn list_stretches(entry: Entry, edit reader: FrameReader) {
   reader.look_ahead((edit ahead) => unpacking.skip_file(entry, edit ahead, (_, _) => {}))
   print_heading(entry)
   unpacking.skip_file(entry, edit reader, (run, errors) => {
+    line = entry.line else panic("only a line has traces")
     Console.print("  traces {run.start + 1}-{run.end}")
-    print_errors("    ", entry.samples, errors)
+    print_errors("    ", line.samples, errors)
   })
 }
 
 fn print_heading(entry: Entry) {
   name = printf.replace_control_chars(entry.name)
-  if entry.trace_count() == 0 {
+  if entry.line is some(line) and line.trace_count > 0 {
+    traces = line.trace_count.with_noun("trace", "traces")
+    Console.print("{name}: {traces} of {line.samples.with_noun("sample", "samples")}")
+  } else {
     Console.print("{name}: {entry.size.with_noun("byte", "bytes")}, exact")
-    return
   }
-
-  traces = entry.trace_count().with_noun("trace", "traces")
-  Console.print("{name}: {traces} of {entry.samples.with_noun("sample", "samples")}")
 }
 
 fn print_errors(indent: Str, samples: Size, errors: [MaxError]) {

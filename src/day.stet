@@ -75,7 +75,13 @@ pub spec fn is_exact(files: [Planned]) -> Bool {
 }
 
 pub spec fn keeps_limits(files: [Planned], limits: Limits) -> Bool {
-  every file in files { limits.are_kept_by(file.source.samples else 0, file.limits) }
+  every file in files {
+    if file.source.line is some(line) {
+      limits.are_kept_by(line.samples, file.limits)
+    } else {
+      file.limits.is_empty()
+    }
+  }
 }
 
 spec fn keeps_half(plan: Plan) -> Bool {
@@ -83,14 +89,15 @@ spec fn keeps_half(plan: Plan) -> Bool {
 }
 
 fn take_census(files: [Planned], length: Length) -> Census {
-  lines = files.filter(file => file.source.samples is not none)
-  var census = Census.new(lines.sum(line => line.source.size / 2))
-  for file in lines {
+  lines = files.filter(file => file.source.line is not none)
+  var census = Census.new(lines.sum(file => file.source.size / 2))
+  for file in files {
+    line = file.source.line else continue
     var reader = PieceReader.open(file.source), start = 0
-    while start < file.source.trace_count() {
-      stretch = file.source.stretch_at(start, length)
+    while start < line.trace_count {
+      stretch = stretches.starting_at(start, line.trace_count, length)
       for band, strength in reader.strengths(stretch) {
-        depth = min((file.source.samples else 0) - band * band_size, band_size)
+        depth = min(line.samples - band * band_size, band_size)
         census.add(Cell {
           rank: Rank.of(file.number, stretch, band, strength),
           limit: file.limits[band],
@@ -117,8 +124,8 @@ fn with_limits(sources: [Source], limits: Limits?, otherwise: MaxError) -> List<
 }
 
 fn limits_by_band(source: Source, limits: Limits?, otherwise: MaxError) -> List<MaxError> {
-  samples = source.samples else 0
-  limits?.by_band(samples) else List.filled(band_count(samples), otherwise)
+  line = source.line else return []
+  limits?.by_band(line.samples) else List.filled(band_count(line.samples), otherwise)
 }
 
 // Packs the files side by side, and keeps only the size. So that's exact, and not an estimate.

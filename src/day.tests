@@ -3,7 +3,7 @@ import system { FakeDisk }
 import tasks
 import ./frames { FrameReader }
 import ./made_up
-import ./sources { Source }
+import ./stretches { Stretch }
 import ./unpacking
 
 with Fs, Disk, FileInfo, FileControl = FakeDisk.new()
@@ -23,7 +23,7 @@ test "an allowance between two levels is spent on the deepest of the faintest ba
   expect size == io.read("day").size and 96 * allowance <= 100 * size <= 100 * allowance
 
   var line = PieceReader.open(sources[0])
-  bands = line.strengths(sources[0].stretch_at(0, stretches.whole_line))
+  bands = line.strengths(Stretch { start: 0, end: 30 })
   var reader = FrameReader.open("day")
   errors = unpacking.next_entry(edit reader)?.errors else panic("the line has an entry")
   expect errors.has(0) and errors.has(1)
@@ -95,7 +95,7 @@ test "what's left goes to the faintest bands, in whichever stretch and line they
   var finer = List<Int>(), coarser = List<Int>()
   var lines = sources.map(source => PieceReader.open(source))
   for start in 0..256 by 32 {
-    strengths = lines[start / 128].strengths(sources[0].stretch_at(start % 128, 32))
+    strengths = lines[start / 128].strengths(stretches.starting_at(start % 128, 128, 32))
     for band, strength in strengths {
       error = stated[start][band]
       if error == levels.error_at(level, strength, 65535) {

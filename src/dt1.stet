@@ -6,6 +6,7 @@
 //   0   the trace's number           5      bytes in a sample
 //   1   its position along the line  8-13   its GPS position
 //   2   samples in the trace         24-31  the operator's mark and its comment
+import ./bands
 
 must not panic
 
@@ -21,6 +22,21 @@ pub type SampleCount = Int where 1 <= it <= max_samples
 pub fn is_line(name: Str) -> Bool { name.lower_ascii().ends_with(".dt1") }
 
 pub fn trace_size(samples: SampleCount) -> Size { header_size + 2 * samples }
+
+// The shape of a radar line whose first header is good. `trace_count` counts every whole piece, and
+// may be 0. Any other file has no Line, and is carried exactly.
+pub data Line { samples: SampleCount, trace_count: Size }
+
+pub fn Line.in_file(size: Size, samples: SampleCount) -> Line {
+  Line { samples, trace_count: size / trace_size(samples) }
+}
+
+pub fn Line.trace_size(self) -> Size { trace_size(@samples) }
+
+// A file has an error for each of these.
+pub fn bands_in(line: Line?) -> Size {
+  if line is some(shape) { bands.band_count(shape.samples) } else { 0 }
+}
 
 // Returns the number of samples that follow a header, or none if it doesn't give that and 16 bits.
 pub fn sample_count(header: [u8]) -> SampleCount? {

@@ -957,7 +957,7 @@ test "a name that comes twice in an archive doesn't pass for itself" with scenar
   with_survey(() => {
     var archive = List<u8>()
     var writer = FrameWriter.start(bytes => archive.extend(bytes))
-    entry = Entry { name: "twice", size: 0, samples: 0, errors: [] }
+    entry = Entry { name: "twice", size: 0, line: none, errors: [] }
     for _ in 0..2 { writer.write(entry.encode(), bytes => archive.extend(bytes)) }
     writer.finish(bytes => archive.extend(bytes))
     write_file("day", archive)

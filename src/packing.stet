@@ -1,18 +1,17 @@
 // Writes files into an archive, reading only one trace ahead.
 import crc
 import io
-import ./bands { band_count }
 import ./bursts { BurstFinder }
-import ./dt1 { SampleCount, header_size }
+import ./dt1 { Line, header_size }
 import ./fitting { Rank, Setting }
 import ./frames { FrameWriter }
 import ./pieces { Kind, PieceCoder }
 import ./range_coder { Encoder }
-import ./records { Block, Entry, FileName }
+import ./records { Block, Entry }
 import ./rounding { MaxError }
 import ./sources { Source }
 import ./strength { Strength }
-import ./stretches { Length, Stretch }
+import ./stretches { Stretch }
 import ./traces { SlopeTally }
 import ./verbatim { ByteCoder }
 
@@ -25,32 +24,34 @@ const bytes_per_read = 4096
 const max_shallow_trace_size = 512
 const shallow_traces_per_read = 64
 
-// Reads a file's whole pieces in order, which leaves the rest of it in `input`. That works only
+// Reads a line's whole pieces in order, which leaves the rest of it in `input`. That works only
 // while `file` is open.
 pub type PieceReader {
   source: Source,
+  line: Line,
   file: io.File,
   input: io.Reader,
   finder: BurstFinder,
   after: List<i16>,
 }
+  claim @source.line == @line
 
 pub fn PieceReader.open(source: Source) -> PieceReader {
+  line = source.line else panic("only a line has pieces")
   file = source.reopen()
   input = file.reader()
-  after = List.filled(source.samples else 0, i16(0))
-  PieceReader { source, file, input, finder: BurstFinder.new(), after }
+  after = List.filled(line.samples, i16(0))
+  PieceReader { source, line, file, input, finder: BurstFinder.new(), after }
 }
 
 fn PieceReader.read(edit self, edit header: [u8], edit trace: [i16]) -> Kind {
-  samples = @source.samples else panic("only a line has pieces")
-  trace_size = dt1.trace_size(samples)
+  trace_size = @line.trace_size()
   wanted = min(2 * trace_size, @source.size - @input.position())
   if @input.fill(wanted) < wanted { fail io.error(@source.path, :changed) }
   bytes = @input.buffered()[..wanted]
   header.copy_from(bytes[..header_size])
   dt1.read_samples(bytes[header_size..trace_size], edit trace)
-  var kind: Kind = if dt1.is_spoiled(bytes, samples) { :spoiled } else { :sound }
+  var kind: Kind = if dt1.is_spoiled(bytes, @line.samples) { :spoiled } else { :sound }
   if kind is :sound and wanted > trace_size {
     dt1.read_samples(bytes[trace_size + header_size..], edit @after)
     if @finder.is_burst(trace, @after) { kind = :burst }
@@ -63,14 +64,13 @@ fn PieceReader.read(edit self, edit header: [u8], edit trace: [i16]) -> Kind {
 // Reads the next stretch, and returns the strength of each band in it. A spoiled piece or a burst
 // is passed over, as a dead trace is, even if it takes another stretch's pieces to tell.
 pub fn PieceReader.strengths(edit self, stretch: Stretch) -> List<Strength> {
-  samples = @source.samples else return []
-  trace_size = dt1.trace_size(samples)
+  trace_size = @line.trace_size()
   if @input.position() != stretch.start * trace_size { panic("stretches are measured in order") }
 
   read_size = trace_size
     * if trace_size <= max_shallow_trace_size { shallow_traces_per_read } else { 1 }
   var header = [u8(0); header_size], held = List<u8>(), held_from = 0
-  strength.of_line(samples, stretch.end - stretch.start, (number, edit trace) => {
+  strength.of_line(@line.samples, stretch.end - stretch.start, (number, edit trace) => {
     start = (stretch.start + number) * trace_size
     if start == @input.position() {
       if @read(edit header, edit trace) is not :sound { trace.fill(0) }
@@ -90,7 +90,7 @@ pub fn PieceReader.strengths(edit self, stretch: Stretch) -> List<Strength> {
 
 // A file, its place in the day, and the largest error that each of its bands may have.
 pub data Planned { number: Size, source: Source, limits: List<MaxError> }
-  where limits.size == band_count(source.samples else 0)
+  where limits.size == dt1.bands_in(source.line)
 
 // Returns the error of each band in a stretch. With no setting, they're the limits.
 //
@@ -164,7 +164,8 @@ pub fn write_file(
       and planned == file
       and given == setting
       and stretch.start <= PieceCoder.encode.calls.size < stretch.end
-      and stretch.is_cut_by(setting?.length else stretches.whole_line, file.source.trace_count())
+      and file.source.line is some(shape)
+      and stretch.is_cut_by(setting?.length else stretches.whole_line, shape.trace_count)
       and coder.errors() == chosen
   }
 
@@ -178,22 +179,26 @@ pub fn write_file(
   }
 
   source = file.source
+  line = source.line else {
+    write_other_file(source, edit writer, add)
+    return Tally {}
+  }
+
   length = setting?.length else stretches.whole_line
 
   // Each stretch is measured before it's coded, by a reader of its own.
-  var ahead = PieceReader.open(source), stretch = source.stretch_at(0, length)
+  var ahead = PieceReader.open(source), stretch = stretches.starting_at(0, line.trace_count, length)
   var errors = file.errors_in(stretch, setting, edit ahead)
   writer.write(source.entry(errors).encode(), add)
 
-  samples = source.samples else 0
-  var reader = PieceReader.open(source), coder = PieceCoder.new(samples, errors)
-  var header = [u8(0); header_size], trace = List.filled(samples, i16(0))
-  var block = OpenBlock {}, restored = List.filled(2 * samples, u8(0))
+  var reader = PieceReader.open(source), coder = PieceCoder.new(line.samples, errors)
+  var header = [u8(0); header_size], trace = List.filled(line.samples, i16(0))
+  var block = OpenBlock {}, restored = List.filled(2 * line.samples, u8(0))
   var tally = Tally {}
   tally.add_errors(errors)
-  for number in 0..source.trace_count() {
+  for number in 0..line.trace_count {
     invariant PieceCoder.encode.calls.size == number and stretch.start <= number <= stretch.end
-    invariant stretch.is_cut_by(length, source.trace_count()) and coder.errors() == errors
+    invariant stretch.is_cut_by(length, line.trace_count) and coder.errors() == errors
     invariant last Planned.errors_in(planned, measured, given) returned chosen
       and planned == file
       and given == setting
@@ -201,7 +206,7 @@ pub fn write_file(
       and chosen == errors
 
     if number == stretch.end {
-      stretch = source.stretch_at(number, length)
+      stretch = stretches.starting_at(number, line.trace_count, length)
       before = replace(edit errors, file.errors_in(stretch, setting, edit ahead))
       if errors != before {
         block.flush(edit writer, add)
@@ -220,10 +225,26 @@ pub fn write_file(
   }
 
   block.flush(edit writer, add)
-  edit rest = reader.input
-  if rest.fill(1) > 0 { write_verbatim(edit rest, edit writer, add) }
-  if rest.position() != source.size { fail io.error(source.path, :changed) }
+  write_rest(source, edit reader.input, edit writer, add)
   tally
+}
+
+fn write_other_file(source: Source, edit writer: FrameWriter, add: fn([u8]) fails io.Error) {
+  file = source.reopen()
+  writer.write(source.entry([]).encode(), add)
+  var input = file.reader()
+  write_rest(source, edit input, edit writer, add)
+}
+
+// Writes all that's left of the input, exactly.
+fn write_rest(
+  source: Source,
+  edit input: io.Reader,
+  edit writer: FrameWriter,
+  add: fn([u8]) fails io.Error,
+) {
+  if input.fill(1) > 0 { write_verbatim(edit input, edit writer, add) }
+  if input.position() != source.size { fail io.error(source.path, :changed) }
 }
 
 fn write_verbatim(edit input: io.Reader, edit writer: FrameWriter, add: fn([u8]) fails io.Error) {

@@ -3,6 +3,7 @@ import system { FakeDisk }
 import ./frames { Damaged, FrameReader }
 import ./levels { Level }
 import ./made_up
+import ./records { FileName }
 import ./unpacking
 
 with Fs, Disk, FileInfo, FileControl = FakeDisk.new()
@@ -21,8 +22,9 @@ fn pack(source: Source, limits: [MaxError], setting: Setting? = none) {
 }
 
 fn strengths_of(source: Source) -> List<Strength> {
+  line = source.line else panic("only a line has strengths")
   var reader = PieceReader.open(source)
-  reader.strengths(source.stretch_at(0, stretches.whole_line))
+  reader.strengths(Stretch { start: 0, end: line.trace_count })
 }
 
 fn unpack() -> List<u8> {
@@ -65,7 +67,7 @@ test "a last trace that the radar didn't finish comes back exactly" {
   recorded =
     made_up.line(made_up.layers(3, 32, 1.0))[..each(0, 127, 128, 191, 192, 193, 575)].list()
   source = source_of("a.dt1", recorded)
-  pack(source, if source.samples is none { List<MaxError>() } else { [40] })
+  pack(source, if source.line is none { List<MaxError>() } else { [40] })
   expect made_up.is_faithful(unpack(), recorded, 32, [40])
 }
 
@@ -106,7 +108,7 @@ fn damaged_traces(damages: [Damage]) -> List<List<u8>> {
 test "every position and mark comes back, whatever became of the traces" (damages: List<Damage>) {
   traces = damaged_traces(damages + [Damage.intact])
   source = source_of("a.DT1", traces.flat_map(bytes => copy bytes))
-  pack(source, List.filled(bands.band_count(source.samples else 0), 200))
+  pack(source, List.filled(dt1.bands_in(source.line), 200))
 
   restored = unpack()
   var starts: List<Int> = [0]

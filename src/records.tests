@@ -1,8 +1,8 @@
 test "an entry, worked by hand" {
-  entry = Entry { name: "a", size: 400, samples: 33, errors: [300, 2] }
+  entry = Entry { name: "a", size: 400, line: Line.in_file(400, 33), errors: [300, 2] }
   expect entry.encode() == [1, 'a', 0x90, 3, 33, 0xac, 2, 2]
   expect Entry.decode(entry.encode()) == entry
-  expect entry.trace_count() == 2
+  expect entry.line?.trace_count == 2
 }
 
 test "a name that could lead out of the folder is refused" {
@@ -29,7 +29,8 @@ test "an entry is read as it was written" (
   missing: u8,
 ) {
   samples = max(32 * errors.size - missing % 32, 0)
-  entry = Entry { name, size, samples, errors }
+  line = SampleCount.of(samples).map(count => Line.in_file(size, count))
+  entry = Entry { name, size, line, errors }
   expect Entry.decode(entry.encode()) == entry
 }
 

@@ -1,7 +1,7 @@
 // Restores the files in an archive, one trace at a time.
 import crc
 import io
-import ./dt1 { header_size }
+import ./dt1 { Line, header_size }
 import ./frames { Damaged, FrameReader }
 import ./pieces { PieceCoder }
 import ./range_coder { Decoder, Invalid }
@@ -18,24 +18,27 @@ pub fn next_entry(edit reader: FrameReader) -> Entry? { Entry.decode(try reader.
 // Checks a file's blocks for damage, without decoding them. On the way, it calls `visit` with each
 // run of traces that have the same errors.
 pub fn skip_file(entry: Entry, edit reader: FrameReader, visit: fn(Stretch, [MaxError])) {
-  var run = Stretch { start: 0, end: 0 }, run_errors = copy entry.errors
-  each_block_of_traces(entry, edit reader, (block, errors) => {
-    if errors != run_errors {
-      if run.end > 0 { visit(run, run_errors) }
-      run.start = run.end
-      run_errors = errors
-    }
+  if entry.line is some(line) {
+    var run = Stretch { start: 0, end: 0 }, run_errors = copy entry.errors
+    each_block_of_traces(line, entry.errors, edit reader, (block, errors) => {
+      if errors != run_errors {
+        if run.end > 0 { visit(run, run_errors) }
+        run.start = run.end
+        run_errors = errors
+      }
 
-    run.end += block.size / entry.trace_size()
-  })
+      run.end += block.size / line.trace_size()
+    })
 
-  if run.end > 0 { visit(run, run_errors) }
+    if run.end > 0 { visit(run, run_errors) }
+  }
+
   each_block_of_rest(entry, edit reader, _ => {})
 }
 
 // Passes a file's bytes to `add`. If it fails, some of those may have been wrong.
 pub fn restore_file(entry: Entry, edit reader: FrameReader, add: fn([u8]) fails io.Error) {
-  claim before PieceCoder.new(samples, _) { samples == entry.samples }
+  claim before PieceCoder.new(samples, _) { samples == entry.line?.samples }
 
   // A block is restored with the errors that were stated last, by a change or else by the entry.
   claim before restore_traces(_, errors) {
@@ -46,11 +49,13 @@ pub fn restore_file(entry: Entry, edit reader: FrameReader, add: fn([u8]) fails 
     }
   }
 
-  is_first_format = reader.is_first_format
-  var coder = PieceCoder.new(entry.samples, entry.errors)
-  each_block_of_traces(entry, edit reader, (block, errors) => {
-    restore_traces(block, errors, entry, is_first_format, edit coder, add)
-  })
+  if entry.line is some(line) {
+    is_first_format = reader.is_first_format
+    var coder = PieceCoder.new(line.samples, entry.errors)
+    each_block_of_traces(line, entry.errors, edit reader, (block, errors) => {
+      restore_traces(block, errors, line, is_first_format, edit coder, add)
+    })
+  }
 
   if entry.size_of_rest() == 0 { return }
   var byte_coder = ByteCoder.new()
@@ -77,7 +82,7 @@ pub fn is_restored_in(file: io.File, entry: Entry, edit reader: FrameReader) -> 
 fn restore_traces(
   block: Block,
   errors: [MaxError],
-  entry: Entry,
+  line: Line,
   is_first_format: Bool,
   edit coder: PieceCoder,
   add: fn([u8]) fails io.Error,
@@ -85,8 +90,8 @@ fn restore_traces(
   claim before PieceCoder.decode_as(used) { used.errors() == errors }
 
   coder.set_errors(errors)
-  var trace = List.filled(entry.samples, i16(0))
-  decode_block(block, entry.trace_size(), add, (edit decoder, edit bytes) => {
+  var trace = List.filled(line.samples, i16(0))
+  decode_block(block, line.trace_size(), add, (edit decoder, edit bytes) => {
     if is_first_format {
       coder.decode_as(:sound, edit decoder, edit bytes[..header_size], edit trace)
     } else {
@@ -97,23 +102,24 @@ fn restore_traces(
   })
 }
 
-// Visits the blocks that make up a file's whole traces, each with the errors that are stated for
+// Visits the blocks that make up a line's whole traces, each with the errors that are stated for
 // it.
 fn each_block_of_traces<E>(
-  entry: Entry,
+  line: Line,
+  first_errors: [MaxError],
   edit reader: FrameReader,
   visit: fn(Block, [MaxError]) fails E,
 ) {
-  var errors = copy entry.errors, left = entry.size - entry.size_of_rest()
+  var errors = copy first_errors, left = line.trace_count * line.trace_size()
   while left > 0 {
     frame = reader.next() else fail Damaged.malformed
     if records.is_change(frame) {
-      errors = records.decode_change(frame, entry.samples)
+      errors = records.decode_change(frame, line.samples)
       continue
     }
 
     block = Block.decode(frame)
-    if not 0 < block.size <= left or block.size % entry.trace_size() != 0 { fail Damaged.malformed }
+    if not 0 < block.size <= left or block.size % line.trace_size() != 0 { fail Damaged.malformed }
     visit(block, errors)
     left -= block.size
   }
