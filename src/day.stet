@@ -7,7 +7,8 @@ import ./fitting { Rank, Setting }
 import ./frames { FrameWriter }
 import ./levels
 import ./limits { Limits }
-import ./packing { PieceReader, Planned, Tally }
+import ./measuring { StrengthMeter }
+import ./packing { Planned, Tally }
 import ./rounding { MaxError }
 import ./saving { Saved }
 import ./search
@@ -93,10 +94,10 @@ fn take_census(files: [Planned], length: Length) -> Census {
   var census = Census.new(lines.sum(file => file.source.size / 2))
   for file in files {
     line = file.source.line else continue
-    var reader = PieceReader.open(file.source), start = 0
+    var meter = StrengthMeter.open(file.source), start = 0
     while start < line.trace_count {
       stretch = stretches.starting_at(start, line.trace_count, length)
-      for band, strength in reader.strengths(stretch) {
+      for band, strength in meter.measure(stretch) {
         depth = min(line.samples - band * band_size, band_size)
         census.add(Cell {
           rank: Rank.of(file.number, stretch, band, strength),

@@ -22,8 +22,8 @@ test "an allowance between two levels is spent on the deepest of the faintest ba
   size = write_archive(plan, "day").0.size
   expect size == io.read("day").size and 96 * allowance <= 100 * size <= 100 * allowance
 
-  var line = PieceReader.open(sources[0])
-  bands = line.strengths(Stretch { start: 0, end: 30 })
+  var meter = StrengthMeter.open(sources[0])
+  bands = meter.measure(Stretch { start: 0, end: 30 })
   var reader = FrameReader.open("day")
   errors = unpacking.next_entry(edit reader)?.errors else panic("the line has an entry")
   expect errors.has(0) and errors.has(1)
@@ -93,9 +93,9 @@ test "what's left goes to the faintest bands, in whichever stretch and line they
 
   stated = stated_errors()
   var finer = List<Int>(), coarser = List<Int>()
-  var lines = sources.map(source => PieceReader.open(source))
+  var meters = sources.map(source => StrengthMeter.open(source))
   for start in 0..256 by 32 {
-    strengths = lines[start / 128].strengths(stretches.starting_at(start % 128, 128, 32))
+    strengths = meters[start / 128].measure(stretches.starting_at(start % 128, 128, 32))
     for band, strength in strengths {
       error = stated[start][band]
       if error == levels.error_at(level, strength, 65535) {

@@ -1,16 +1,16 @@
 // Writes files into an archive, reading only one trace ahead.
 import crc
 import io
-import ./bursts { BurstFinder }
-import ./dt1 { Line, header_size }
+import ./dt1 { header_size }
 import ./fitting { Rank, Setting }
 import ./frames { FrameWriter }
-import ./pieces { Kind, PieceCoder }
+import ./measuring { StrengthMeter }
+import ./pieces { PieceCoder }
 import ./range_coder { Encoder }
+import ./reading { PieceReader }
 import ./records { Block, Entry }
 import ./rounding { MaxError }
 import ./sources { Source }
-import ./strength { Strength }
 import ./stretches { Stretch }
 import ./traces { SlopeTally }
 import ./verbatim { ByteCoder }
@@ -18,75 +18,6 @@ import ./verbatim { ByteCoder }
 // A block ends once it has this many coded bytes.
 const block_size = 32 * 1024
 const bytes_per_read = 4096
-
-// To measure strength, traces up to this size are read many at a time. A read for each would take
-// up to a quarter as long as coding them.
-const max_shallow_trace_size = 512
-const shallow_traces_per_read = 64
-
-// Reads a line's whole pieces in order, which leaves the rest of it in `input`. That works only
-// while `file` is open.
-pub type PieceReader {
-  source: Source,
-  line: Line,
-  file: io.File,
-  input: io.Reader,
-  finder: BurstFinder,
-  after: List<i16>,
-}
-  claim @source.line == @line
-
-pub fn PieceReader.open(source: Source) -> PieceReader {
-  line = source.line else panic("only a line has pieces")
-  file = source.reopen()
-  input = file.reader()
-  after = List.filled(line.samples, i16(0))
-  PieceReader { source, line, file, input, finder: BurstFinder.new(), after }
-}
-
-fn PieceReader.read(edit self, edit header: [u8], edit trace: [i16]) -> Kind {
-  trace_size = @line.trace_size()
-  wanted = min(2 * trace_size, @source.size - @input.position())
-  if @input.fill(wanted) < wanted { fail io.error(@source.path, :changed) }
-  bytes = @input.buffered()[..wanted]
-  header.copy_from(bytes[..header_size])
-  dt1.read_samples(bytes[header_size..trace_size], edit trace)
-  var kind: Kind = if dt1.is_spoiled(bytes, @line.samples) { :spoiled } else { :sound }
-  if kind is :sound and wanted > trace_size {
-    dt1.read_samples(bytes[trace_size + header_size..], edit @after)
-    if @finder.is_burst(trace, @after) { kind = :burst }
-  }
-
-  @input.skip(trace_size)
-  kind
-}
-
-// Reads the next stretch, and returns the strength of each band in it. A spoiled piece or a burst
-// is passed over, as a dead trace is, even if it takes another stretch's pieces to tell.
-pub fn PieceReader.strengths(edit self, stretch: Stretch) -> List<Strength> {
-  trace_size = @line.trace_size()
-  if @input.position() != stretch.start * trace_size { panic("stretches are measured in order") }
-
-  read_size = trace_size
-    * if trace_size <= max_shallow_trace_size { shallow_traces_per_read } else { 1 }
-  var header = [u8(0); header_size], held = List<u8>(), held_from = 0
-  strength.of_line(@line.samples, stretch.end - stretch.start, (number, edit trace) => {
-    start = (stretch.start + number) * trace_size
-    if start == @input.position() {
-      if @read(edit header, edit trace) is not :sound { trace.fill(0) }
-      return
-    }
-
-    // It's a sound trace that's wanted again, to be compared.
-    if start < held_from or start + trace_size > held_from + held.size {
-      size = min(read_size, @source.size - start)
-      held = @file.read_exact(start, size) else fail @file.error(:changed)
-      held_from = start
-    }
-
-    dt1.read_samples(held[start - held_from..][header_size..trace_size], edit trace)
-  })
-}
 
 // A file, its place in the day, and the largest error that each of its bands may have.
 pub data Planned { number: Size, source: Source, limits: List<MaxError> }
@@ -99,21 +30,21 @@ fn Planned.errors_in(
   self,
   stretch: Stretch,
   setting: Setting?,
-  edit ahead: PieceReader,
+  edit meter: StrengthMeter,
 ) -> List<MaxError> {
-  proved require ahead.source == @source
-  claim ahead.source == @source
+  proved require meter.reader.source == @source
+  claim meter.reader.source == @source
   claim if succeeds { @allows(result) }
   claim if succeeds and setting is some(chosen) {
-    last PieceReader.strengths(reader, measured) returned strengths
-      and reader.source == @source
+    last StrengthMeter.measure(used, measured) returned strengths
+      and used.reader.source == @source
       and measured == stretch
       and strengths.size == result.size
       and every band, error in result { chosen.allows(error, strengths[band]) }
   }
 
   chosen = setting else return @limits
-  strengths = ahead.strengths(stretch)
+  strengths = meter.measure(stretch)
   List.filled_by(@limits.size, band => {
     chosen.error(Rank.of(@number, stretch, band, strengths[band]), @limits[band])
   })
@@ -187,11 +118,13 @@ pub fn write_file(
   length = setting?.length else stretches.whole_line
 
   // Each stretch is measured before it's coded, by a reader of its own.
-  var ahead = PieceReader.open(source), stretch = stretches.starting_at(0, line.trace_count, length)
-  var errors = file.errors_in(stretch, setting, edit ahead)
+  var meter = StrengthMeter.open(source)
+  var stretch = stretches.starting_at(0, line.trace_count, length)
+  var errors = file.errors_in(stretch, setting, edit meter)
   writer.write(source.entry(errors).encode(), add)
 
-  var reader = PieceReader.open(source), coder = PieceCoder.new(line.samples, errors)
+  opened = source.reopen()
+  var reader = PieceReader.new(source, opened), coder = PieceCoder.new(line.samples, errors)
   var header = [u8(0); header_size], trace = List.filled(line.samples, i16(0))
   var block = OpenBlock {}, restored = List.filled(2 * line.samples, u8(0))
   var tally = Tally {}
@@ -207,7 +140,7 @@ pub fn write_file(
 
     if number == stretch.end {
       stretch = stretches.starting_at(number, line.trace_count, length)
-      before = replace(edit errors, file.errors_in(stretch, setting, edit ahead))
+      before = replace(edit errors, file.errors_in(stretch, setting, edit meter))
       if errors != before {
         block.flush(edit writer, add)
         writer.write(records.encode_change(errors), add)

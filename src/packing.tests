@@ -3,15 +3,12 @@ import system { FakeDisk }
 import ./frames { Damaged, FrameReader }
 import ./levels { Level }
 import ./made_up
-import ./records { FileName }
+import ./measuring { strengths_of }
+import ./sources { source_of }
+import ./strength
 import ./unpacking
 
 with Fs, Disk, FileInfo, FileControl = FakeDisk.new()
-
-fn source_of(name: FileName, contents: [u8]) -> Source {
-  io.save("input", contents)
-  Source.open("input", name)
-}
 
 fn pack(source: Source, limits: [MaxError], setting: Setting? = none) {
   io.save_with("archive", add => {
@@ -19,12 +16,6 @@ fn pack(source: Source, limits: [MaxError], setting: Setting? = none) {
     _ = write_file(Planned { number: 0, source, limits }, setting, edit writer, add)
     writer.finish(add)
   })
-}
-
-fn strengths_of(source: Source) -> List<Strength> {
-  line = source.line else panic("only a line has strengths")
-  var reader = PieceReader.open(source)
-  reader.strengths(Stretch { start: 0, end: line.trace_count })
 }
 
 fn unpack() -> List<u8> {
@@ -282,7 +273,7 @@ test "strength leaves out just the real line's bursts, whatever lies around a st
   pack(source_of("a.DT1", recorded), [65535], Setting { length: 32, level: levels.half_level })
   counted = made_up.counted_traces(recorded, 32)
   for start in [0, 32] {
-    measured = strength.of_line(32, 32, (k, edit trace) => trace.copy_from(counted[start + k]))
+    measured = strength.measure(counted[start..][..32])
     expect stated_errors()[start] == [levels.error_at(levels.half_level, measured[0], 65535)]
   }
 }
@@ -356,37 +347,6 @@ test "one byte that differs from the restored file's is found, wherever it is" {
     entry = unpacking.next_entry(edit reader) else panic("there's one file")
     expect unpacking.is_restored_in(io.open("found"), entry, edit reader) == (contents == restored)
   }
-}
-
-test "a line's strength is that of its sound traces' samples" {
-  // Shallow traces are read many at a time, and deep ones aren't.
-  samples = each(40, 200)
-  var traces = made_up.layers(70, samples, 1.5, halving: 12.0)
-  if each(false, true) { traces[3].fill(0) }
-  source = source_of("a.DT1", made_up.line(traces) + made_up.header(70, samples))
-  expect strengths_of(source)
-    == strength.of_line(samples, 69, (number, edit trace) => trace.copy_from(traces[number]))
-
-  io.save("input", made_up.line(traces[..69]))
-  expect strengths_of(source) fails io.Error { reason: :changed, .. }
-}
-
-test "a stretch is measured as a line of its own, but the next one may spoil its last piece" {
-  traces = made_up.layers(100, 40, 1.5, halving: 12.0)
-  var recorded = made_up.line(traces)
-  recorded.chunk(67, dt1.trace_size(40))[..header_size].fill(0)
-  (start, end, sound) = each(
-    (0, 33, copy traces[..33]),
-    (33, 67, copy traces[33..66]),
-    (64, 68, copy traces[64..66]),
-    (65, 67, copy traces[65..66]),
-    (67, 100, copy traces[68..]),
-  )
-
-  var reader = PieceReader.open(source_of("a.DT1", recorded))
-  _ = reader.strengths(Stretch { start: 0, end: start })
-  measured = reader.strengths(Stretch { start, end })
-  expect measured == strengths_of(source_of("b.DT1", made_up.line(sound)))
 }
 
 test "a line whose traces differ in length is exact from there on" {

@@ -1,4 +1,4 @@
-// Measures how strong a line's returns are in each band.
+// Measures how strong a stretch's returns are in each band.
 //
 // Traces that are near each other are compared in pairs, so that what's the same in all of them,
 // such as the antennas' ringing, doesn't count. Nor does an offset between the two, since the
@@ -6,6 +6,8 @@
 // pairs, so a buried pipe or a glitch spoils only one for each trace that it's in. Each still moves
 // the median toward the strongest of the rest.
 import ./bands { band_count, band_size }
+import ./pieces { Kind }
+import ./stretches { Stretch }
 
 // A group is paired from its ends inward, so that its pairs are at all distances.
 const group_size = 32
@@ -24,25 +26,24 @@ type Gauge { counts: List<[Size; class_count]> }
 // Returns each band's strength, rounded down. A band that nothing is known of counts as the
 // faintest.
 //
-// `read_trace` fetches one of the `count` traces by its number, so only two are held at once. It's
-// asked for each in order, and for a live one once more.
-pub fn of_line<E>(
+// Only two traces are held at once. `read_next` fetches each piece in turn and gives its kind, and
+// `read_again` fetches one that counts, by its number, when it's to be compared.
+pub fn of_stretch<E>(
   samples: Size,
-  count: Size,
-  read_trace: fn(Size, edit [i16]) fails E,
+  stretch: Stretch,
+  read_next: fn(edit [i16]) -> Kind fails E,
+  read_again: fn(Size, edit [i16]) fails E,
 ) -> List<Strength> fails E {
   var gauge = Gauge { counts: List.filled(band_count(samples), [0; class_count]) }
   var trace = List.filled(samples, i16(0)), partner = List.filled(samples, i16(0))
   var group = List<Size>()
-  for number in 0..count {
-    read_trace(number, edit trace)
-
-    // A dead trace says nothing about the ground.
-    if trace.any(sample => sample != 0) { group.push(number) }
-    if group.size == group_size or number == count - 1 {
+  for number in stretch.start..stretch.end {
+    kind = read_next(edit trace)
+    if shows_ground(kind, trace) { group.push(number) }
+    if group.size == group_size or number == stretch.end - 1 {
       for k in 0..group.size / 2 {
-        read_trace(group[k], edit trace)
-        read_trace(group[group.size - 1 - k], edit partner)
+        read_again(group[k], edit trace)
+        read_again(group[group.size - 1 - k], edit partner)
         gauge.compare(trace, partner)
       }
 
@@ -51,6 +52,11 @@ pub fn of_line<E>(
   }
 
   gauge.counts.map(counts => weakest_of(median(counts)))
+}
+
+// A spoiled piece, a burst or a dead trace says nothing about the ground.
+fn shows_ground(kind: Kind, trace: [i16]) -> Bool {
+  kind is :sound and trace.any(sample => sample != 0)
 }
 
 simd fn Gauge.compare(edit self, trace: [i16], partner: [i16]) {

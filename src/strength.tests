@@ -1,7 +1,22 @@
 import ./made_up
 
-fn measure(traces: [List<i16>]) -> List<Strength> {
-  of_line(traces[0].size, traces.size, (number, edit trace) => trace.copy_from(traces[number]))
+// The strength of a stretch of these traces, none of which is spoiled or a burst.
+pub fn measure(traces: [List<i16>]) -> List<Strength> {
+  measure_pieces(traces, List.filled(traces.size, Kind.sound))
+}
+
+fn measure_pieces(traces: [List<i16>], kinds: [Kind]) -> List<Strength> {
+  var pieces_read = 0
+  of_stretch(
+    traces[0].size,
+    Stretch { start: 0, end: traces.size },
+    read_next: (edit trace) => {
+      trace.copy_from(traces[pieces_read])
+      pieces_read += 1
+      kinds[pieces_read - 1]
+    },
+    read_again: (number, edit trace) => trace.copy_from(traces[number]),
+  )
 }
 
 fn expect_near_plain(traces: [List<i16>]) {
@@ -95,7 +110,18 @@ test "dead traces change nothing, however many there are" (count: TraceCount, pl
   expect measure(traces) == measure(live)
 }
 
-// So is this, which doesn't know how an offset is found.
+test "spoiled pieces and bursts change nothing, whatever they hold" (rest: List<Kind>) {
+  kinds = [Kind.sound] + rest
+  traces = made_up.noise(kinds.size, 35, 9000)
+  var sound = List<List<i16>>()
+  for number, kind in kinds {
+    if kind is :sound { sound.push(traces[number]) }
+  }
+
+  expect measure_pieces(traces, kinds) == measure(sound)
+}
+
+// This is about the harm too, and doesn't know how an offset is found.
 type HalfSample = i16 where -16384 <= it < 16384
 
 test "offsets change nothing, whatever each trace has in each band" (
