@@ -7,38 +7,18 @@ import system
 import unicode
 import ./bands { band_size }
 import ./day
-import ./finishing
 import ./frames { FrameReader }
 import ./levels
 import ./limits { Limits }
 import ./model { cost_per_bit }
+import ./placing
 import ./records { Entry, FileName }
+import ./refusals { Refused }
 import ./rounding { MaxError }
 import ./sources { Source }
 import ./stretches { Length }
 import ./traces { SlopeTally }
 import ./unpacking
-
-// Going on would have lost a file.
-pub type Refused =
-  | same_name(Text)
-  | output_is_input(Text)
-  | not_archive(Text)
-  | exists(Text)
-  | differs(Text)
-
-pub Refused is Shown {
-  fn text(self) -> Text {
-    match self {
-      :same_name(name) => "two of the files are named {name}"
-      :output_is_input(name) => "{name} is both the archive and a file to put in it"
-      :not_archive(name) => "{name} exists and isn't an archive, so it wasn't replaced"
-      :exists(name) => "{name} is already in that folder, so it wasn't replaced"
-      :differs(name) =>
-        "{name} is already in that folder with other contents, so it wasn't replaced"
-    }
-  }
-}
 
 // `length` is that of a stretch, which matters only with an allowance.
 pub fn pack(files: [cli.File], out: Path, limits: Limits?, allowance: Size?, length: Length) {
@@ -201,21 +181,15 @@ fn print_errors(indent: Str, samples: Size, errors: [MaxError]) {
 // Each file appears only once it's whole and checked. Those before any damage are kept.
 pub fn unpack(archive: Path, path: Path, resume: Bool) {
   claim before file_changes.SaveBatch.stage(_, _, _, options, _) { options.overwrite is :nothing }
-  claim if not resume { finishing.finish never called }
+  claim if not resume { placing.finish never called }
 
-  // A file is passed over only if one of its name and full size was just seen in the folder.
+  // Every file is decoded, even one that's already here.
   claim never uses unpacking.skip_file
-  claim before check_same(_, entry) {
-    last io.Folder.stat(_, name) returned some(found)
-      and name == entry.name
-      and found.kind is :file
-      and found.size == entry.size
-  }
 
-  // It succeeds only at the archive's end, with a step taken for every file before that.
+  // It succeeds only at the archive's end, with every file before that placed.
   claim if succeeds {
     last unpacking.next_entry returned none
-      and take_step.calls.size == unpacking.next_entry.calls.size - 1
+      and placing.place.calls.size == unpacking.next_entry.calls.size - 1
   }
 
   claim never uses files except [
@@ -225,7 +199,7 @@ pub fn unpack(archive: Path, path: Path, resume: Bool) {
     io.Folder.lock,
     file_changes.save_many,
     file_changes.SaveBatch.stage,
-    finishing.finish,
+    placing.finish,
   ]
 
   var reader = FrameReader.open(archive)
@@ -238,62 +212,9 @@ pub fn unpack(archive: Path, path: Path, resume: Bool) {
   while unpacking.next_entry(edit reader) is some(entry) {
     // `pack` never repeats a name, but if an archive did, one file might pass for the other.
     if not names.add(entry.name) { fail Refused.exists(entry.name) }
-    step = if resume { step_for(folder.stat(entry.name), entry.size) } else { Step.restore }
-    take_step(step, folder, entry, edit reader) catch io.Error { reason: :exists, .. } {
-      fail Refused.exists(entry.name)
-    }
-
+    outcome = placing.place(folder, entry, resume, edit reader)
     if resume {
-      Console.print("{printf.replace_control_chars(entry.name)}: {step.outcome}")
+      Console.print("{printf.replace_control_chars(entry.name)}: {outcome.message}")
     }
   }
-}
-
-table Step  | outcome: Str {
-  restore   | "restored"
-  pass_over | "already here"
-  finish    | "finished"
-}
-
-// Whatever else has the name is left for `save_new` to refuse.
-fn step_for(found: io.Stat?, full_size: Size) -> Step {
-  stat = found else return :restore
-  if stat.kind is not :file or stat.size > full_size { return :restore }
-  if stat.size == full_size { :pass_over } else { :finish }
-}
-
-fn take_step(step: Step, folder: io.Folder, entry: Entry, edit reader: FrameReader) {
-  claim if succeeds and step is :pass_over {
-    last unpacking.is_restored_in(file, compared) returned true
-      and file.name == folder.name_of(entry.name)
-      and compared == entry
-  }
-
-  match step {
-    :restore => save_new(folder, entry, edit reader)
-    :pass_over => check_same(folder, entry, edit reader)
-    :finish =>
-      finishing.finish(folder, entry.name, add => unpacking.restore_file(entry, edit reader, add))
-  }
-}
-
-// Fails unless the file in the folder is byte for byte the restored one.
-fn check_same(folder: io.Folder, entry: Entry, edit reader: FrameReader) {
-  claim never uses files except [files.read]
-
-  file = folder.open(entry.name)
-  first_look = file.stat()
-  if not unpacking.is_restored_in(file, entry, edit reader) { fail Refused.differs(entry.name) }
-
-  // Decoding takes a while, and another program may have changed what we'd already compared.
-  if folder.stat(entry.name) != first_look { fail file.error(:changed) }
-}
-
-// It's the rename that refuses a name that's taken. An earlier look would miss a recording that
-// another program saves while we decode.
-fn save_new(folder: io.Folder, entry: Entry, edit reader: FrameReader) {
-  options = file_changes.SaveOptions { mode: 0o666, overwrite: :nothing }
-  file_changes.save_many((edit batch) => {
-    batch.stage(folder, entry.name, options, add => unpacking.restore_file(entry, edit reader, add))
-  })
 }

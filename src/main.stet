@@ -4,10 +4,11 @@ import cli
 import io
 import settings
 import system
-import ./commands { Refused }
+import ./commands
 import ./day
 import ./frames
 import ./limits { Limits }
+import ./refusals { Refused }
 import ./search
 import ./stretches
 

@@ -10,7 +10,8 @@ import ./unpacking
 
 with Fs, Disk, FileInfo, FileControl = FakeDisk.new()
 
-fn pack(source: Source, limits: [MaxError], setting: Setting? = none) {
+// Saves an archive of this one file as "archive", which `unpack` restores.
+pub fn pack(source: Source, limits: [MaxError], setting: Setting? = none) {
   io.save_with("archive", add => {
     var writer = FrameWriter.start(add)
     _ = write_file(Planned { number: 0, source, limits }, setting, edit writer, add)
@@ -18,7 +19,7 @@ fn pack(source: Source, limits: [MaxError], setting: Setting? = none) {
   })
 }
 
-fn unpack() -> List<u8> {
+pub fn unpack() -> List<u8> {
   var reader = FrameReader.open("archive"), restored = List<u8>()
   while unpacking.next_entry(edit reader) is some(entry) {
     unpacking.restore_file(entry, edit reader, bytes => restored.extend(bytes))
@@ -330,23 +331,6 @@ test "any other file comes back exactly" {
   contents = rng.bytes(each(0, 1, 4096, 70_000))
   pack(source_of("a.GPS", contents), [])
   expect unpack() == contents
-}
-
-test "one byte that differs from the restored file's is found, wherever it is" {
-  pack(source_of("a.DT1", made_up.line(made_up.noise(300, 70, 20_000)) + [1, 2, 3]), [50, 3, 0])
-  restored = unpack()
-  var found: List<List<u8>> = [restored, restored + [0], restored[..restored.size - 1]]
-  for at in [0, header_size, 70_000, restored.size - 4, restored.size - 1] {
-    found.push(restored)
-    found[found.size - 1][at] ^= 1
-  }
-
-  for contents in found {
-    io.save("found", contents)
-    var reader = FrameReader.open("archive")
-    entry = unpacking.next_entry(edit reader) else panic("there's one file")
-    expect unpacking.is_restored_in(io.open("found"), entry, edit reader) == (contents == restored)
-  }
 }
 
 test "a line whose traces differ in length is exact from there on" {

@@ -66,19 +66,6 @@ pub fn restore_file(entry: Entry, edit reader: FrameReader, add: fn([u8]) fails 
   })
 }
 
-// Whether a file holds just what `restore_file` gives. It decodes to the end even after a
-// difference, so that a damaged archive isn't blamed on the file.
-pub fn is_restored_in(file: io.File, entry: Entry, edit reader: FrameReader) -> Bool {
-  var input = file.reader(), is_same = true
-  restore_file(entry, edit reader, bytes => {
-    is_same =
-      is_same and input.fill(bytes.size) >= bytes.size and input.buffered().starts_with(bytes)
-    if is_same { input.skip(bytes.size) }
-  })
-
-  is_same and input.fill(1) == 0
-}
-
 fn restore_traces(
   block: Block,
   errors: [MaxError],

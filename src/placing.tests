@@ -1,6 +1,27 @@
 import system { FakeDisk }
+import ./dt1 { header_size }
+import ./made_up
+import ./packing { pack, unpack }
+import ./sources { source_of }
 
 with Fs, Disk, FileInfo, FileControl = FakeDisk.new()
+
+test "one byte that differs from the restored file's is found, wherever it is" {
+  pack(source_of("a.DT1", made_up.line(made_up.noise(300, 70, 20_000)) + [1, 2, 3]), [50, 3, 0])
+  restored = unpack()
+  var found: List<List<u8>> = [restored, restored + [0], restored[..restored.size - 1]]
+  for at in [0, header_size, 70_000, restored.size - 4, restored.size - 1] {
+    found.push(restored)
+    found[found.size - 1][at] ^= 1
+  }
+
+  for contents in found {
+    io.save("found", contents)
+    var reader = FrameReader.open("archive")
+    entry = unpacking.next_entry(edit reader) else panic("there's one file")
+    expect is_restored_in(io.open("found"), entry, edit reader) == (contents == restored)
+  }
+}
 
 fn finish_with(short: [u8], whole: [u8]) {
   Fs.files["home/line"] = short
