@@ -138,8 +138,8 @@ pub fn list(archive: Path, by_stretch: Bool) {
 
 fn list_largest(entry: Entry, edit reader: FrameReader) {
   var largest = List.filled(entry.errors.size, MaxError(0))
-  unpacking.skip_file(entry, edit reader, (_, errors) => {
-    for band, error in errors { largest[band] = max(largest[band], error) }
+  unpacking.each_error_run(entry, edit reader, run => {
+    for band, error in run.errors { largest[band] = max(largest[band], error) }
   })
 
   print_heading(entry)
@@ -149,12 +149,11 @@ fn list_largest(entry: Entry, edit reader: FrameReader) {
 // It reads the file twice, since holding the stretches until it's checked would take memory for
 // each.
 fn list_stretches(entry: Entry, edit reader: FrameReader) {
-  reader.look_ahead((edit ahead) => unpacking.skip_file(entry, edit ahead, (_, _) => {}))
+  reader.look_ahead((edit ahead) => unpacking.each_error_run(entry, edit ahead, _ => {}))
   print_heading(entry)
-  unpacking.skip_file(entry, edit reader, (run, errors) => {
-    line = entry.line else panic("only a line has traces")
+  unpacking.each_error_run(entry, edit reader, run => {
     Console.print("  traces {run.start + 1}-{run.end}")
-    print_errors("    ", line.samples, errors)
+    print_errors("    ", run.samples, run.errors)
   })
 }
 
@@ -184,7 +183,7 @@ pub fn unpack(archive: Path, path: Path, resume: Bool) {
   claim if not resume { placing.finish never called }
 
   // Every file is decoded, even one that's already here.
-  claim never uses unpacking.skip_file
+  claim never uses unpacking.each_error_run
 
   // It succeeds only at the archive's end, with every file before that placed.
   claim if succeeds {

@@ -60,18 +60,6 @@ test "a recording that's saved under the archive's name during the search is kep
   expect io.read_text("day") == "a new recording"
 }
 
-// The errors that the archive states for each trace of each line.
-fn stated_errors() -> List<List<MaxError>> {
-  var reader = FrameReader.open("day"), stated = List<List<MaxError>>()
-  while unpacking.next_entry(edit reader) is some(entry) {
-    unpacking.skip_file(entry, edit reader, (run, errors) => {
-      stated.grow_by(run.end - run.start, copy errors)
-    })
-  }
-
-  stated
-}
-
 // The fainter ground is at the end of one line and the start of the next.
 test "what's left goes to the faintest bands, in whichever stretch and line they are" {
   (strong, faint) = (made_up.noise(64, 96, 3000), made_up.noise(64, 96, 1000))
@@ -91,7 +79,7 @@ test "what's left goes to the faintest bands, in whichever stretch and line they
     "day",
   )
 
-  stated = stated_errors()
+  stated = unpacking.stated_errors("day")
   var finer = List<Int>(), coarser = List<Int>()
   var meters = sources.map(source => StrengthMeter.open(source))
   for start in 0..256 by 32 {

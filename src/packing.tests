@@ -6,7 +6,7 @@ import ./made_up
 import ./measuring { strengths_of }
 import ./sources { source_of }
 import ./strength
-import ./unpacking
+import ./unpacking { stated_errors }
 
 with Fs, Disk, FileInfo, FileControl = FakeDisk.new()
 
@@ -184,18 +184,6 @@ test "a lone burst, however loud, costs no more than twice its trace's size" (
   expect made_up.is_faithful(unpack(), recorded, 128, errors)
 }
 
-// The errors that the archive states for each trace.
-fn stated_errors() -> List<List<MaxError>> {
-  var reader = FrameReader.open("archive"), stated = List<List<MaxError>>()
-  entry = unpacking.next_entry(edit reader) else panic("there's one file")
-  unpacking.skip_file(entry, edit reader, (run, errors) => {
-    expect run.start == stated.size < run.end and stated.last() != errors
-    stated.grow_to(run.end, copy errors)
-  })
-
-  stated
-}
-
 // What a few traces in a row may hold.
 type Patch = noise(Height) | faint | dead | burst | bad_header
 type PatchLength = Int where 1 <= it <= 40
@@ -233,7 +221,7 @@ test "each stretch has the errors of its own strength, and comes back within the
 ) {
   recorded = patchy_line(patches)
   pack(source_of("a.DT1", recorded), [65535, 300], Setting { length, level })
-  stated = stated_errors()
+  stated = stated_errors("archive")
   expect made_up.is_faithful_by_trace(unpack(), recorded, 35, stated)
 
   traces = made_up.counted_traces(recorded, 35)
@@ -275,7 +263,8 @@ test "strength leaves out just the real line's bursts, whatever lies around a st
   counted = made_up.counted_traces(recorded, 32)
   for start in [0, 32] {
     measured = strength.measure(counted[start..][..32])
-    expect stated_errors()[start] == [levels.error_at(levels.half_level, measured[0], 65535)]
+    expect stated_errors("archive")[start]
+      == [levels.error_at(levels.half_level, measured[0], 65535)]
   }
 }
 
@@ -298,9 +287,9 @@ test "lone bursts, however many and loud, give the clean traces no larger errors
 
   setting = Setting { length: stretches.whole_line, level: levels.half_level }
   pack(source_of("a.DT1", made_up.line(clean)), [65535; 4], setting)
-  alone = stated_errors()[0]
+  alone = stated_errors("archive")[0]
   pack(source_of("a.DT1", made_up.line(traces)), [65535; 4], setting)
-  expect stated_errors()[0] == alone
+  expect stated_errors("archive")[0] == alone
 }
 
 test "the errors may fall at a burst or a spoiled piece, or just after one" {
@@ -313,7 +302,7 @@ test "the errors may fall at a burst or a spoiled piece, or just after one" {
   }
 
   pack(source_of("a.DT1", recorded), [999, 999], Setting { length: 32, level: levels.half_level })
-  stated = stated_errors()
+  stated = stated_errors("archive")
   expect stated[31][0] > 200 and 0 < stated[32][0] < 4
   expect made_up.is_faithful_by_trace(unpack(), recorded, 35, stated)
 }

@@ -1,13 +1,12 @@
-// Restores the files in an archive, one trace at a time.
+// Reads the files in an archive, to restore them one trace at a time or to list their errors.
 import crc
 import io
-import ./dt1 { Line, header_size }
+import ./dt1 { Line, SampleCount, header_size }
 import ./frames { Damaged, FrameReader }
 import ./pieces { PieceCoder }
 import ./range_coder { Decoder, Invalid }
 import ./records { Block, Entry }
 import ./rounding { MaxError }
-import ./stretches { Stretch }
 import ./verbatim { ByteCoder }
 
 const bytes_per_write = 4096
@@ -15,22 +14,26 @@ const bytes_per_write = 4096
 // Returns none at the end of the archive. Otherwise, the file's blocks have to be read next.
 pub fn next_entry(edit reader: FrameReader) -> Entry? { Entry.decode(try reader.next()) }
 
-// Checks a file's blocks for damage, without decoding them. On the way, it calls `visit` with each
-// run of traces that have the same errors.
-pub fn skip_file(entry: Entry, edit reader: FrameReader, visit: fn(Stretch, [MaxError])) {
+// The traces from `start` up to `end`, which all have the same errors. That may be several
+// stretches, since an archive only says where the errors change.
+pub data ErrorRun { start: Size, end: Size, samples: SampleCount, errors: List<MaxError> }
+
+// Reads the errors that are stated for a file, for `list`. It checks the blocks for damage, but
+// doesn't decode them.
+pub fn each_error_run(entry: Entry, edit reader: FrameReader, visit: fn(ErrorRun)) {
   if entry.line is some(line) {
-    var run = Stretch { start: 0, end: 0 }, run_errors = copy entry.errors
+    var run = ErrorRun { start: 0, end: 0, samples: line.samples, errors: entry.errors }
     each_block_of_traces(line, entry.errors, edit reader, (block, errors) => {
-      if errors != run_errors {
-        if run.end > 0 { visit(run, run_errors) }
+      if errors != run.errors {
+        if run.end > 0 { visit(run) }
         run.start = run.end
-        run_errors = errors
+        run.errors = errors
       }
 
       run.end += block.size / line.trace_size()
     })
 
-    if run.end > 0 { visit(run, run_errors) }
+    if run.end > 0 { visit(run) }
   }
 
   each_block_of_rest(entry, edit reader, _ => {})
