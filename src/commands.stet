@@ -6,11 +6,12 @@ import printf
 import system
 import unicode
 import ./bands { band_size }
-import ./day
+import ./day { Plan }
 import ./frames { FrameReader }
 import ./levels
 import ./limits { Limits }
 import ./model { cost_per_bit }
+import ./packing { Tally }
 import ./placing
 import ./records { Entry, FileName }
 import ./refusals { Refused }
@@ -55,51 +56,20 @@ pub fn pack(files: [cli.File], out: Path, limits: Limits?, allowance: Size?, len
   claim never uses files except [files.read, day.write_archive]
 
   sources = open_sources(files)
-  pack_sources(sources, out, limits, allowance, length) catch failure {
+  {
+    check_output(out, sources)
+    warn_of_bad_headers(sources)
+    plan = choose_plan(sources, limits, allowance, length)
+    (saved, tally) = day.write_archive(plan, out) catch day.Taken(_) {
+      fail Refused.not_archive("{out}")
+    }
+
+    print_summary(plan, saved.size, tally)
+  } catch failure {
     // A change can pass for something else, such as a failed read or too small an allowance.
     for source in sources { source.check_unchanged() }
     fail failure
   }
-}
-
-fn pack_sources(sources: [Source], out: Path, limits: Limits?, allowance: Size?, length: Length) {
-  check_output(out, sources)
-  warn_of_bad_headers(sources)
-  plan = match allowance {
-    some(bytes) => day.plan_by_allowance(sources, limits, bytes, length)
-    none => day.plan_by_limits(sources, limits)
-  }
-
-  (saved, tally) = day.write_archive(plan, out) catch day.Taken(_) {
-    fail Refused.not_archive("{out}")
-  }
-
-  recorded = sources.sum(source => source.size)
-  Console.print("packed {recorded.with_commas()} bytes into {saved.size.with_commas()}")
-  if tally.is_exact {
-    Console.print("everything is exact")
-  } else if plan.fit is some(fit) {
-    share = ((100.0 * levels.percentage(fit.setting.level)).ceil() / 100.0).to_fixed(2)
-    Console.print("errors are at most {share}% of the strength at each depth")
-  }
-
-  if tally.slopes.count > 0 { print_slopes(tally.slopes) }
-}
-
-fn warn_of_bad_headers(sources: [Source]) {
-  for source in sources {
-    number = source.first_bad_header() else continue
-    name = system.unquoted_line(source.name)
-    Log.line("strata: {name}: bad header at trace {number}, kept exactly")
-  }
-}
-
-fn print_slopes(tally: SlopeTally) {
-  cost = (tally.cost / cost_per_bit).with_commas()
-  saved = (tally.saved / cost_per_bit).with_commas()
-  Console.print(
-    "slopes stored: {tally.count.with_commas()}, which cost {cost} bits and saved {saved}"
-  )
 }
 
 fn open_sources(files: [cli.File]) -> List<Source> {
@@ -126,6 +96,42 @@ fn check_output(out: Path, sources: [Source]) {
   }
 
   if not frames.may_replace(out) { fail Refused.not_archive("{out}") }
+}
+
+fn warn_of_bad_headers(sources: [Source]) {
+  for source in sources {
+    number = source.first_bad_header() else continue
+    name = system.unquoted_line(source.name)
+    Log.line("strata: {name}: bad header at trace {number}, kept exactly")
+  }
+}
+
+fn choose_plan(sources: [Source], limits: Limits?, allowance: Size?, length: Length) -> Plan {
+  match allowance {
+    some(bytes) => day.plan_by_allowance(sources, limits, bytes, length)
+    none => day.plan_by_limits(sources, limits)
+  }
+}
+
+fn print_summary(plan: Plan, archive_size: Size, tally: Tally) {
+  recorded = plan.files.sum(file => file.source.size)
+  Console.print("packed {recorded.with_commas()} bytes into {archive_size.with_commas()}")
+  if tally.is_exact {
+    Console.print("everything is exact")
+  } else if plan.fit is some(fit) {
+    share = ((100.0 * levels.percentage(fit.setting.level)).ceil() / 100.0).to_fixed(2)
+    Console.print("errors are at most {share}% of the strength at each depth")
+  }
+
+  if tally.slopes.count > 0 { print_slopes(tally.slopes) }
+}
+
+fn print_slopes(tally: SlopeTally) {
+  cost = (tally.cost / cost_per_bit).with_commas()
+  saved = (tally.saved / cost_per_bit).with_commas()
+  Console.print(
+    "slopes stored: {tally.count.with_commas()}, which cost {cost} bits and saved {saved}"
+  )
 }
 
 // Nothing is printed for a file until all of it has been checked.
