@@ -3,7 +3,7 @@
 // It only guides the search. Every size that's relied on comes from packing the day.
 import random
 import ./fitting { Rank, Setting }
-import ./levels { levels_per_doubling }
+import ./levels { Level, levels_per_doubling }
 import ./rounding { MaxError }
 
 // A short day has fewer bands than this, and then all of them are kept.
@@ -12,11 +12,10 @@ const max_kept = 2048
 // One band of one stretch, and how many samples it has in all of the stretch's traces.
 pub data Cell { rank: Rank, limit: MaxError, samples: Size }
 
-// `samples` is about how many the day's lines have, and `is_cut` is whether any of them has a
-// second stretch. The same cells are kept on every run.
+// `samples` is about how many the day's lines have. The same cells are kept on every run.
 pub type Census {
   samples: Size,
-  is_cut: Bool = false,
+  has_second_stretch: Bool = false,
   cells: List<Cell> = [],
   shown: Size = 0,
   rng: random.Rng = random.new(0),
@@ -27,7 +26,7 @@ pub fn Census.new(samples: Size) -> Census { Census { samples } }
 
 pub fn Census.add(edit self, cell: Cell) {
   @shown += 1
-  @is_cut = @is_cut or cell.rank.start > 0
+  @has_second_stretch = @has_second_stretch or cell.rank.start > 0
   if @cells.size < max_kept {
     @cells.push(cell)
   } else {
@@ -42,17 +41,27 @@ pub fn Census.refinements(self, setting: Setting) -> List<Rank> {
   @cells.filter(cell => cell.error(finer) < cell.error(setting)).map(cell => cell.rank).sorted()
 }
 
-// The bytes that rounding would save if each doubling of a step saved a bit on every sample. It
-// really saves less, but this jumps where the real size does, as when many errors go from 0 to 1.
+// Estimates the bytes that rounding saves, as if each doubling of a step saved a bit on every
+// sample. It really saves less.
+//
+// Neither estimate can stand in for the other without changing archives. A short line's size wavers
+// from level to level, so a search that's aimed differently can end at other errors.
 pub fn Census.saving(self, setting: Setting) -> F64 {
-  // A short line's size wavers from level to level, so other tries would end at other errors. With
-  // this, a day of whole lines gets those that it got before there were stretches.
-  if not @is_cut {
-    return F64(@samples) * F64(setting.level) / F64(8 * levels_per_doubling)
-  }
+  if @has_second_stretch { @saving_by_errors(setting) } else { @saving_by_level(setting.level) }
+}
 
+// This is for a day in which some line has several stretches. It works out the kept bands' errors,
+// and scales up to all the bands. So it jumps where the real size does, as when many errors go from
+// 0 to 1.
+fn Census.saving_by_errors(self, setting: Setting) -> F64 {
   bits = @cells.sum(cell => F64(cell.samples) * (2.0 * F64(cell.error(setting)) + 1.0).log2())
   bits / 8.0 * F64(@shown) / F64(@cells.size)
+}
+
+// This is for a day in which every line is a single stretch. It ignores the bands and their limits,
+// and takes every step to double when the level's share does. So it rises in a straight line.
+fn Census.saving_by_level(self, level: Level) -> F64 {
+  F64(@samples) * F64(level) / F64(8 * levels_per_doubling)
 }
 
 fn Cell.error(self, setting: Setting) -> MaxError { setting.error(@rank, @limit) }

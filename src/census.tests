@@ -30,3 +30,13 @@ test "many bands are sampled from every depth, all along the line" {
   expect (census.saving(half) - 32_000.0 * 128.0 * F64(3).log2()).abs() < 1.0
   expect census.saving(Setting { ..half, level: 0 }) == 0.0
 }
+
+test "the saving goes by the level alone, until some line has a second stretch" {
+  var census = Census.new(2048)
+  census.add(cell(64))
+  expect census.saving(Setting { ..half, level: 3 * levels_per_doubling }) == 3.0 * 2048.0 / 8.0
+
+  // Both bands are still exact at that level.
+  census.add(cell(64, start: 32))
+  expect census.saving(Setting { ..half, level: 3 * levels_per_doubling }) == 0.0
+}
