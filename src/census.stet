@@ -2,7 +2,7 @@
 //
 // It only guides the search. Every size that's relied on comes from packing the day.
 import random
-import ./fitting { Rank, Setting }
+import ./error_rule { Rank, Setting }
 import ./levels { Level, levels_per_doubling }
 import ./rounding { MaxError }
 

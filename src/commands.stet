@@ -118,8 +118,8 @@ fn print_summary(plan: Plan, archive_size: Size, tally: Tally) {
   Console.print("packed {recorded.with_commas()} bytes into {archive_size.with_commas()}")
   if tally.is_exact {
     Console.print("everything is exact")
-  } else if plan.fit is some(fit) {
-    share = ((100.0 * levels.percentage(fit.setting.level)).ceil() / 100.0).to_fixed(2)
+  } else if plan.solution is some(solution) {
+    share = ((100.0 * levels.percentage(solution.setting.level)).ceil() / 100.0).to_fixed(2)
     Console.print("errors are at most {share}% of the strength at each depth")
   }
 

@@ -3,22 +3,22 @@ import cores
 import io
 import ./bands { band_count, band_size }
 import ./census { Cell, Census }
-import ./fitting { Rank, Setting }
+import ./error_rule { Rank, Setting }
 import ./frames { FrameWriter }
 import ./levels
 import ./limits { Limits }
 import ./measuring { StrengthMeter }
 import ./packing { Planned, Tally }
 import ./rounding { MaxError }
-import ./saving { Saved }
 import ./search
+import ./sized_file { Saved }
 import ./sources { Source }
 import ./stretches { Length }
 
-// `fit` is what the search found, if there was an allowance.
-pub data Plan { files: List<Planned>, fit: Fit? }
+// `solution` is what the search found, if there was an allowance.
+pub data Plan { files: List<Planned>, solution: Solution? }
 
-pub data Fit { setting: Setting, size: Size }
+pub data Solution { setting: Setting, size: Size }
 
 // With no allowance to fit, the errors are the limits. With no limits either, everything is exact.
 pub fn plan_by_limits(sources: [Source], limits: Limits?) -> Plan {
@@ -26,7 +26,7 @@ pub fn plan_by_limits(sources: [Source], limits: Limits?) -> Plan {
   claim if limits is some(given) { keeps_limits(result.files, given) }
   claim if limits is none { is_exact(result.files) }
 
-  Plan { files: with_limits(sources, limits, 0), fit: none }
+  Plan { files: with_limits(sources, limits, 0), solution: none }
 }
 
 // The whole day has one level, so that no line or stretch is kept better than another.
@@ -37,7 +37,9 @@ pub fn plan_by_allowance(
   length: Length,
 ) -> Plan {
   claim if succeeds {
-    result.fit is some(fit) and fit.size <= allowance and fit.setting.length == length
+    result.solution is some(solution)
+      and solution.size <= allowance
+      and solution.setting.length == length
   }
 
   claim if succeeds { result.files.map(file => file.source) == sources }
@@ -65,7 +67,7 @@ pub fn plan_by_allowance(
     count => archive_size(files, refined(setting, choices[..count])),
   )
 
-  Plan { files, fit: Fit { setting: refined(setting, choices[..count]), size } }
+  Plan { files, solution: Solution { setting: refined(setting, choices[..count]), size } }
 }
 
 // These three say what bounds a plan sets. `packing.write_file` claims that every error keeps them.
@@ -86,7 +88,7 @@ pub spec fn keeps_limits(files: [Planned], limits: Limits) -> Bool {
 }
 
 spec fn keeps_half(plan: Plan) -> Bool {
-  plan.fit is some(fit) and fit.setting.level <= levels.half_level
+  plan.solution is some(solution) and solution.setting.level <= levels.half_level
 }
 
 fn take_census(files: [Planned], length: Length) -> Census {
@@ -143,12 +145,12 @@ fn archive_size(files: [Planned], setting: Setting) -> Size {
 
 // Returns what was saved, and a tally of what's in it.
 pub fn write_archive(plan: Plan, path: Path) -> (Saved, Tally) {
-  claim if succeeds and plan.fit is some(fit) { result.0.contents.size == fit.size }
-  claim never uses files except [files.read, saving.save_with]
+  claim if succeeds and plan.solution is some(solution) { result.0.contents.size == solution.size }
+  claim never uses files except [files.read, sized_file.save_with]
 
   // Each file is written once, in order, with its planned limits and the day's setting.
   claim before packing.write_file(file, setting) {
-    plan.files.get(packing.write_file.calls.size) == file and setting == plan.fit?.setting
+    plan.files.get(packing.write_file.calls.size) == file and setting == plan.solution?.setting
   }
 
   claim if succeeds { packing.write_file.calls.size == plan.files.size }
@@ -161,10 +163,10 @@ pub fn write_archive(plan: Plan, path: Path) -> (Saved, Tally) {
   }
 
   var tally = Tally {}
-  saved = saving.save_with(path, plan.fit?.size, add => {
+  saved = sized_file.save_with(path, plan.solution?.size, add => {
     var writer = FrameWriter.start(add)
     for file in plan.files {
-      tally.add(packing.write_file(file, plan.fit?.setting, edit writer, add))
+      tally.add(packing.write_file(file, plan.solution?.setting, edit writer, add))
     }
 
     writer.finish(add)
@@ -172,9 +174,7 @@ pub fn write_archive(plan: Plan, path: Path) -> (Saved, Tally) {
     // Packing may take minutes, so we look again at the last moment.
     check_unchanged(plan.files)
     if not frames.may_replace(path) { fail Taken {} }
-  }) catch saving.WrongSize(_) {
-    fail Changed {}
-  }
+  })
 
   (saved, tally)
 }
@@ -186,9 +186,6 @@ fn check_unchanged(files: [Planned]) {
 
   for file in files { file.source.check_unchanged() }
 }
-
-// A file was rewritten between the search and the writing, though it kept its size and time.
-pub data Changed {}
 
 // Something that isn't an archive was saved under the archive's name meanwhile.
 pub data Taken {}

@@ -41,7 +41,7 @@ test "a line that's rewritten after the search can't take the archive over the a
   Fs.write_file("line", made_up.line(made_up.noise(30, 512, 500)))
   modified = plan.files[0].source.stat.modified
   file_details.set_times("line", modified, modified)
-  expect write_archive(plan, "day") fails Changed {}
+  expect write_archive(plan, "day") fails sized_file.WrongSize {}
   expect not io.exists("day")
 }
 
@@ -67,7 +67,7 @@ test "what's left goes to the faintest bands, in whichever stretch and line they
   io.save("b", made_up.line(faint + strong))
   sources = [Source.open("a", "a.DT1"), Source.open("b", "b.DT1")]
   plan = plan_by_allowance(sources, none, 14_000, 32)
-  level = plan.fit?.setting.level else panic("there's an allowance")
+  level = plan.solution?.setting.level else panic("there's an allowance")
 
   // The search would stop this near to an allowance, so it's told how many bands to refine.
   setting = Setting { length: 32, level }
@@ -75,7 +75,7 @@ test "what's left goes to the faintest bands, in whichever stretch and line they
   count = each(1, 5, 12, 13, 23)
   fitted = refined(setting, choices[..count])
   _ = write_archive(
-    Plan { ..plan, fit: Fit { setting: fitted, size: archive_size(plan.files, fitted) } },
+    Plan { ..plan, solution: Solution { setting: fitted, size: archive_size(plan.files, fitted) } },
     "day",
   )
 

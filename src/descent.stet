@@ -6,15 +6,15 @@
 // prediction.
 import ./bands { Row, band_size, row_of }
 import ./contexts { Activity, Context }
-import ./fit { Fit }
 import ./ground { Outlook }
+import ./regression { Regression }
 import ./rounding { MaxError, Steps, nearest_sample }
 import ./slopes { Slope }
 
 const misses_used = 3
 
 // The weights of the last few misses, with the nearest first.
-pub type Correction = Fit<misses_used>
+pub type Correction = Regression<misses_used>
 
 // What's known of a band before its samples are coded.
 pub data Forecast {
@@ -36,7 +36,7 @@ pub type Rounded {
   misses: [i16; misses_used + band_size] = [0; misses_used + band_size],
 }
 
-pub fn no_correction() -> Correction { Fit.new([i16(0); misses_used]) }
+pub fn no_correction() -> Correction { Regression.new([i16(0); misses_used]) }
 
 pub fn Above.surface() -> Above { Above { activity: 0, misses: [0; misses_used] } }
 
@@ -104,7 +104,7 @@ pub inline fn Rounded.new(above: Above) -> Rounded {
 
 inline fn Rounded.prediction(self, i: Size, forecast: Forecast) -> i16 {
   nearest_sample(
-    forecast.outlook.expected[i] + fit.weighted_sum(forecast.correction, @above.misses)
+    forecast.outlook.expected[i] + regression.weighted_sum(forecast.correction, @above.misses)
   )
 }
 

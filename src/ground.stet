@@ -6,7 +6,7 @@
 // echoes, so a third source is how it would change if it followed the slope too. Each band learns
 // how far to trust each source.
 import ./bands { Row, band_size }
-import ./fit { Fit }
+import ./regression { Regression }
 import ./slopes { Shiftable, Slope }
 
 // The background is an average of about 2 to this power traces.
@@ -18,7 +18,7 @@ type Fine = i32 where -32768 * (1 << fine_bits) <= it <= 32767 * (1 << fine_bits
 
 type History { neighbor: Shiftable, average: Shiftable, background: Shiftable }
 
-type Band { background: [Fine; band_size] = [0; band_size], blend: Fit<3> }
+type Band { background: [Fine; band_size] = [0; band_size], blend: Regression<3> }
 
 // `next` is filled in as a trace is coded, while a shift may still read any band of `last`.
 pub type Ground { bands: List<Band>, last: History, next: History, pub readonly traces: Size = 0 }
@@ -30,7 +30,9 @@ pub fn Ground.new(band_count: Size) -> Ground {
   zeros = Shiftable.new(band_count)
   silence = History { neighbor: zeros, average: zeros, background: zeros }
   Ground {
-    bands: List.filled(band_count, Band { blend: Fit.new([i16(1 << fit.weight_bits), 0, 0]) }),
+    bands: List.filled(band_count, Band {
+      blend: Regression.new([i16(1 << regression.weight_bits), 0, 0]),
+    }),
     last: silence,
     next: silence,
   }
@@ -48,8 +50,8 @@ pub inline fn Ground.outlook(self, band: Size, slope: Slope) -> Outlook {
   drift = known.echo(@last.background.shifted(band, slope))
   var expected: Row = [0; band_size]
   for i in 0..band_size {
-    blended =
-      known.level(i) + fit.weighted_sum(known.blend.weights, [neighbor[i], average[i], drift[i]])
+    blended = known.level(i)
+      + regression.weighted_sum(known.blend.weights, [neighbor[i], average[i], drift[i]])
     expected[i] = i16(blended.clamp(-32768, 32767))
   }
 
@@ -66,7 +68,7 @@ pub inline fn Ground.learn(edit self, band: Size, size: Size, outlook: Outlook, 
   }
 
   known.blend.observe(sources, echo)
-  if fit.is_due(@traces) { known.blend.solve() }
+  if regression.is_due(@traces) { known.blend.solve() }
 
   var average: Row = [0; band_size]
   for i in 0..band_size {

@@ -5,11 +5,11 @@ import io
 import settings
 import system
 import ./commands
-import ./day
 import ./frames
 import ./limits { Limits }
 import ./refusals { Refused }
 import ./search
+import ./sized_file
 import ./stretches
 
 // Compresses ground-penetrating radar lines, with an error that suits each depth.
@@ -127,7 +127,9 @@ fn main() -> u8 {
         1,
         "the allowance is too small: this takes {small.needed.with_commas()} bytes, unless --error allows more",
       )
-      day.Changed(_) => report(2, "a file changed while it was being packed")
+      // A look at an input catches most changes, as an io.Error. This one kept its size and time,
+      // and showed only in an archive of another size than the search found.
+      sized_file.WrongSize(_) => report(2, "a file changed while it was being packed")
       frames.Damaged(damage) => report(1, damage.message)
     }
   }

@@ -2,7 +2,7 @@
 import crc
 import io
 import ./dt1 { header_size }
-import ./fitting { Rank, Setting }
+import ./error_rule { Rank, Setting }
 import ./frames { FrameWriter }
 import ./measuring { StrengthMeter }
 import ./pieces { PieceCoder }

@@ -11,10 +11,10 @@ part proofs/traces
 import ./bands { band_count, band_size }
 import ./contexts { ActivityMap }
 import ./descent { Above, Forecast, Rounded, Correction }
-import ./fit
 import ./ground { Ground }
 import ./model { Model }
 import ./range_coder { Decoder, Encoder, Invalid, Symbol }
+import ./regression
 import ./rounding { MaxError }
 import ./slopes { Slope }
 
@@ -318,7 +318,7 @@ inline fn TraceCoder.learn(
   @activity.record(band, rounded.steps)
   @ground.learn(band, size, forecast.outlook, rounded.restored)
   rounded.teach(edit @bands[band].correction, size)
-  if fit.is_due(@ground.traces) { @bands[band].correction.solve() }
+  if regression.is_due(@ground.traces) { @bands[band].correction.solve() }
 }
 
 fn TraceCoder.finish_trace(edit self) { @ground.finish_trace() }

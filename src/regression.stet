@@ -17,13 +17,17 @@ const absolute_ridge = 8.0
 
 // `products[j][k]` sums row j times row k, for k up to j. `with_target[j]` sums row j times the
 // target.
-pub type Fit<n> { pub readonly weights: [i16; n], products: [[F64; n]; n], with_target: [F64; n] }
-
-pub fn Fit.new<n>(weights: [i16; n]) -> Fit<n> {
-  Fit { weights, products: [[0.0; n]; n], with_target: [0.0; n] }
+pub type Regression<n> {
+  pub readonly weights: [i16; n],
+  products: [[F64; n]; n],
+  with_target: [F64; n],
 }
 
-pub inline fn Fit.observe(edit self, rows: [Row; n], target: Row) {
+pub fn Regression.new<n>(weights: [i16; n]) -> Regression<n> {
+  Regression { weights, products: [[0.0; n]; n], with_target: [0.0; n] }
+}
+
+pub inline fn Regression.observe(edit self, rows: [Row; n], target: Row) {
   for j in 0..n {
     for k in 0..=j { @products[j][k] += F64(dot(rows[j], rows[k])) }
     @with_target[j] += F64(dot(rows[j], target))
@@ -38,7 +42,7 @@ inline fn dot(a: Row, b: Row) -> Int {
 
 // Sets the weights, by Gaussian elimination. The matrix is positive definite, so it needs no
 // pivoting.
-pub fn Fit.solve(edit self) {
+pub fn Regression.solve(edit self) {
   var matrix = copy @products, answer = copy @with_target
   for j in 0..n {
     ridge = relative_ridge * matrix[j][j] + absolute_ridge
