@@ -632,23 +632,41 @@ fn make_change(change: Change, name: Str) {
   })
 }
 
+// Runs a command again and again, and pauses it for `disturb` just before its first file operation,
+// then its second, and so on. `disturb` is given the process. `prepare` sets the scene for each
+// run, and `judge` gets each one's result. Returns the result of a last run that isn't disturbed.
+fn at_each_file_operation(
+  arguments: Str,
+  prepare: fn(),
+  disturb: concurrent fn(Int),
+  judge: fn(CommandResult),
+) -> CommandResult {
+  var operation = 1
+  loop {
+    prepare()
+    (result, disturbed) =
+      sim.pause_at_file_operation(operation, 1m, () => run_command(arguments), disturb)
+    if disturbed is none {
+      expect operation > 1
+      return result
+    }
+
+    judge(result)
+    operation += 1
+  }
+}
+
+// Removes a file or a whole folder, if it's there.
+fn remove(name: Str) { main_host().run_function(() => io.remove_tree("./{name}")) }
+
 data Packed { result: CommandResult, archive: List<u8> }
 
-// Packs a small day over an earlier archive. `disturb` runs just before one of the command's file
-// operations, which count from 1. Returns none if there weren't that many.
-fn pack_disturbed(options: Str, operation: Int, disturb: concurrent fn()) -> Packed? {
-  main_host().run_function(() => for name in ["a.DT1", "a.HD"] { io.remove("./{name}") })
+// A small day, and an earlier archive for it to replace.
+fn write_small_day() {
+  for name in ["a.DT1", "a.HD"] { remove(name) }
   write_file("a.DT1", made_up.line(made_up.noise(4, 8, 900)))
   write_file("a.HD", notes)
   write_file("day", golden_archive)
-  (result, disturbed) = sim.pause_at_file_operation(
-    operation,
-    1m,
-    () => run_command("pack -o day{options} a.DT1 a.HD"),
-    _ => disturb(),
-  )
-
-  disturbed.map(_ => Packed { result, archive: bytes_of("day") })
 }
 
 test "whenever an input changes, and however, pack names it and saves nothing" with scenarios {
@@ -660,9 +678,15 @@ test "whenever an input changes, and however, pack names it and saves nothing" w
     // The first allowance takes a search, and the second is too small.
     (options, exit_code) = each(("", 0), (" -e 5", 0), (" -a 279 -s 32", 0), (" -a 10", 1))
     var runs = List<Packed>()
-    while pack_disturbed(options, runs.size + 1, () => make_change(change, name)) is some(packed) {
-      runs.push(packed)
-    }
+    last_result = at_each_file_operation(
+      "pack -o day{options} a.DT1 a.HD",
+      prepare: write_small_day,
+      disturb: _ => make_change(change, name),
+      judge: result => runs.push(Packed { result, archive: bytes_of("day") }),
+    )
+
+    undisturbed = Packed { result: last_result, archive: bytes_of("day") }
+    expect undisturbed.result.exit_code == exit_code
 
     // Only a change before the first look, or after the last, gets by.
     refused = Packed {
@@ -673,8 +697,6 @@ test "whenever an input changes, and however, pack names it and saves nothing" w
     expect runs.has(refused)
     first = runs.find(refused) else panic("it has one")
     end = first + runs.count(packed => packed == refused)
-    undisturbed = pack_disturbed(options, 1, () => {})
-    expect undisturbed?.result.exit_code == exit_code
     expect runs[..first].all(packed => packed == runs[0])
     expect runs[end..].all(packed => packed == undisturbed)
 
@@ -695,16 +717,14 @@ test "two runs that unpack the same name don't replace each other's file" with s
 test "a recording that arrives during an unpacking isn't overwritten" with scenarios {
   with_survey(() => {
     _ = succeed("pack -o day a.HD")
-    operation = each(1..=40)
-    (_, arrival) = sim.pause_at_file_operation(
-      operation,
-      1m,
-      () => run_command("unpack day -o home"),
-      _ => write_file("home/a.HD", "a new recording"),
+    _ = at_each_file_operation(
+      "unpack day -o home",
+      prepare: () => remove("home"),
+      disturb: _ => write_file("home/a.HD", "a new recording"),
+      judge: _ => { expect read_file("home/a.HD") == "a new recording" },
     )
 
-    if operation == 40 { expect arrival is none }  // So no operation was left out.
-    expect read_file("home/a.HD") == if arrival is none { notes } else { "a new recording" }
+    expect read_file("home/a.HD") == notes
   })
 }
 
@@ -975,22 +995,24 @@ test "two runs that resume take turns" with scenarios {
   })
 }
 
+fn leave_only_short_notes() {
+  remove("home")
+  write_file("home/a.HD", notes[..9])
+}
+
 test "a recording that arrives over a short file isn't overwritten" with scenarios {
   with_survey(() => {
     _ = succeed("pack -o day a.HD")
-    write_file("home/a.HD", notes[..9])
-    operation = each(1..=80)
 
     // It has the short file's size, so that can't give it away.
-    (_, arrival) = sim.pause_at_file_operation(
-      operation,
-      1m,
-      () => run_command("unpack --resume day -o home"),
-      _ => write_file("home/a.HD", "recording"),
+    _ = at_each_file_operation(
+      "unpack --resume day -o home",
+      prepare: leave_only_short_notes,
+      disturb: _ => write_file("home/a.HD", "recording"),
+      judge: _ => { expect read_file("home/a.HD") == "recording" },
     )
 
-    if operation == 80 { expect arrival is none }  // So no operation was left out.
-    expect read_file("home/a.HD") == if arrival is none { notes } else { "recording" }
+    expect read_file("home/a.HD") == notes
   })
 }
 
@@ -999,41 +1021,38 @@ test "a file that changes while it's compared isn't already here" with scenarios
     _ = succeed("pack -o day a.HD")
     change = each(Change.all)
     var passed = List<Bool>()
-    for operation in 1..=40 {
-      main_host().run_function(() => io.remove("a.HD"))
-      write_file("a.HD", notes)
-      (result, changed) = sim.pause_at_file_operation(
-        operation,
-        1m,
-        () => run_command("unpack --resume day -o ."),
-        _ => make_change(change, "a.HD"),
-      )
-
-      if operation == 40 { expect changed is none }  // So no operation was left out.
-      if changed is not none { passed.push(result.stdout.contains("already here")) }
-    }
+    _ = at_each_file_operation(
+      "unpack --resume day -o .",
+      prepare: () => {
+        remove("a.HD")
+        write_file("a.HD", notes)
+      },
+      disturb: _ => make_change(change, "a.HD"),
+      judge: result => passed.push(result.stdout.contains("already here")),
+    )
 
     // The last operation looks for the archive's end, once the file is done.
     expect passed.find(true) == passed.size - 1
   })
 }
 
+fn expect_resumed() {
+  _ = succeed("unpack --resume day -o home")
+  expect read_file("home/a.HD") == notes and read_file("home/b.HD") == notes
+}
+
 test "a resuming that's killed at any point can be resumed" with scenarios {
   with_survey(() => {
     write_file("b.HD", notes)
     _ = succeed("pack -o day a.HD b.HD")
-    write_file("home/a.HD", notes[..9])
-    operation = each(1..=100)
-    (_, killed) = sim.pause_at_file_operation(
-      operation,
-      1m,
-      () => run_command("unpack --resume day -o home"),
-      process => sim.kill(process),
+    _ = at_each_file_operation(
+      "unpack --resume day -o home",
+      prepare: leave_only_short_notes,
+      disturb: process => sim.kill(process),
+      judge: _ => expect_resumed(),
     )
 
-    if operation == 100 { expect killed is none }  // So no operation was left out.
-    _ = succeed("unpack --resume day -o home")
-    expect read_file("home/a.HD") == notes and read_file("home/b.HD") == notes
+    expect_resumed()
   })
 }
 
