@@ -26,7 +26,7 @@ test "sloping layers are predicted, from early in a line" {
   expect mean_miss(made_up.layers(40, 96, 2.0), 8) < 80
 }
 
-test "so are sloping layers under the antennas' ringing" {
+test "sloping layers are predicted under the antennas' ringing" {
   var traces = made_up.layers(200, 96, 2.0)
   for edit trace in traces {
     for depth, edit sample in trace {

@@ -344,20 +344,37 @@ test "damage in a line's last stretch keeps its first from being listed" with sc
   })
 }
 
-// One stretch for the line would fit, by rounding away the noise in its last third, unless the rest
-// differ only by offsets.
+// Two stretches of 32 traces that each differ from the one before by `step`, which is given a
+// depth, and then one stretch of faint noise.
+fn steps_then_faint_noise(step: fn(Size) -> Int) -> List<u8> {
+  var traces = List.filled_by(64, number => List.filled_by(128, depth => {
+    i16(0x3061 + step(depth) * number)
+  }))
+
+  for trace in made_up.noise(32, 128, 32) { traces.push(trace.map(sample => sample + 0x6f50)) }
+  made_up.line(traces)
+}
+
+fn expect_too_small(arguments: Str) {
+  result = run_command(arguments)
+  expect result.exit_code == 1 and result.stdout == "" and result.stderr.contains("too small")
+}
+
 test "an allowance that only a faint stretch's loss would meet is refused" with scenarios {
   with_survey(() => {
-    (every_nth, allowance, exit_code_as_one) = each((2, 2000, 0), (1, 800, 1))
-    var traces = List.filled_by(64, number => List.filled_by(128, depth => {
-      i16(0x3061 + if depth % every_nth == 0 { 256 * number } else { 0 })
-    }))
+    // A step in every other sample counts as a strong return.
+    write_file("F.DT1", steps_then_faint_noise(depth => if depth % 2 == 0 { 256 } else { 0 }))
+    expect_too_small("pack -o day -a 2000 -s 32 F.DT1")
 
-    for trace in made_up.noise(32, 128, 32) { traces.push(trace.map(sample => sample + 0x6f50)) }
-    write_file("F.DT1", made_up.line(traces))
-    result = run_command("pack -o day -a {allowance} -s 32 F.DT1")
-    expect result.exit_code == 1 and result.stdout == "" and result.stderr.contains("too small")
-    expect run_command("pack -o day -a {allowance} -s line F.DT1").exit_code == exit_code_as_one
+    // As one stretch, the line has the strength of its first part, and the noise is rounded away.
+    _ = succeed("pack -o day -a 2000 -s line F.DT1")
+  })
+}
+
+test "traces that differ only by offsets don't let a faint part be rounded away" with scenarios {
+  with_survey(() => {
+    write_file("F.DT1", steps_then_faint_noise(_ => 256))
+    expect_too_small("pack -o day -a 800 -s {each("32", "line")} F.DT1")
   })
 }
 
@@ -370,8 +387,7 @@ const drift_line: [u8] = embed "golden/drift.DT1"
 test "an allowance that only a burst's or a drift's strength would meet is refused" with scenarios {
   (recorded, allowance) = each((burst_line, 500), (drift_line, 800))
   scenarios.run(main, autostart: false, files: [("a.DT1", recorded)], () => {
-    result = run_command("pack -o day -a {allowance} a.DT1")
-    expect result.exit_code == 1 and result.stdout == "" and result.stderr.contains("too small")
+    expect_too_small("pack -o day -a {allowance} a.DT1")
   })
 }
 
@@ -423,7 +439,7 @@ test "notes that begin like an archive aren't overwritten" with scenarios {
   })
 }
 
-test "files that can't be packed" with scenarios {
+test "pack refuses a repeated name, a missing file, a folder and unclear limits" with scenarios {
   with_survey(() => {
     write_file("b/A.hd", "")
     expect run_command("pack -o day a.HD b/A.hd") == refusal(2, "two of the files are named A.hd")
@@ -666,7 +682,7 @@ fn write_small_day() {
   for name in ["a.DT1", "a.HD"] { remove(name) }
   write_file("a.DT1", made_up.line(made_up.noise(4, 8, 900)))
   write_file("a.HD", notes)
-  write_file("day", golden_archive)
+  write_file("day", strata1_archive)
 }
 
 test "whenever an input changes, and however, pack names it and saves nothing" with scenarios {
@@ -691,7 +707,7 @@ test "whenever an input changes, and however, pack names it and saves nothing" w
     // Only a change before the first look, or after the last, gets by.
     refused = Packed {
       result: refusal(2, "{name}: it has changed since it was read"),
-      archive: golden_archive,
+      archive: strata1_archive,
     }
 
     expect runs.has(refused)
@@ -1057,12 +1073,12 @@ test "a resuming that's killed at any point can be resumed" with scenarios {
 }
 
 const golden_line: [u8] = embed "golden/line.DT1"
-const golden_archive: [u8] = embed "golden/line.strata"
+const strata1_archive: [u8] = embed "golden/strata1.strata"
 
 // The decoder repeats the encoder's predictions, so a change to any of them is a change of format.
 // It needs a new signature, or the camp's archives will be refused at home for no clear reason.
-test "an archive that an earlier, optimized build made is still read" with scenarios {
-  scenarios.run(main, autostart: false, files: [("old", golden_archive)], () => {
+test "a strata1 archive is still read" with scenarios {
+  scenarios.run(main, autostart: false, files: [("old", strata1_archive)], () => {
     _ = succeed("unpack old -o home")
 
     // The first format rounded the trace before an unfinished one too, so they're judged apart.
@@ -1075,20 +1091,20 @@ test "an archive that an earlier, optimized build made is still read" with scena
   })
 }
 
-const golden_spoiled_archive: [u8] = embed "golden/spoiled.strata"
+const strata2_archive: [u8] = embed "golden/strata2_spoiled.strata"
 
-test "so is one in the second format, with spoiled pieces and a burst" with scenarios {
+test "a strata2 archive with spoiled pieces and a burst is still read" with scenarios {
   var recorded = copy golden_line
   recorded[20 * 288..21 * 288].fill(0)
   for i in 0..160 { recorded[40 * 288 + 128 + i] = u8(i * i % 251) }
-  scenarios.run(main, autostart: false, files: [("sent", golden_spoiled_archive)], () => {
+  scenarios.run(main, autostart: false, files: [("sent", strata2_archive)], () => {
     _ = succeed("unpack sent -o home")
     expect made_up.is_faithful(bytes_of("home/line.DT1"), recorded, 80, [60, 8, 0])
   })
 }
 
-test "a line in an earlier format is listed as one stretch" with scenarios {
-  archive = each(golden_archive, golden_spoiled_archive)
+test "a line in a strata1 or strata2 archive is listed as one stretch" with scenarios {
+  archive = each(strata1_archive, strata2_archive)
   scenarios.run(main, autostart: false, files: [("sent", archive)], () => {
     expect succeed("list --by-stretch sent") == """
       line.DT1: 64 traces of 80 samples
@@ -1101,10 +1117,10 @@ test "a line in an earlier format is listed as one stretch" with scenarios {
   })
 }
 
-const golden_stretches_archive: [u8] = embed "golden/stretches.strata"
+const strata3_archive: [u8] = embed "golden/strata3_stretches.strata"
 
-test "an archive whose errors change, which an optimized build made, is still read" with scenarios {
-  scenarios.run(main, autostart: false, files: [("sent", golden_stretches_archive)], () => {
+test "a strata3 archive whose errors change is still read" with scenarios {
+  scenarios.run(main, autostart: false, files: [("sent", strata3_archive)], () => {
     stated = stated_by_trace("sent")
     expect stated
       == List.filled(32, [u16(7), 97, 97].list()) + List.filled(32, [u16(6), 126, 87].list())
@@ -1114,7 +1130,7 @@ test "an archive whose errors change, which an optimized build made, is still re
 }
 
 test "an archive of any format can be resumed" with scenarios {
-  archive = each(golden_archive, golden_spoiled_archive, golden_stretches_archive)
+  archive = each(strata1_archive, strata2_archive, strata3_archive)
   scenarios.run(main, autostart: false, files: [("sent", archive)], () => {
     _ = succeed("unpack sent -o plain")
     whole = bytes_of("plain/line.DT1")

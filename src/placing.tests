@@ -92,7 +92,7 @@ test "a power cut at any point leaves the short file or the whole one" {
   if is_done { expect_only("whole") }
 }
 
-test "so does a failure of any call" {
+test "a failure of any call leaves the short file or the whole one" {
   calls = each(0..=80)
   Fs.failing_calls = [calls]
   var is_done = true

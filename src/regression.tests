@@ -16,14 +16,14 @@ fn learn(edit regression: Regression<3>, target: fn(i16, i16, i16) -> i16) {
   regression.solve()
 }
 
-test "it finds the weights of an exact sum" {
+test "a regression finds the weights of an exact sum" {
   var regression = Regression.new([i16(0); 3])
   learn(edit regression, (a, b, c) => 2 * a - b + 3 * c)
   expect regression.weights == [8192, -4096, 12288]
   expect weighted_sum(regression.weights, [100, 10, 2]) == 196
 }
 
-test "it follows a change" {
+test "a regression follows a change in its target" {
   var regression = Regression.new([i16(0); 3])
   for _ in 0..20 { learn(edit regression, (a, _, _) => a) }
   for _ in 0..80 { learn(edit regression, (_, b, _) => b) }

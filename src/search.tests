@@ -6,7 +6,7 @@ fn typical_size(level: Level) -> Size {
   (1e5 + 2e6 / (1.0 + (F64(level - 380) / 40.0).exp())).to_int() else panic("it's under 3 million")
 }
 
-test "it finds the finest level that fits, in a few tries" {
+test "the search finds the finest level that fits, in a few tries" {
   for allowance in typical_size(half_level)..typical_size(0) by 9973 {
     var tries = 0
     found = finest_fit(
@@ -27,7 +27,7 @@ test "it finds the finest level that fits, in a few tries" {
   }
 }
 
-test "whatever the sizes are, it's right about those that it tried" (
+test "whatever the sizes are, the search is right about those that it tried" (
   sizes: [u8; 23],
   allowance: u8,
   coarsest: Level,
@@ -90,7 +90,7 @@ test "what's left over is spent, to within a hundredth if it can be" {
   expect spend_leftover(1000, 600, 1001, 64, _ => 0.0, _ => 1001) == (0, 600)
 }
 
-test "one try spends it if the saving shows where, even among thousands of choices" {
+test "one try spends what's left if the saving shows where, even among thousands of choices" {
   var tried = List<Size>()
   spent = spend_leftover(
     1000,

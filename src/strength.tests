@@ -26,11 +26,14 @@ fn expect_near_plain(traces: [List<i16>]) {
   }
 }
 
-test "it's within an eighth below the plain version" (first: [i16; 35], rest: List<[i16; 35]>) {
+test "strength is within an eighth below the plain version" (
+  first: [i16; 35],
+  rest: List<[i16; 35]>,
+) {
   expect_near_plain([copy first[..]] + rest.map(trace => copy trace[..]))
 }
 
-test "so it is for a long line, and for the largest differences" {
+test "strength is near the plain version for a long line, and for the largest differences" {
   expect_near_plain(made_up.layers(100, 100, 1.5, halving: 10.0))
   expect_near_plain([[-32768], [32767]])
   expect_near_plain([[-32768, 32767], [32767, -32768]])
