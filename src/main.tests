@@ -1,35 +1,28 @@
 // These tests run the real main on a simulated machine.
+import file_details
+import io
+import sim
 import server/scenarios {
   CommandResult, check_all_or_nothing, check_concurrent, main_host, read_file, read_file_bytes,
   run_command, write_file,
 }
-import file_details
-import io
-import sim
 import ./frames { FrameWriter }
 import ./made_up
 import ./records { Entry }
-
-const notes = "ANTENNA SEPARATION = 0.25\r\n"
-
-fn line() -> List<u8> { made_up.line(made_up.layers(40, 96, 1.5, halving: 12.0)) }
-
-fn with_survey(scene: fn()) {
-  recorded = line()
-  scenarios.run(main, autostart: false, files: [("a.DT1", recorded), ("a.HD", notes)], scene)
+import ./end_to_end/helpers/archives {
+  golden_line, strata1_archive, strata2_archive, strata3_archive,
 }
-
-fn succeed(arguments: Str) -> Text {
-  result = run_command(arguments)
-  expect result.exit_code == 0 and result.stderr == ""
-  result.stdout
+import ./end_to_end/helpers/disturbing { Change, at_each_file_operation, make_change }
+import ./end_to_end/helpers/machine {
+  bytes_of, differs, expect_too_small, home_listing, line, notes, refusal, remove, succeed, taken,
+  with_survey,
 }
+import ./end_to_end/helpers/printed { stated_by_trace, stated_errors, stated_runs, stated_share }
 
-fn refusal(exit_code: Int, message: Str) -> CommandResult {
-  CommandResult { exit_code, stderr: "strata: {message}\n" }
+// Runs the scene on a simulated machine that has the real main and these files.
+pub fn with_files(files: [(Str, [u8])], scene: fn()) {
+  scenarios.run(main, autostart: false, files: files, scene)
 }
-
-fn bytes_of(path: Str) -> List<u8> { read_file_bytes(path) else panic("{path} is missing") }
 
 test "with no options, everything comes back exactly" with scenarios {
   with_survey(() => {
@@ -64,29 +57,6 @@ test "the errors that were asked for are stated and kept" with scenarios {
     _ = succeed("unpack day -o home")
     expect made_up.is_faithful(bytes_of("home/a.DT1"), line(), 96, [200, 200, 0])
   })
-}
-
-// The error that `list` states for each band of a line.
-fn stated_errors(archive: Str, name: Str = "a.DT1") -> List<u16> {
-  listing = succeed("list {archive}")
-  var rows = List<Str>(), is_named = false
-  for row in listing.lines() {
-    if not row.starts_with(" ") { is_named = row.starts_with("{name}: ") }
-    if is_named { rows.push(row) }
-  }
-
-  errors_in(rows)
-}
-
-fn errors_in(rows: [Str]) -> List<u16> {
-  var errors = List<u16>()
-  for row in rows {
-    ["samples", range, ..] = row.words().list() else continue
-    end = range.trim_suffix(":").cut('-').1?.to_int() else panic("a range has an end")
-    errors.grow_to(end / 32 + 1, u16(row.words().last()?.to_int() else 0))
-  }
-
-  errors
 }
 
 test "an allowance is nearly filled, and the deep returns get the smallest errors" with scenarios {
@@ -197,12 +167,6 @@ fn send_uneven_day(allowance: Int, options: Str = "") -> Text {
   summary
 }
 
-// The N of "errors are at most N% of the strength".
-fn stated_share(summary: Str) -> F64 {
-  percentage = summary.words().first_where(word => word.ends_with("%"))
-  percentage?.trim_suffix("%").to_float() else panic("no share is stated")
-}
-
 test "no error passes the share of its strength that's printed, and one comes close"
     with scenarios {
   with_uneven_day(() => {
@@ -243,26 +207,6 @@ test "lines of different lengths each keep to the limits of their own depths" wi
 // Ground that's strong for `strong` traces, and then 30 times as faint.
 fn sand_then_salt(strong: Size, faint: Size) -> List<List<i16>> {
   made_up.noise(strong, 40, 3000) + made_up.noise(faint, 40, 100)
-}
-
-// Each heading of `list --by-stretch`, as (first, last), for an archive of one line.
-fn stated_runs(archive: Str) -> List<(Int, Int)> {
-  succeed("list --by-stretch {archive}").lines().filter_map(row => {
-    (first, last) = (try row.strip_prefix("  traces ")).cut('-')
-    (try first.to_int(), try last?.to_int())
-  })
-}
-
-// The errors that `list --by-stretch` states for each trace of that line.
-fn stated_by_trace(archive: Str) -> List<List<u16>> {
-  var stated = List<List<u16>>()
-  sections = succeed("list --by-stretch {archive}").split_text("\n  traces ").map(text => copy text)
-  for at, (first, last) in stated_runs(archive) {
-    expect first == stated.size + 1
-    stated.grow_to(last, errors_in(sections[at + 1].lines()))
-  }
-
-  stated
 }
 
 test "faint ground keeps its returns, and the printed share holds in every stretch" with scenarios {
@@ -355,11 +299,6 @@ fn steps_then_faint_noise(step: fn(Size) -> Int) -> List<u8> {
   made_up.line(traces)
 }
 
-fn expect_too_small(arguments: Str) {
-  result = run_command(arguments)
-  expect result.exit_code == 1 and result.stdout == "" and result.stderr.contains("too small")
-}
-
 test "an allowance that only a faint stretch's loss would meet is refused" with scenarios {
   with_survey(() => {
     // A step in every other sample counts as a strong return.
@@ -386,9 +325,7 @@ const drift_line: [u8] = embed "golden/drift.DT1"
 
 test "an allowance that only a burst's or a drift's strength would meet is refused" with scenarios {
   (recorded, allowance) = each((burst_line, 500), (drift_line, 800))
-  scenarios.run(main, autostart: false, files: [("a.DT1", recorded)], () => {
-    expect_too_small("pack -o day -a {allowance} a.DT1")
-  })
+  with_files([("a.DT1", recorded)], () => { expect_too_small("pack -o day -a {allowance} a.DT1") })
 }
 
 test "a stretch has to be 32 or more, and needs an allowance" with scenarios {
@@ -620,61 +557,6 @@ test "whatever fails, the archive is the old one or the new one" with scenarios 
   })
 }
 
-// What another program may do to an input.
-type Change = grown | cut | rewritten | backdated | replaced | removed | made_a_folder
-
-// Each change gives itself away by just one of the file's size, time and identity.
-fn make_change(change: Change, name: Str) {
-  main_host().run_function(() => {
-    path: Path = "./{name}"
-    var modified = io.stat(path)?.modified else panic("{name} is missing")
-
-    // A line keeps its headers, so there's nothing to warn of.
-    var other = io.read(path)
-    other.last_items(16).reverse()
-    match change {
-      :grown => io.open_to_write(path).add("more")
-      :cut => io.open_to_write(path).resize(9)
-      :rewritten | :backdated => {
-        io.open_to_write(path).write_at(0, other)
-        modified.seconds += if change is :rewritten { 1 } else { -1 }
-      }
-      :replaced => io.save(path, other)
-      :removed | :made_a_folder => io.remove(path)
-    }
-
-    if change is :made_a_folder { io.make_folders(path) }
-    if change is not :removed { file_details.set_times(path, modified, modified) }
-  })
-}
-
-// Runs a command again and again, and pauses it for `disturb` just before its first file operation,
-// then its second, and so on. `disturb` is given the process. `prepare` sets the scene for each
-// run, and `judge` gets each one's result. Returns the result of a last run that isn't disturbed.
-fn at_each_file_operation(
-  arguments: Str,
-  prepare: fn(),
-  disturb: concurrent fn(Int),
-  judge: fn(CommandResult),
-) -> CommandResult {
-  var operation = 1
-  loop {
-    prepare()
-    (result, disturbed) =
-      sim.pause_at_file_operation(operation, 1m, () => run_command(arguments), disturb)
-    if disturbed is none {
-      expect operation > 1
-      return result
-    }
-
-    judge(result)
-    operation += 1
-  }
-}
-
-// Removes a file or a whole folder, if it's there.
-fn remove(name: Str) { main_host().run_function(() => io.remove_tree("./{name}")) }
-
 data Packed { result: CommandResult, archive: List<u8> }
 
 // A small day, and an earlier archive for it to replace.
@@ -743,17 +625,6 @@ test "a recording that arrives during an unpacking isn't overwritten" with scena
     expect read_file("home/a.HD") == notes
   })
 }
-
-fn taken(name: Str) -> CommandResult {
-  refusal(2, "{name} is already in that folder, so it wasn't replaced")
-}
-
-fn differs(name: Str) -> CommandResult {
-  refusal(2, "{name} is already in that folder with other contents, so it wasn't replaced")
-}
-
-// Each name in home/, with the size, time and identity of what has it.
-fn home_listing() -> List<io.Entry> { main_host().run_function(() => io.list("home")) }
 
 test "a day that arrived damaged is picked up where it stopped" with scenarios {
   with_survey(() => {
@@ -1072,13 +943,8 @@ test "a resuming that's killed at any point can be resumed" with scenarios {
   })
 }
 
-const golden_line: [u8] = embed "golden/line.DT1"
-const strata1_archive: [u8] = embed "golden/strata1.strata"
-
-// The decoder repeats the encoder's predictions, so a change to any of them is a change of format.
-// It needs a new signature, or the camp's archives will be refused at home for no clear reason.
 test "a strata1 archive is still read" with scenarios {
-  scenarios.run(main, autostart: false, files: [("old", strata1_archive)], () => {
+  with_files([("old", strata1_archive)], () => {
     _ = succeed("unpack old -o home")
 
     // The first format rounded the trace before an unfinished one too, so they're judged apart.
@@ -1091,13 +957,11 @@ test "a strata1 archive is still read" with scenarios {
   })
 }
 
-const strata2_archive: [u8] = embed "golden/strata2_spoiled.strata"
-
 test "a strata2 archive with spoiled pieces and a burst is still read" with scenarios {
   var recorded = copy golden_line
   recorded[20 * 288..21 * 288].fill(0)
   for i in 0..160 { recorded[40 * 288 + 128 + i] = u8(i * i % 251) }
-  scenarios.run(main, autostart: false, files: [("sent", strata2_archive)], () => {
+  with_files([("sent", strata2_archive)], () => {
     _ = succeed("unpack sent -o home")
     expect made_up.is_faithful(bytes_of("home/line.DT1"), recorded, 80, [60, 8, 0])
   })
@@ -1105,7 +969,7 @@ test "a strata2 archive with spoiled pieces and a burst is still read" with scen
 
 test "a line in a strata1 or strata2 archive is listed as one stretch" with scenarios {
   archive = each(strata1_archive, strata2_archive)
-  scenarios.run(main, autostart: false, files: [("sent", archive)], () => {
+  with_files([("sent", archive)], () => {
     expect succeed("list --by-stretch sent") == """
       line.DT1: 64 traces of 80 samples
         traces 1-64
@@ -1117,10 +981,8 @@ test "a line in a strata1 or strata2 archive is listed as one stretch" with scen
   })
 }
 
-const strata3_archive: [u8] = embed "golden/strata3_stretches.strata"
-
 test "a strata3 archive whose errors change is still read" with scenarios {
-  scenarios.run(main, autostart: false, files: [("sent", strata3_archive)], () => {
+  with_files([("sent", strata3_archive)], () => {
     stated = stated_by_trace("sent")
     expect stated
       == List.filled(32, [u16(7), 97, 97].list()) + List.filled(32, [u16(6), 126, 87].list())
@@ -1131,7 +993,7 @@ test "a strata3 archive whose errors change is still read" with scenarios {
 
 test "an archive of any format can be resumed" with scenarios {
   archive = each(strata1_archive, strata2_archive, strata3_archive)
-  scenarios.run(main, autostart: false, files: [("sent", archive)], () => {
+  with_files([("sent", archive)], () => {
     _ = succeed("unpack sent -o plain")
     whole = bytes_of("plain/line.DT1")
     write_file("home/line.DT1", whole[..each(0, 5000, whole.size - 1)])
@@ -1148,7 +1010,7 @@ const three_traces: [u8] = embed "golden/three_traces.DT1"
 const two_stretches: [u8] = embed "golden/two_stretches.DT1"
 
 test "a rounded line is listed by band, and replaces no recording at either end" with scenarios {
-  scenarios.run(main, autostart: false, files: [("Z.DT1", three_traces)], () => {
+  with_files([("Z.DT1", three_traces)], () => {
     expect succeed("pack -o day -e 0:20,40:3,96:0 Z.DT1") == "packed 1,152 bytes into 800\n"
     expect succeed("list day") == """
       Z.DT1: 3 traces of 128 samples
@@ -1166,7 +1028,7 @@ test "a rounded line is listed by band, and replaces no recording at either end"
 }
 
 test "the search ends at a known size and share for a line of one stretch" with scenarios {
-  scenarios.run(main, autostart: false, files: [("Z.DT1", three_traces)], () => {
+  with_files([("Z.DT1", three_traces)], () => {
     expect succeed("pack -o day -a 580 Z.DT1") == """
       packed 1,152 bytes into 576
       errors are at most 3.33% of the strength at each depth
@@ -1176,7 +1038,7 @@ test "the search ends at a known size and share for a line of one stretch" with 
 }
 
 test "the search ends at a known size and errors for a line of two stretches" with scenarios {
-  scenarios.run(main, autostart: false, files: [("L.DT1", two_stretches)], () => {
+  with_files([("L.DT1", two_stretches)], () => {
     expect succeed("pack -o day -a 1.5K -s 32 L.DT1") == """
       packed 13,440 bytes into 1,485
       errors are at most 28.91% of the strength at each depth
