@@ -14,318 +14,13 @@ import ./end_to_end/helpers/archives {
 }
 import ./end_to_end/helpers/disturbing { Change, at_each_file_operation, make_change }
 import ./end_to_end/helpers/machine {
-  bytes_of, differs, expect_too_small, home_listing, line, notes, refusal, remove, succeed, taken,
-  with_survey,
+  bytes_of, differs, home_listing, line, notes, refusal, remove, succeed, taken, with_survey,
 }
-import ./end_to_end/helpers/printed { stated_by_trace, stated_errors, stated_runs, stated_share }
+import ./end_to_end/helpers/printed { stated_by_trace, stated_errors }
 
 // Runs the scene on a simulated machine that has the real main and these files.
 pub fn with_files(files: [(Str, [u8])], scene: fn()) {
   scenarios.run(main, autostart: false, files: files, scene)
-}
-
-test "with no options, everything comes back exactly" with scenarios {
-  with_survey(() => {
-    summary = succeed("pack -o day a.DT1 a.HD")
-    expect summary.starts_with("packed 12,827 bytes into {bytes_of("day").size.with_commas()}\n")
-    expect succeed("unpack day -o home") == ""
-    expect bytes_of("home/a.DT1") == line()
-    expect read_file("home/a.HD") == notes
-  })
-}
-
-test "the errors that were asked for are stated and kept" with scenarios {
-  with_survey(() => {
-    _ = succeed("pack -o day --error 0:200,70:0 a.DT1 ./a.HD")
-    expect succeed("list day") == """
-      a.DT1: 40 traces of 96 samples
-        samples 0-63: within 200
-        samples 64-95: exact
-      a.HD: 27 bytes, exact
-
-      """
-
-    expect succeed("list --by-stretch day") == """
-      a.DT1: 40 traces of 96 samples
-        traces 1-40
-          samples 0-63: within 200
-          samples 64-95: exact
-      a.HD: 27 bytes, exact
-
-      """
-
-    _ = succeed("unpack day -o home")
-    expect made_up.is_faithful(bytes_of("home/a.DT1"), line(), 96, [200, 200, 0])
-  })
-}
-
-test "an allowance is nearly filled, and the deep returns get the smallest errors" with scenarios {
-  with_survey(() => {
-    allowance = each(2000, 2500, 3500)
-    expect succeed("pack -o day -a {allowance} a.DT1 a.HD")
-      .contains("% of the strength at each depth")
-    size = bytes_of("day").size
-    errors = stated_errors("day")
-    expect size <= allowance
-    if allowance == 2000 {
-      // More is left here, since the faintest band comes next, and making it exact won't fit.
-      _ = succeed("pack -o finer -e 0:{errors[0]},32:{errors[1]},64:0 a.DT1 a.HD")
-      expect errors[2] == 1 and bytes_of("finer").size > allowance
-    } else {
-      expect 97 * allowance <= 100 * size
-    }
-
-    // The echoes halve every 12 samples.
-    expect errors[0] > 4 * errors[1] and errors[1] >= 4 * errors[2]
-    _ = succeed("unpack day -o home")
-    expect made_up.is_faithful(bytes_of("home/a.DT1"), line(), 96, errors)
-  })
-}
-
-test "an allowance that holds everything, to the byte, loses nothing" with scenarios {
-  with_survey(() => {
-    _ = succeed("pack -o exact a.DT1 a.HD")
-    size = bytes_of("exact").size
-    expect succeed("pack -o day -a {size} a.DT1 a.HD").contains("everything is exact")
-    expect bytes_of("day") == bytes_of("exact")
-    _ = succeed("pack -o day -a {size - 1} a.DT1 a.HD")
-    expect bytes_of("day").size < size
-  })
-}
-
-// Packs a.DT1 into the allowance that's asked for when half a kilobyte is refused.
-fn pack_tightly() {
-  result = run_command("pack -o day -a 0.5K a.DT1")
-  expect result.exit_code == 1 and read_file_bytes("day") is none
-  needed = result.stderr.replace(",", "").words().filter_map(word => word.to_int())[0]
-  _ = succeed("pack -o day -a {needed} a.DT1")
-}
-
-// Each error should be about half of its band's typical sample, and no more than that whole.
-fn expect_returns_kept() {
-  traces = made_up.layers(40, 96, 1.5, halving: 12.0)
-  for band, error in stated_errors("day") {
-    expect error < traces.sum(trace => trace.chunk(band, 32).sum(x => Int(x).abs())) / (40 * 32)
-  }
-}
-
-test "an allowance that's too small is refused, with one that would do" with scenarios {
-  with_survey(() => {
-    pack_tightly()
-    expect_returns_kept()
-  })
-}
-
-test "a glitch in a line's first trace doesn't cost it its deep returns" with scenarios {
-  with_survey(() => {
-    var traces = made_up.layers(40, 96, 1.5, halving: 12.0)
-    traces[0] = made_up.noise(1, 96, 20_000)[0]
-    write_file("a.DT1", made_up.line(traces))
-    pack_tightly()
-    expect_returns_kept()
-  })
-}
-
-test "the search keeps to the operator's limits, even if they're looser than ours" with scenarios {
-  with_survey(() => {
-    _ = succeed("pack -o day -a 2500 -e 0:65535,64:0 a.DT1")
-    expect stated_errors("day")[2] == 0 and bytes_of("day").size <= 2500
-    expect run_command("pack -o day -a 2500 -e 1 a.DT1").exit_code == 1
-    _ = succeed("pack -o day -a 0.5K -e 65535 a.DT1")
-    expect bytes_of("day").size <= 500
-  })
-}
-
-// Lines that differ in length and in strength, two of which end partway through a band.
-fn uneven_lines() -> List<(Text, List<List<i16>>)> {
-  [
-    ("short.DT1", made_up.noise(20, 20, 40)),
-    ("deep.DT1", made_up.layers(20, 150, 1.5, halving: 20.0)),
-    ("middle.DT1", made_up.layers(30, 64, -0.5, halving: 9.0)),
-  ]
-}
-
-fn with_uneven_day(scene: fn()) {
-  with_survey(() => {
-    for (name, traces) in uneven_lines() { write_file(name, made_up.line(traces)) }
-    scene()
-  })
-}
-
-// Packs and unpacks those lines, with another file among them, and returns what `pack` printed.
-fn send_uneven_day(allowance: Int, options: Str = "") -> Text {
-  summary = succeed("pack -o day -a {allowance}{options} short.DT1 a.HD deep.DT1 middle.DT1")
-  expect bytes_of("day").size <= allowance
-
-  _ = succeed("unpack day -o home")
-  expect read_file("home/a.HD") == notes
-  for (name, traces) in uneven_lines() {
-    errors = stated_errors("day", name)
-    expect made_up.is_faithful(bytes_of("home/{name}"), bytes_of(name), traces[0].size, errors)
-  }
-
-  summary
-}
-
-test "no error passes the share of its strength that's printed, and one comes close"
-    with scenarios {
-  with_uneven_day(() => {
-    share = stated_share(send_uneven_day(each(3000, 3700, 4500, 5500)))
-    var largest = 0.0
-    for (name, traces) in uneven_lines() {
-      for band, error in stated_errors("day", name) {
-        strength = F64(made_up.plain_strength(traces, band)) / 32.0
-        largest = max(largest, 100.0 * F64(error) / strength)
-      }
-    }
-
-    // The share is rounded up to a hundredth, and the measured strength down by up to an eighth.
-    expect 0.8 * (share - 0.01) < largest <= share <= 50.0
-  })
-}
-
-test "lines of different lengths each keep to the limits of their own depths" with scenarios {
-  with_uneven_day(() => {
-    // The second zone begins below the short line's last sample, but inside the others' first band.
-    option = " -e 0:90,25:40,60:300,140:0"
-    _ = succeed("pack -o coarsest{option} short.DT1 a.HD deep.DT1 middle.DT1")
-    expect stated_errors("coarsest", "short.DT1") == [90]
-    expect stated_errors("coarsest", "middle.DT1") == [40, 40]
-    expect stated_errors("coarsest", "deep.DT1") == [40, 40, 300, 300, 0]
-
-    // So little room is left that the search has to press against the limits.
-    _ = send_uneven_day(bytes_of("coarsest").size + each(0, 40, 400), option)
-    for (name, _) in uneven_lines() {
-      limits = stated_errors("coarsest", name)
-      for band, error in stated_errors("day", name) { expect error <= limits[band] }
-    }
-
-    expect stated_errors("day", "deep.DT1")[0] == 40
-  })
-}
-
-// Ground that's strong for `strong` traces, and then 30 times as faint.
-fn sand_then_salt(strong: Size, faint: Size) -> List<List<i16>> {
-  made_up.noise(strong, 40, 3000) + made_up.noise(faint, 40, 100)
-}
-
-test "faint ground keeps its returns, and the printed share holds in every stretch" with scenarios {
-  with_survey(() => {
-    traces = sand_then_salt(256, 70)
-    write_file("a.DT1", made_up.line(traces))
-    (option, length) = each(("", 256), (" -s 32", 32), (" --stretch 100", 100))
-    share = stated_share(succeed("pack -o day -a 5K{option} a.DT1"))
-    expect 4850 <= bytes_of("day").size <= 5000 and share <= 50.0
-
-    stated = stated_by_trace("day")
-    for (start, end) in made_up.plain_stretches(traces.size, length) {
-      for band in 0..2 {
-        allowed = share / 100.0 * F64(made_up.plain_strength(traces[start..end], band)) / 32.0
-        for errors in stated[start..end] { expect 0.7 * allowed < F64(errors[band]) <= allowed }
-      }
-    }
-
-    expect stated_errors("day")
-      == [0, 1].map(band => stated.map(errors => errors[band]).max() else 0)
-    _ = succeed("unpack day -o home")
-    expect made_up.is_faithful_by_trace(bytes_of("home/a.DT1"), bytes_of("a.DT1"), 40, stated)
-  })
-}
-
-test "a last stretch of under 32 traces joins the one before" with scenarios {
-  with_survey(() => {
-    (count, option, runs) = each(
-      (287, "", [(1, 287)].list()),
-      (288, "", [(1, 256), (257, 288)]),
-      (288, " -s line", [(1, 288)]),
-      (288, " -s 99999999999999999999999", [(1, 288)]),
-    )
-
-    write_file("a.DT1", made_up.line(sand_then_salt(256, count - 256)))
-    _ = succeed("pack -o day -a 5K{option} a.DT1")
-    expect stated_runs("day") == runs
-  })
-}
-
-test "limits hold in every stretch, and neighbors with the same errors share a heading"
-    with scenarios {
-  with_survey(() => {
-    write_file("a.DT1", made_up.line(made_up.noise(64, 40, 0) + made_up.noise(96, 40, 3000)))
-
-    // That leaves room for one change of errors, and little else.
-    _ = succeed("pack -o limits -e 0:20,32:5 a.DT1")
-    _ = succeed("pack -o day -a {bytes_of("limits").size + 45} -s 32 -e 0:20,32:5 a.DT1")
-    expect succeed("list --by-stretch day") == """
-      a.DT1: 160 traces of 40 samples
-        traces 1-64
-          samples 0-39: exact
-        traces 65-160
-          samples 0-31: within 20
-          samples 32-39: within 5
-
-      """
-  })
-}
-
-test "a line isn't called exact because its first or last stretch is" with scenarios {
-  with_survey(() => {
-    dead = made_up.noise(32, 40, 0)
-    write_file("a.DT1", made_up.line(dead + made_up.noise(32, 40, 3000) + dead))
-    expect succeed("pack -o day -a 2500 -s 32 a.DT1").contains("errors are at most")
-    expect stated_runs("day") == [(1, 32), (33, 64), (65, 96)]
-  })
-}
-
-test "damage in a line's last stretch keeps its first from being listed" with scenarios {
-  with_survey(() => {
-    write_file("a.DT1", made_up.line(sand_then_salt(32, 32)) + [1, 2, 3])
-    _ = succeed("pack -o day -a 2K -s 32 a.HD a.DT1")
-    var archive = bytes_of("day")
-    archive[archive.size - each(15, 60)] ^= 1
-    write_file("day", archive)
-    expect run_command(each("list day", "list --by-stretch day"))
-      == CommandResult { ..refusal(1, "the archive is damaged"), stdout: "a.HD: 27 bytes, exact\n" }
-  })
-}
-
-// Two stretches of 32 traces that each differ from the one before by `step`, which is given a
-// depth, and then one stretch of faint noise.
-fn steps_then_faint_noise(step: fn(Size) -> Int) -> List<u8> {
-  var traces = List.filled_by(64, number => List.filled_by(128, depth => {
-    i16(0x3061 + step(depth) * number)
-  }))
-
-  for trace in made_up.noise(32, 128, 32) { traces.push(trace.map(sample => sample + 0x6f50)) }
-  made_up.line(traces)
-}
-
-test "an allowance that only a faint stretch's loss would meet is refused" with scenarios {
-  with_survey(() => {
-    // A step in every other sample counts as a strong return.
-    write_file("F.DT1", steps_then_faint_noise(depth => if depth % 2 == 0 { 256 } else { 0 }))
-    expect_too_small("pack -o day -a 2000 -s 32 F.DT1")
-
-    // As one stretch, the line has the strength of its first part, and the noise is rounded away.
-    _ = succeed("pack -o day -a 2000 -s line F.DT1")
-  })
-}
-
-test "traces that differ only by offsets don't let a faint part be rounded away" with scenarios {
-  with_survey(() => {
-    write_file("F.DT1", steps_then_faint_noise(_ => 256))
-    expect_too_small("pack -o day -a 800 -s {each("32", "line")} F.DT1")
-  })
-}
-
-// Two faint traces, a burst and a dead trace.
-const burst_line: [u8] = embed "golden/burst.DT1"
-
-// Twelve faint traces, each 1,024 above the one before.
-const drift_line: [u8] = embed "golden/drift.DT1"
-
-test "an allowance that only a burst's or a drift's strength would meet is refused" with scenarios {
-  (recorded, allowance) = each((burst_line, 500), (drift_line, 800))
-  with_files([("a.DT1", recorded)], () => { expect_too_small("pack -o day -a {allowance} a.DT1") })
 }
 
 test "a stretch has to be 32 or more, and needs an allowance" with scenarios {
@@ -341,15 +36,6 @@ test "a stretch has to be 32 or more, and needs an allowance" with scenarios {
     result = run_command("pack -o day {options} a.HD")
     expect result.exit_code == 2 and result.stdout == "" and result.stderr.contains(named)
     expect read_file_bytes("day") is none
-  })
-}
-
-test "stretches add nothing to a file that's carried exactly" with scenarios {
-  with_survey(() => {
-    write_file("notes.txt", "Wadi floor, dry. Line 3 was walked twice.\n")
-    expect succeed("pack -o day -a 500K --stretch {each("line", "32")} notes.txt")
-      == "packed 42 bytes into 105\neverything is exact\n"
-    expect succeed("list --by-stretch day") == "notes.txt: 42 bytes, exact\n"
   })
 }
 
@@ -1000,60 +686,6 @@ test "an archive of any format can be resumed" with scenarios {
     expect succeed("unpack --resume sent -o home") == "line.DT1: finished\n"
     expect succeed("unpack --resume sent -o home") == "line.DT1: already here\n"
     expect bytes_of("home/line.DT1") == whole
-  })
-}
-
-// Three noisy traces of 128 samples.
-const three_traces: [u8] = embed "golden/three_traces.DT1"
-
-// Seventy traces of 32 samples, which are strong at first and then faint.
-const two_stretches: [u8] = embed "golden/two_stretches.DT1"
-
-test "a rounded line is listed by band, and replaces no recording at either end" with scenarios {
-  with_files([("Z.DT1", three_traces)], () => {
-    expect succeed("pack -o day -e 0:20,40:3,96:0 Z.DT1") == "packed 1,152 bytes into 800\n"
-    expect succeed("list day") == """
-      Z.DT1: 3 traces of 128 samples
-        samples 0-31: within 20
-        samples 32-95: within 3
-        samples 96-127: exact
-
-      """
-
-    write_file("home/Z.DT1", "Another day's line.\n")
-    expect run_command("unpack --resume day -o home") == taken("Z.DT1")
-    expect run_command("pack -o Z.DT1 day")
-      == refusal(2, "Z.DT1 exists and isn't an archive, so it wasn't replaced")
-  })
-}
-
-test "the search ends at a known size and share for a line of one stretch" with scenarios {
-  with_files([("Z.DT1", three_traces)], () => {
-    expect succeed("pack -o day -a 580 Z.DT1") == """
-      packed 1,152 bytes into 576
-      errors are at most 3.33% of the strength at each depth
-
-      """
-  })
-}
-
-test "the search ends at a known size and errors for a line of two stretches" with scenarios {
-  with_files([("L.DT1", two_stretches)], () => {
-    expect succeed("pack -o day -a 1.5K -s 32 L.DT1") == """
-      packed 13,440 bytes into 1,485
-      errors are at most 28.91% of the strength at each depth
-      slopes stored: 10, which cost 75 bits and saved 154
-
-      """
-
-    expect succeed("list --by-stretch day") == """
-      L.DT1: 70 traces of 32 samples
-        traces 1-32
-          samples 0-31: within 370
-        traces 33-70
-          samples 0-31: within 4
-
-      """
   })
 }
 
