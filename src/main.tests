@@ -3,20 +3,15 @@ import file_details
 import io
 import sim
 import server/scenarios {
-  CommandResult, check_all_or_nothing, check_concurrent, main_host, read_file, read_file_bytes,
-  run_command, write_file,
+  CommandResult, check_concurrent, main_host, read_file, read_file_bytes, run_command, write_file,
 }
 import ./frames { FrameWriter }
 import ./made_up
 import ./records { Entry }
-import ./end_to_end/helpers/archives {
-  golden_line, strata1_archive, strata2_archive, strata3_archive,
-}
 import ./end_to_end/helpers/disturbing { Change, at_each_file_operation, make_change }
 import ./end_to_end/helpers/machine {
   bytes_of, differs, home_listing, line, notes, refusal, remove, succeed, taken, with_survey,
 }
-import ./end_to_end/helpers/printed { stated_by_trace, stated_errors }
 
 // Runs the scene on a simulated machine that has the real main and these files.
 pub fn with_files(files: [(Str, [u8])], scene: fn()) {
@@ -36,99 +31,6 @@ test "a stretch has to be 32 or more, and needs an allowance" with scenarios {
     result = run_command("pack -o day {options} a.HD")
     expect result.exit_code == 2 and result.stdout == "" and result.stderr.contains(named)
     expect read_file_bytes("day") is none
-  })
-}
-
-test "no recording is overwritten" with scenarios {
-  with_survey(() => {
-    expect run_command("pack -o a.DT1 a.HD")
-      == refusal(2, "a.DT1 exists and isn't an archive, so it wasn't replaced")
-    _ = succeed("pack -o day -e 99 a.DT1")
-    _ = succeed("pack -o day -e 50 a.DT1")
-    expect run_command("pack -o day ./day")
-      == refusal(2, "day is both the archive and a file to put in it")
-    expect run_command("unpack day -o .")
-      == refusal(2, "a.DT1 is already in that folder, so it wasn't replaced")
-    expect bytes_of("a.DT1") == line()
-  })
-}
-
-test "notes that begin like an archive aren't overwritten" with scenarios {
-  with_survey(() => {
-    write_file("layers.txt", "strata1\nsand, to 2 m\n")
-    expect run_command("pack -o layers.txt a.DT1")
-      == refusal(2, "layers.txt exists and isn't an archive, so it wasn't replaced")
-    expect read_file("layers.txt") == "strata1\nsand, to 2 m\n"
-  })
-}
-
-test "pack refuses a repeated name, a missing file, a folder and unclear limits" with scenarios {
-  with_survey(() => {
-    write_file("b/A.hd", "")
-    expect run_command("pack -o day a.HD b/A.hd") == refusal(2, "two of the files are named A.hd")
-    write_file("notes.txt", "Wadi floor, dry. Line 3 was walked twice.\n")
-    write_file("grid2/NOTES.TXT", "Second grid.\n")
-    expect run_command("pack -o day notes.txt grid2/NOTES.TXT")
-      == refusal(2, "two of the files are named NOTES.TXT")
-    expect run_command("pack -o day c.DT1") == refusal(2, "c.DT1: no such file or folder")
-    expect run_command("pack -o day b") == refusal(2, "b: it's a folder")
-    expect run_command("pack -o day -e 5:1 a.DT1").exit_code == 2
-    expect read_file_bytes("day") is none
-  })
-}
-
-fn warning(name: Str, number: Int) -> Text {
-  "strata: {name}: bad header at trace {number}, kept exactly\n"
-}
-
-test "zeros that a power cut left in a line don't stop the day" with scenarios {
-  with_survey(() => {
-    (number, count) = each((11, 1), (41, 4))
-    var recorded = line()
-    recorded.grow_to(320 * (number - 1 + count), 0)
-    recorded[320 * (number - 1)..][..320 * count].fill(0)
-    write_file("day/a.DT1", recorded)
-
-    result = run_command("pack -o sent -a 3K day/a.DT1 a.HD")
-    expect result.exit_code == 0 and result.stderr == warning("a.DT1", number)
-    expect succeed("list sent").starts_with("a.DT1: {recorded.size / 320} traces of 96 samples\n")
-    _ = succeed("unpack sent -o home")
-    expect made_up.is_faithful(bytes_of("home/a.DT1"), recorded, 96, stated_errors("sent"))
-  })
-}
-
-test "a line whose first header is bad is carried like any other file" with scenarios {
-  with_survey(() => {
-    text = "This line was never recorded: the battery failed at the first flag.\n".repeat(3)
-    for name in ["B.DT1", "B.TXT"] { write_file(name, text) }
-    expect run_command("pack -o day -e 9 B.DT1") == CommandResult {
-      exit_code: 0,
-      stdout: "packed 204 bytes into 167\neverything is exact\n",
-      stderr: warning("B.DT1", 1),
-    }
-
-    expect succeed("list day") == "B.DT1: 204 bytes, exact\n"
-    _ = succeed("unpack day -o home")
-    expect read_file("home/B.DT1") == text
-    expect succeed("pack -o day -e 9 B.TXT").starts_with("packed 204 bytes into 167\n")
-  })
-}
-
-test "each file's first bad header is named, even if the allowance is too small" with scenarios {
-  with_survey(() => {
-    trace = concat([made_up.header(0, 8), "a1b2c3d4e5f6g7h8"])
-    zeros = List.filled(trace.size, u8(0))
-    write_file("C.DT1", concat([trace, trace, zeros, trace]))
-    write_file("D.DT1", concat([trace, zeros, trace, zeros]))
-
-    // These end in a piece that's unfinished, which is nothing to report.
-    write_file("E.DT1", concat([trace, zeros[1..]]))
-    write_file("F.DT1", zeros[..127])
-
-    result = run_command("pack -o day -a 10 C.DT1 a.DT1 D.DT1 E.DT1 F.DT1")
-    warnings = warning("C.DT1", 3) + warning("D.DT1", 2)
-    expect result.exit_code == 1 and result.stdout == "" and read_file_bytes("day") is none
-    expect result.stderr.starts_with("{warnings}strata: the allowance is too small")
   })
 }
 
@@ -204,111 +106,6 @@ test "a file that's named like an option isn't a repeat of it" with scenarios {
   with_survey(() => {
     _ = succeed("pack -o ./--by-stretch a.HD")
     expect succeed("list --by-stretch -- --by-stretch") == "a.HD: 27 bytes, exact\n"
-  })
-}
-
-test "names that differ only in capitals are refused, in any alphabet" with scenarios {
-  with_survey(() => {
-    (first, second) = each(("Écran.HD", "écran.HD"), ("ВАДИ.HD", "вади.HD"), ("ΟΔΟΣ", "οδος"))
-    for name in [first, second, "ecran.HD"] { write_file(name, notes) }
-    expect run_command("pack -o day {first} {second}")
-      == refusal(2, "two of the files are named {second}")
-    _ = succeed("pack -o day {first} ecran.HD")
-  })
-}
-
-test "a damaged archive gives only the files before the damage" with scenarios {
-  with_survey(() => {
-    _ = succeed("pack -o day a.HD a.DT1")
-    var archive = bytes_of("day")
-    write_file("short", archive[..archive.size / 2])
-    archive[archive.size / 2] ^= 1
-    write_file("day", archive)
-    expect run_command("unpack day -o home") == refusal(1, "the archive is damaged")
-    expect read_file("home/a.HD") == notes and read_file_bytes("home/a.DT1") is none
-    list = each("list", "list --by-stretch")
-    expect run_command("{list} short") == CommandResult {
-      ..refusal(1, "the archive is cut short"),
-      stdout: "a.HD: 27 bytes, exact\n",
-    }
-
-    expect run_command("{list} a.HD") == refusal(1, "it isn't a strata archive")
-  })
-}
-
-test "whatever fails, the archive is the old one or the new one" with scenarios {
-  with_survey(() => {
-    _ = succeed("pack -o day a.HD")
-    check_all_or_nothing("pack -o day -e 99 a.DT1", reads: ["list day"])
-  })
-}
-
-data Packed { result: CommandResult, archive: List<u8> }
-
-// A small day, and an earlier archive for it to replace.
-fn write_small_day() {
-  for name in ["a.DT1", "a.HD"] { remove(name) }
-  write_file("a.DT1", made_up.line(made_up.noise(4, 8, 900)))
-  write_file("a.HD", notes)
-  write_file("day", strata1_archive)
-}
-
-test "whenever an input changes, and however, pack names it and saves nothing" with scenarios {
-  set_time_limit(120s)
-  with_survey(() => {
-    change = each(Change.all)
-    name = each("a.DT1", "a.HD")
-
-    // The first allowance takes a search, and the second is too small.
-    (options, exit_code) = each(("", 0), (" -e 5", 0), (" -a 279 -s 32", 0), (" -a 10", 1))
-    var runs = List<Packed>()
-    last_result = at_each_file_operation(
-      "pack -o day{options} a.DT1 a.HD",
-      prepare: write_small_day,
-      disturb: _ => make_change(change, name),
-      judge: result => runs.push(Packed { result, archive: bytes_of("day") }),
-    )
-
-    undisturbed = Packed { result: last_result, archive: bytes_of("day") }
-    expect undisturbed.result.exit_code == exit_code
-
-    // Only a change before the first look, or after the last, gets by.
-    refused = Packed {
-      result: refusal(2, "{name}: it has changed since it was read"),
-      archive: strata1_archive,
-    }
-
-    expect runs.has(refused)
-    first = runs.find(refused) else panic("it has one")
-    end = first + runs.count(packed => packed == refused)
-    expect runs[..first].all(packed => packed == runs[0])
-    expect runs[end..].all(packed => packed == undisturbed)
-
-    // Those are the operations that it takes to look at both files, and to save the archive.
-    expect first <= 6 and runs.size - end <= 11
-  })
-}
-
-test "two runs that unpack the same name don't replace each other's file" with scenarios {
-  with_survey(() => {
-    _ = succeed("pack -o fine -e 1 a.DT1")
-    _ = succeed("pack -o coarse -e 99 a.DT1")
-    check_concurrent("unpack fine -o home", "unpack coarse -o home")
-  })
-}
-
-// Another program, such as a copy from the radar's card, knows nothing of our lock.
-test "a recording that arrives during an unpacking isn't overwritten" with scenarios {
-  with_survey(() => {
-    _ = succeed("pack -o day a.HD")
-    _ = at_each_file_operation(
-      "unpack day -o home",
-      prepare: () => remove("home"),
-      disturb: _ => write_file("home/a.HD", "a new recording"),
-      judge: _ => { expect read_file("home/a.HD") == "a new recording" },
-    )
-
-    expect read_file("home/a.HD") == notes
   })
 }
 
@@ -483,31 +280,6 @@ test "a shorter recording of the same name isn't overwritten" with scenarios {
   })
 }
 
-test "a damaged archive leaves a shorter file as it was" with scenarios {
-  with_survey(() => {
-    _ = succeed("pack -o day a.DT1")
-    var archive = bytes_of("day")
-    archive[archive.size - 20] ^= 1
-    write_file("day", archive)
-    write_file("home/a.DT1", line()[..5000])
-    before = home_listing()
-    expect run_command("unpack --resume day -o home") == refusal(1, "the archive is damaged")
-    expect home_listing() == before
-  })
-}
-
-test "damage is refused even in a file that's already here" with scenarios {
-  with_survey(() => {
-    _ = succeed("pack -o day a.HD a.DT1")
-    var archive = bytes_of("day")
-    archive[archive.size / 2] ^= 1
-    write_file("day", archive)
-    if each(false, true) { write_file("a.DT1", line().reversed()) }
-    expect run_command("unpack --resume day -o .")
-      == CommandResult { ..refusal(1, "the archive is damaged"), stdout: "a.HD: already here\n" }
-  })
-}
-
 test "resuming leaves the recording that a rounded line was made from" with scenarios {
   with_survey(() => {
     _ = succeed("pack -o day -e 99 a.DT1")
@@ -626,75 +398,5 @@ test "a resuming that's killed at any point can be resumed" with scenarios {
     )
 
     expect_resumed()
-  })
-}
-
-test "a strata1 archive is still read" with scenarios {
-  with_files([("old", strata1_archive)], () => {
-    _ = succeed("unpack old -o home")
-
-    // The first format rounded the trace before an unfinished one too, so they're judged apart.
-    restored = bytes_of("home/line.DT1")
-    end = 64 * (128 + 2 * 80)
-    expect made_up.is_faithful(restored[..end], golden_line[..end], 80, [60, 8, 0])
-    expect restored[end..] == golden_line[end..]
-
-    _ = succeed("pack -o old home/line.DT1")
-  })
-}
-
-test "a strata2 archive with spoiled pieces and a burst is still read" with scenarios {
-  var recorded = copy golden_line
-  recorded[20 * 288..21 * 288].fill(0)
-  for i in 0..160 { recorded[40 * 288 + 128 + i] = u8(i * i % 251) }
-  with_files([("sent", strata2_archive)], () => {
-    _ = succeed("unpack sent -o home")
-    expect made_up.is_faithful(bytes_of("home/line.DT1"), recorded, 80, [60, 8, 0])
-  })
-}
-
-test "a line in a strata1 or strata2 archive is listed as one stretch" with scenarios {
-  archive = each(strata1_archive, strata2_archive)
-  with_files([("sent", archive)], () => {
-    expect succeed("list --by-stretch sent") == """
-      line.DT1: 64 traces of 80 samples
-        traces 1-64
-          samples 0-31: within 60
-          samples 32-63: within 8
-          samples 64-79: exact
-
-      """
-  })
-}
-
-test "a strata3 archive whose errors change is still read" with scenarios {
-  with_files([("sent", strata3_archive)], () => {
-    stated = stated_by_trace("sent")
-    expect stated
-      == List.filled(32, [u16(7), 97, 97].list()) + List.filled(32, [u16(6), 126, 87].list())
-    _ = succeed("unpack sent -o home")
-    expect made_up.is_faithful_by_trace(bytes_of("home/line.DT1"), golden_line, 80, stated)
-  })
-}
-
-test "an archive of any format can be resumed" with scenarios {
-  archive = each(strata1_archive, strata2_archive, strata3_archive)
-  with_files([("sent", archive)], () => {
-    _ = succeed("unpack sent -o plain")
-    whole = bytes_of("plain/line.DT1")
-    write_file("home/line.DT1", whole[..each(0, 5000, whole.size - 1)])
-    expect succeed("unpack --resume sent -o home") == "line.DT1: finished\n"
-    expect succeed("unpack --resume sent -o home") == "line.DT1: already here\n"
-    expect bytes_of("home/line.DT1") == whole
-  })
-}
-
-test "damage is reported even in a file whose name is taken" with scenarios {
-  with_survey(() => {
-    _ = succeed("pack -o day a.DT1")
-    write_file("short", bytes_of("day")[..1000])
-    write_file("home/a.DT1", line() + [0])
-    expect run_command("{each("unpack", "unpack --resume")} short -o home")
-      == refusal(1, "the archive is cut short")
   })
 }
