@@ -3,21 +3,9 @@
 import os
 import signal
 import subprocess
-import sys
 import time
 
-sys.path.insert(0, os.path.join(os.path.dirname(os.path.abspath(__file__)), "..", "demo"))
-import make_survey
-
-
-def read(path):
-    with open(path, "rb") as file:
-        return file.read()
-
-
-def write(path, contents, mode="wb"):
-    with open(path, mode) as file:
-        file.write(contents)
+from helpers import PROGRAM, make_survey, read, strata, write
 
 
 def is_under_way():
@@ -26,9 +14,10 @@ def is_under_way():
 
 
 def check(name, change):
+    """Expects `pack` to name the file that changed, and to leave the earlier archive."""
     write("notes.txt", b"Wadi floor, dry.\n")
     write("BIG.DT1", LINE * 60)
-    command = [os.environ["PROGRAM"], "pack", "-o", "sent/day", "notes.txt", "BIG.DT1"]
+    command = [PROGRAM, "pack", "-o", "sent/day", "notes.txt", "BIG.DT1"]
     with subprocess.Popen(command, stdout=subprocess.PIPE, stderr=subprocess.PIPE, text=True) as packing:
         while not is_under_way():
             assert packing.poll() is None, "it ended before the change"
@@ -47,9 +36,14 @@ def check(name, change):
 make_survey.main("day", lines=2, count=500)
 LINE, OTHER = read("day/LINE00.DT1"), read("day/LINE01.DT1")
 os.mkdir("sent")
-subprocess.run([os.environ["PROGRAM"], "pack", "-o", "sent/day", "day/LINE00.HD"], check=True)
+strata("pack", "-o", "sent/day", "day/LINE00.HD")
 EARLIER = read("sent/day")
 
+# The line grows as it's read.
 check("BIG.DT1", lambda name: write(name, OTHER, "ab"))
+
+# A file grows after it has been packed.
 check("notes.txt", lambda name: write(name, b"Line 3 was walked twice.\n", "ab"))
+
+# The line is rewritten at the same size.
 check("BIG.DT1", lambda name: write(name, OTHER * 60, "r+b"))

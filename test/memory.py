@@ -8,8 +8,7 @@ import struct
 import subprocess
 import sys
 
-sys.path.insert(0, os.path.join(os.path.dirname(os.path.abspath(__file__)), "..", "demo"))
-import make_survey
+from helpers import HEADER_SIZE, PROGRAM, header, make_survey, read, write
 
 # A child's peak is never below what its parent held when it started, and this script holds several
 # times what the program does. So a bare interpreter starts it.
@@ -26,30 +25,28 @@ sys.exit(status != 0)
 MAX_GROWTH = 1_500_000
 
 
-def run(*arguments):
+def measure(*arguments):
     """Returns what a command printed, and its peak memory in bytes."""
-    command = [sys.executable, "-I", "-S", "-c", LAUNCHER, os.environ["PROGRAM"], *arguments]
+    command = [sys.executable, "-I", "-S", "-c", LAUNCHER, PROGRAM, *arguments]
     *printed, peak = subprocess.check_output(command, text=True).splitlines()
     return "\n".join(printed), int(peak)
 
 
 def digest(path):
-    with open(path, "rb") as file:
-        return hashlib.sha256(file.read()).digest()
+    return hashlib.sha256(read(path)).digest()
 
 
 def send(name, contents, allowance, is_exact, options):
     """Returns the peak memory of each command."""
-    with open(name, "wb") as file:
-        file.write(contents)
-    summary, packing = run("pack", "-o", "archive", "-a", str(allowance), *options, name)
-    _, listing = run("list", "archive")
-    _, by_stretch = run("list", "--by-stretch", "archive")
-    _, unpacking = run("unpack", "archive", "-o", "home")
-    passed, passing = run("unpack", "--resume", "archive", "-o", "home")
+    write(name, contents)
+    summary, packing = measure("pack", "-o", "archive", "-a", str(allowance), *options, name)
+    _, listing = measure("list", "archive")
+    _, by_stretch = measure("list", "--by-stretch", "archive")
+    _, unpacking = measure("unpack", "archive", "-o", "home")
+    passed, passing = measure("unpack", "--resume", "archive", "-o", "home")
     restored = digest(f"home/{name}")
     os.truncate(f"home/{name}", len(contents) - 1)
-    finished, finishing = run("unpack", "--resume", "archive", "-o", "home")
+    finished, finishing = measure("unpack", "--resume", "archive", "-o", "home")
     assert (passed, finished) == (f"{name}: already here", f"{name}: finished")
     assert digest(f"home/{name}") == restored
     assert ("everything is exact" in summary) == is_exact, summary
@@ -76,13 +73,8 @@ def check(name, piece, repeats, allowance, is_exact, options=()):
         assert long[command] < short[command] + MAX_GROWTH, (name, command, short, long)
 
 
-def header(samples):
-    return struct.pack("<6f104x", 1, 0, samples, 0, 0, 2)
-
-
 make_survey.main(".", lines=1, count=500)
-with open("LINE00.DT1", "rb") as file:
-    line = file.read()
+line = read("LINE00.DT1")
 rng = random.Random(1)
 
 # The first long line is 46 MB, with an archive of 12 MB. The second has an archive of 6 MB.
@@ -99,7 +91,7 @@ patchy = b"".join(header(2) + struct.pack("<2h", 0, rng.randrange(heights[n // 3
 check("patchy.DT1", patchy, 128, 7_000, is_exact=False, options=["--stretch", "32"])
 
 # Half of these have a bad header, or are just before one, and they're kept exactly.
-spoiled = b"".join((bytes(128) if n % 4 == 3 else header(2)) + rng.randbytes(4) for n in range(4000))
+spoiled = b"".join((bytes(HEADER_SIZE) if n % 4 == 3 else header(2)) + rng.randbytes(4) for n in range(4000))
 check("spoiled.DT1", spoiled, 75, 22_000, is_exact=False)
 
 # Other files are carried as they are, and these bytes don't shrink.

@@ -6,23 +6,11 @@ import os
 import random
 import re
 import subprocess
-import sys
 
-sys.path.insert(0, os.path.join(os.path.dirname(os.path.abspath(__file__)), "..", "demo"))
-import make_survey
+from helpers import HEADER_SIZE, PROGRAM, make_survey, read, strata
 
 SAMPLES = make_survey.SAMPLES
-TRACE_SIZE = 128 + 2 * SAMPLES
-
-
-def strata(*arguments):
-    command = [os.environ["PROGRAM"], *arguments]
-    return subprocess.run(command, check=True, stdout=subprocess.PIPE, text=True).stdout
-
-
-def read(path):
-    with open(path, "rb") as file:
-        return file.read()
+TRACE_SIZE = HEADER_SIZE + 2 * SAMPLES
 
 
 def stated_errors(archive):
@@ -79,7 +67,7 @@ assert all(trace[64] > 50 * trace[-1] for trace in errors), errors
 
 # A pipe can be listed, but not by stretch, which has to read it twice.
 for options, code in ([], 0), (["--by-stretch"], 2):
-    command = [os.environ["PROGRAM"], "list", *options, "/dev/stdin"]
+    command = [PROGRAM, "list", *options, "/dev/stdin"]
     piped = subprocess.run(command, input=read("fitted"), capture_output=True)
     assert (piped.returncode, piped.stdout.decode()) == (code, "" if code else strata("list", "fitted"))
 
@@ -153,7 +141,7 @@ def send_after_refusal(name, line, allowance):
     """Expects the allowance to be too small, and sends the line in the size that's named instead."""
     with open("day/LINE01.DT1", "wb") as file:
         file.write(line)
-    command = [os.environ["PROGRAM"], "pack", "-o", name, "-a", str(allowance), "day/LINE01.DT1"]
+    command = [PROGRAM, "pack", "-o", name, "-a", str(allowance), "day/LINE01.DT1"]
     refused = subprocess.run(command, capture_output=True, text=True)
     assert refused.returncode == 1 and not os.path.exists(name), refused
     return send_alone(name, line, int(re.search(r"takes ([\d,]+)", refused.stderr)[1].replace(",", "")))
