@@ -41,6 +41,9 @@ pub fn place(folder: io.Folder, entry: Entry, resume: Bool, edit reader: FrameRe
       and compared == entry
   }
 
+  // No other file is passed over.
+  claim if succeeds and result is not :already_here { save_new returned _ or finish returned _ }
+
   if not resume {
     save_new(folder, entry, edit reader)
     return :restored
