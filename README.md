@@ -1,15 +1,44 @@
 # strata
 
-Compresses a day's ground-penetrating radar lines to fit a satellite link's allowance. It predicts
-each trace from its neighbor, shifted along the slope of the buried layers, and rounds the difference
-with a step that suits the depth. Faint, deep returns get the smallest errors.
+`strata` is a command that shrinks a day's ground-penetrating radar survey, so that a field camp can
+send it home over a costly satellite link. You give it an allowance, which is the most bytes that the
+day may take, and it rounds the recorded echoes just enough to fit. Faint, deep echoes get the smallest
+errors, and the archive states the largest error at every depth. Positions and the operator's marks
+come back exactly.
 
-Build it with `stet build -o strata`. Then, on a made-up survey:
+It saves room by predicting each echo from its neighbor, shifted along the slope of the buried layers,
+and storing only the rounded difference. It hasn't been tried on a real recording yet, so read
+[its limits](#limits) before you rely on it.
 
+## The words that it uses
+- A **trace** is what the radar records at one spot. It has a header, which holds its position and any
+  mark, and then a row of **samples**, which are the echo from the surface down. Depth is counted in
+  samples, from 0. A trace whose samples are all 0 is **dead**.
+- A **line** is the traces of one pass over the ground, counted from 1. It's a pulseEKKO `.DT1` file of
+  16-bit samples. Any other file, such as a line's `.HD` or `.GPS`, is carried exactly.
+- An **error** is the most that a restored sample may differ from the recorded one, in the samples' own
+  units.
+- A **band** is 32 samples of depth: samples 0-31, samples 32-63, and so on.
+- A **stretch** is a run of neighboring traces, usually 256. Each band of each stretch has its own error.
+- A band's **strength** is how much nearby traces differ in that band, as a median along the stretch.
+  It stands for the size of the echoes there. What's the same in every trace doesn't add to it, and
+  nor does an offset between two traces, such as a drifting receiver gives.
+
+## Sending a day home
+Run these commands in this folder. They build the program, make up a survey of three lines in day/,
+pack it as the camp would, check the archive, and restore it into home/.
+
+    stet build -o strata
     python3 demo/make_survey.py day
-    ./strata pack -o day.strata --allowance 500K day/*    # at the camp: 6.9 MB into 0.5
-    ./strata list day.strata                              # checks it, and states the errors
-    ./strata unpack day.strata -o home                    # at home
+    ./strata pack -o day.strata --allowance 500K day/*
+    ./strata list day.strata
+    ./strata unpack day.strata -o home
+
+`pack` says what it took to fit the allowance:
+
+    packed 6,912,153 bytes into 499,648
+    errors are at most 20.32% of the strength at each depth
+    slopes stored: 13,865, which cost 69,145 bits and saved 184,750
 
 `list` prints each depth's largest error along each line:
 
@@ -19,8 +48,8 @@ Build it with `stet build -o strata`. Then, on a made-up survey:
       …
       samples 448-511: exact
 
-`list --by-stretch` prints them all. Traces count from 1, and neighboring stretches with the same
-errors share a heading. It reads the archive twice, so that can't be a pipe.
+`./strata list --by-stretch day.strata` prints the errors of every stretch. Neighboring stretches with
+the same errors share a heading.
 
     LINE00.DT1: 2,000 traces of 512 samples
       traces 1-256
@@ -30,52 +59,34 @@ errors share a heading. It reads the archive twice, so that can't be a pipe.
         samples 0-31: within 24
         …
 
-A radar line is a pulseEKKO `.DT1` file of 16-bit samples. Any other file, such as a line's `.HD` or
-`.GPS`, is carried exactly. Depth is counted in samples, and an error in a sample's own units.
+The program exits with 1 if an archive is damaged, or if the allowance is too small, and then it names
+one that will do. It exits with 2 for a wrong argument, or a file that can't be read or written.
 
+On four cores, a made-up day of 387 MB in eight lines was fitted into 25 MB in about 20 s, and unpacked
+in about 11 s. Packing took under 10 MB of memory.
+
+## Choosing the errors
 | `pack` is given | The errors are |
 |-|-|
 | neither option | 0 |
 | `--error 0:200,128:20,384:2` | 200 from the surface, 20 from sample 128, and 2 from sample 384. `--error 5` is 5 everywhere |
-| `--allowance 500K` | the same share of the returns' strength at every depth of every stretch, as small as the search can fit, and never over half |
-| both | chosen in the same way, but held to your limits in place of that half |
+| `--allowance 500K` | the same share of the strength in every band of every stretch, as small as the search can fit, and never over half |
+| both | chosen in the same way, but held to your `--error` in place of that half |
 
-With an allowance, the errors follow the ground along the line. Each line is cut into stretches of 256
-traces, and each stretch has its own strength and error at each depth. A last one of under 32 joins
-the one before. `--stretch N`, or `-s N`, sets the length, to any whole number from 32 up, or to `line`
-for one stretch in each line. Each change of errors takes about 30 bytes of the allowance, and one or
-two more for each 32 samples of depth.
+In an allowance, K and M are powers of 1,000, and KiB and MiB are powers of 1,024.
 
-Strength is how much nearby traces differ at a depth, apart from any offset between them. So a receiver
-whose offset drifts doesn't add to it.
-
-**Ground can change inside a stretch,** and the median strength still decides there. `pack` doesn't
-look for the boundary, so where a depth is strong along most of a stretch, its faint part can be
-rounded away. A shorter stretch narrows that, and `--error` protects against it.
-
-**An input mustn't change during `pack`.** It looks at each one first, and again once it has read them
-all, just before it saves. If one has another size or modification time, or was replaced or removed, it
-names it and exits with 2. No archive is saved, and an earlier one is left as it was. It can't see a
-change that keeps both size and time, or one that comes after its last look. A memory card may keep
-times only to 2 seconds.
-
-It exits with 1 if the allowance is too small or an archive is damaged, and with 2 for a wrong
-argument or a file that can't be read or written.
-
-**Update the program at home before the camp's.** Archives now begin with `strata3`, and an older
-program says that they aren't strata archives. This one still opens `strata1` and `strata2`.
-
-On four cores, a made-up day of 387 MB in eight lines was fitted into 25 MB in 19 s, and unpacked in
-11 s. Packing took under 10 MB of memory. It hasn't been tried on a real recording.
+With an allowance, the errors follow the ground along the line, a stretch at a time. `--stretch N`, or
+`-s N`, sets a stretch's length to any whole number from 32 up, or to `line` for one stretch in each
+line. A last stretch of under 32 traces joins the one before. Each change of errors takes about 30 bytes
+of the allowance, and one or two more for each band.
 
 ## Picking up an unpacking
 `unpack` stops at a name that's taken. After a damaged archive has been sent again, or a copy of the
-folder was interrupted, use `--resume`. It prints a line for each file once it's done:
+folder was interrupted, use `--resume`:
 
     ./strata unpack --resume day.strata -o home
-    LINE00.DT1: already here
-    LINE01.DT1: finished
-    LINE02.DT1: restored
+
+It prints a line for each file once that's done, such as `LINE00.DT1: already here`.
 
 | In the folder | What happens |
 |-|-|
@@ -89,40 +100,76 @@ if you don't need it. That goes for one from a packing of this day with other er
 
 To compare a file, `--resume` has to decode it, which takes about as long as restoring it.
 
-## Spoiled traces
-A line is taken as pieces the size of its first trace. A piece is bad if it's unfinished, or if its
-header doesn't give the first's number of samples and 16 bits. A bad piece comes back exactly, and so
-does the one just before it, which may be a short trace. Neither counts when strength is measured. If
-the first header is bad, the whole file is carried exactly. `list` counts every whole piece as a
-trace, and `pack` names each file's first bad header on standard error, and goes on:
+## When a recording goes wrong
+**Spoiled traces.** A line is read in **pieces** the size of its first trace. A piece is bad if it's
+unfinished, or if its header doesn't give two numbers: the first trace's count of samples, and a sample
+size of 16 bits. A bad piece is **spoiled**, and so is the one just before it, which may be a short
+trace. Spoiled pieces come back exactly. If the first header is bad, the whole file is carried exactly.
+Every whole piece is counted as a trace. `pack` names each file's first bad header on standard error,
+and goes on:
 
     strata: LINE01.DT1: bad header at trace 101, kept exactly
 
-A short trace puts the pieces after it out of step, so the rest of its line is exact. That can take
-several times the room, and the day may need a larger allowance.
+**Bursts of interference.** A trace is taken for a lone **burst** if, in an eighth of its bands, it's
+over four times as far from each neighbor as they are from each other, and neither of the two traces
+before it was so. It's rounded within the stated errors, like any trace. But later traces aren't
+predicted from it, so it costs about its own size or less.
 
-**What this can't see.** It looks only at those two numbers, at the start of each piece.
+Spoiled pieces, bursts and dead traces don't count when strength is measured.
+
+**An input that changes.** `pack` looks at each input first, and again once it has read them all, just
+before it saves. If one has another size or modification time, or was replaced or removed, `pack` names
+it and exits with 2. No archive is saved, and an earlier one is left as it was.
+
+## Limits
+**Faint echoes can still be rounded away,** since an allowance's errors go by the measured strength.
+`--error` protects against each of these.
+- Ground can change inside a stretch, and `pack` doesn't look for the boundary. A strong part of just
+  over a quarter of a stretch can decide the errors for the rest. A shorter stretch puts fewer traces
+  at risk.
+- Where echoes die away fast, the strong top of a band can decide the error for its faint bottom.
+- Glitches that aren't taken for bursts can raise the strength, and so the errors of the clean traces
+  in their stretch. In a stretch that's nearly all dead, one glitch can decide.
+- A trace that's flat at a value other than 0 isn't taken for dead, so it can be such a glitch.
+
+**Some damage goes unseen, with no warning,** since `pack` looks only at those two numbers, at the start
+of each piece.
 - Short traces in a row that add up to exactly one piece pass for a whole trace. The headers after the
-  first are rounded as samples, so their positions and marks can be lost, with no warning.
+  first are rounded as samples, so their positions and marks can be lost.
+- A short trace can go unseen if other header fields resemble the two numbers. Later positions then
+  come back wrong.
 - Samples that are damaged under a good header are rounded like any others. A wrong position or mark
   comes back just as it was recorded, and a trace that's missing or repeated isn't noticed.
 
-## Bursts of interference
-A lone burst is rounded within the stated errors, like any trace, but later traces aren't predicted
-from it, so it costs about its own size or less. It doesn't count when strength is measured, so a line
-with many may need a larger allowance. A trace is taken for one if, in an eighth of its bands of 32
-samples, it's over four times as far from each neighbor as they are from each other, and neither of the
-two traces before it was so.
+**A little damage can call for a much larger allowance.**
+- A short trace puts the pieces after it out of step, so the rest of its line is kept exactly. That can
+  take several times the room.
+- A burst is missed in a line's first or last trace, in two traces running or just after another, if
+  it's weaker or shorter than the rule above asks, and in traces of under 32 samples. It still comes
+  back within the errors, but a loud one can cost fifty times its trace's size.
+- Bursts that are found take room too, so a line with many may not fit.
 
-**The limit.** That misses a burst in a line's first or last trace, in two traces running or just after
-another, one that's weaker or shorter than that, and any in traces of under 32 samples. Those still
-come back within the errors, but a loud one can cost fifty times its trace's size. **Glitches that
-aren't taken for bursts can still raise the strength,** and so the errors of the clean traces in their
-stretch. `--error` protects against that.
+**Some files need your care.**
+- `pack` replaces an earlier archive of the same name without a word, so give each day its own name.
+- `pack` checks that it won't replace anything else, at the start and just before it saves. A file that
+  another program saves under the archive's name after that second look is replaced.
+- `pack` can't see a change to an input that keeps both its size and its time, or one that comes after
+  its last look. A memory card may keep times only to 2 seconds.
+- An interrupted run can leave its draft, a hidden file whose name ends in `.saving~`. That stays until
+  you remove it by hand.
+- `--resume` moves a shorter file to a hidden name that ends in `.aside~`, just before the whole one
+  takes its place. It stays there if the run is killed or the disk fails just then, or if another
+  program takes the name.
+- `pack` and `list --by-stretch` read their inputs more than once, so they refuse a pipe, and exit
+  with 2. Plain `list` and any `unpack` can read one.
 
-## What's proved
-The proofs are about runs that finish. For most of the code, it's only tested that it doesn't crash.
-Under each rule are the parts of it that aren't proved.
+**Update the program at home before the camp's.** Archives now begin with `strata3`, and an older
+program says that they aren't strata archives. This one still opens `strata1` and `strata2`.
+
+## What's proved, and what's only tested
+A rule that's proved has been checked by the compiler for every input, while a test tries only some.
+Each paragraph here gives a proved rule, and the list under it has the parts that aren't proved. The
+proofs are about runs that finish. For most of the code, it's only tested that it doesn't crash.
 
 **What comes home.** A line of any length, once compressed, can always be decompressed. Each trace's
 header comes back exactly, with its position and mark, and each sample is within the error for its
@@ -164,8 +211,9 @@ run, by counting the bytes before the archive is saved. It's proved that the che
 and that the search never settles on a size that's too large.
 - That an allowance which can be met is accepted, and how nearly it's filled, are only tested.
 
-**Slopes.** A slope is stored for a band, which is 32 samples of one trace, only if the band then costs
-fewer bits, with the slope counted. That goes by the program's own count, to a 4,096th of a bit.
+**Slopes.** A slope is how far the layers shift from one trace to the next. One is stored for a band of
+a trace only if the band then costs fewer bits, with the slope counted. That goes by the program's own
+count, to a 4,096th of a bit.
 - The logarithm in that count is only tested, and so is that the counted saving is within a fiftieth
   of a bit of the real one. So is finding a good slope. Nothing is claimed of a slope's effect on later
   bands.
@@ -181,23 +229,31 @@ that it removes is its own draft of a restored file, or a file that it has just 
 of that draft, byte for byte if neither changed as it was read.
 - It's only tested that a file which `--resume` refuses, or which arrives during the run, keeps its
   name. So is that a kill, a power cut or a failing disk leaves the short file or the whole one. The
-  short one may then have a hidden name (see NOTES.md).
+  short one may then have a hidden name (see [Limits](#limits)).
 - `pack` checks what it would replace on every run, at the start and again just before it saves. That's
-  only tested, and a file that appears under the archive's name after the second look is replaced
-  (see NOTES.md).
+  only tested.
 
-Also only tested: that damaged archives are refused, that a crash leaves no partial archive, and that
-a longer file takes no more memory, whether it's exact, searched, spoiled, cut into thousands of
+It's also only tested that damaged archives are refused, that a crash leaves no partial archive, and
+that a longer file takes no more memory, whether it's exact, searched, spoiled, cut into thousands of
 stretches or carried as it is.
 
 ## The code
-| In src/ | |
+| In src/ | Its job |
 |-|-|
-| main, commands | The command line |
-| day, stretches, strength, levels, limits, fitting, census, search | Choosing the errors |
-| packing, unpacking, finishing, dt1, records, frames, saving | Files, and the archive's layout |
+| main, commands, refusals | The command line, and what each command prints |
+| day, error_rule, levels, limits, census, search | Choosing the errors |
+| sources, reading, dt1 | Opening, watching and reading the inputs |
+| stretches, measuring, strength | Cutting a line into stretches, and measuring each |
+| packing, unpacking, records, frames | Writing and reading an archive |
+| sized_file, placing | Saving an archive at its planned size, and putting a restored file in its folder |
 | pieces, bursts | Keeping spoiled traces and bursts apart from the rest |
-| traces, ground, slopes, descent, fit, rounding, bands | Predicting and rounding the samples |
-| headers, verbatim | What comes back exactly |
+| traces, ground, slopes, descent, regression, rounding, bands | Predicting and rounding the samples |
+| headers, verbatim | Coding what comes back exactly |
 | contexts, model, range_coder | Turning numbers into bits |
 | round_trip, proofs/ | The proof that a line comes back, and its definitions and lemmas |
+| end_to_end/ | Tests of whole commands on a simulated machine, by subject |
+| made_up, golden/ | Made-up lines and plain models for the tests, and kept lines and archives |
+
+A module's own tests are in the .tests file of the same name, and the scripts in test/ try the built
+program on a real disk. To check a change, run `stet prove --thorough` and then
+`stet test --thorough --scripts`.
