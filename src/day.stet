@@ -1,6 +1,5 @@
 // Chooses the errors for a day's files, and writes their archive.
 import cores
-import io
 import ./bands { band_count, band_size }
 import ./census { Cell, Census }
 import ./error_rule { Rank, Setting }

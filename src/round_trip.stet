@@ -1,5 +1,5 @@
-// Rules 1 and 2, for what comes home. No command calls this. It's here for its claims, which join
-// those of the real coders on both sides, through the bytes between them.
+// NOTES.md's rules 1 and 2, for what comes home. No command calls this. It's here for its claims,
+// which join those of the real coders on both sides, through the bytes between them.
 import ./bands { band_count }
 import ./dt1 { header_size }
 import ./pieces { CodedPiece, Kind, PieceCoder }
