@@ -156,7 +156,8 @@ of each piece.
 - `pack` can't see a change to an input that keeps both its size and its time, or one that comes after
   its last look. A memory card may keep times only to 2 seconds.
 - An interrupted run can leave its draft, a hidden file whose name ends in `.saving~`. That stays until
-  you remove it by hand.
+  you remove it by hand. The one exception is an archive's draft, which goes when you next pack to the
+  same name.
 - `--resume` moves a shorter file to a hidden name that ends in `.aside~`, just before the whole one
   takes its place. It stays there if the run is killed or the disk fails just then, or if another
   program takes the name.
